@@ -1,0 +1,25 @@
+# Notes
+
+## Open questions
+- **Does a run end when its controller's connection drops?** Here it doesn't, and nor does a restart
+  of the server end it, because the robot may still be moving. So a controller that crashes holds
+  its frames until someone closes its run.
+- **What does a run get if it first asks for a frame while a recalibration is queued?** Here it gets
+  the current, old version, and the recalibration waits for that run too. So runs that always
+  overlap can hold a recalibration back for ever. The other choice is to refuse or stall the
+  newcomer, which stops a robot.
+- **Who may do what?** The spec has no sign-in, so anyone who can reach the port may recalibrate any
+  frame and close any run.
+- **Can a frame be removed, or moved to another parent?** The spec asks for neither, so here it
+  can't.
+
+## Rules that must always hold
+1. A frame never moves under my running program. For as long as my run is open, it gets the same
+   version of the frame, and of every frame that it's mounted on.
+2. A recalibration becomes current only when no open run uses the old version.
+3. My recalibration isn't lost or left waiting. It becomes current as soon as the last such run
+   closes, and until then I can see which runs it's waiting for.
+4. A frame's version rises by one with each recalibration that takes effect, and a version number
+   always means the same rotation and offset.
+5. A frame's parent chain never forms a cycle, and always ends at the robot base.
+6. What the server has confirmed is still true after a crash or a power failure.
