@@ -1,0 +1,59 @@
+// Handles one connection. A command gets its reply only once its change is safely on disk.
+import error
+import net
+import server/listener
+import server/rules
+import ./commands
+import ./protocol
+import ./rejection { Rejection }
+import ./state { database }
+
+const max_line_size = 1_024
+
+// A controller may be silent for as long as its program runs. A run outlives its connection, so a
+// full server can safely drop an idle client to make room.
+pub const options: listener.Options = listener.Options {
+  idle_timeout: forever,
+  read_timeout: 30s,
+  request_read_timeout: 30s,
+  evict_when_full: :any_idle,
+  shutdown_timeout: 4s,
+}
+
+pub fn handle_connection(edit connection: listener.Connection) {
+  loop {
+    connection.mark_idle()  // A shutdown doesn't wait for a connection that is between requests.
+    line = connection.read_line(max_line_size)
+    reply = respond(line) catch e {
+      match e {
+        // The client may be speaking another protocol, so its later lines mustn't run as commands.
+        Rejection(:unknown_command) => return connection.send("ERR unknown_command\n")
+        Rejection(reason) => "ERR {reason.name}"
+        error.Error(failure) => {
+          Log.line("can't save a change: {failure}")
+          "ERR {store_failure_word(failure)}"
+        }
+      }
+    }
+
+    connection.send("{reply}\n")
+  }
+}
+
+pub fn send_goodbye(socket: net.Conn, reason: listener.EndReason) {
+  match reason {
+    :full => _ = Net.write(socket, "ERR busy\n")
+    :too_long => _ = Net.write(socket, "ERR line_too_long\n")
+    :draining | :idle | :stopped(_) | :closed | :aborted => {}
+  }
+}
+
+fn respond(line: [u8]) -> Text {
+  command = protocol.parse(line)
+  database.change(rules.no_caller(), (state, _) => commands.run(edit state, command))
+}
+
+fn store_failure_word(failure: error.Error) -> Str {
+  if not failure.had_no_effect() { return "maybe_saved" }
+  if failure.status == 507 { "full" } else { "not_saved" }
+}
