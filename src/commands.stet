@@ -3,8 +3,12 @@ import ./protocol { Command }
 import ./state { State }
 
 // Returns the reply.
-pub fn run(edit state: State, command: Command) -> Text {
+pub fn apply(edit state: State, command: Command) -> Text {
   match command {
     :open(program) => "OK {state.open_run(program)}"
+    :close(run) => {
+      state.close_run(run)
+      "OK"
+    }
   }
 }

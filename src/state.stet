@@ -2,6 +2,7 @@
 import server/saved_state
 import server/store
 import ./names { Name, RunId }
+import ./rejection { Rejection }
 
 const max_open_runs = 1_000
 
@@ -14,11 +15,20 @@ pub type State {
 
 pub State is store.Tables
 
+pub fn State.new() -> State { State {} }
+
 pub const database = saved_state.Database<State>.new()
 
 pub State is saved_state.Stored {
   // This runs after every change, and nothing is saved if a rule is broken.
-  fn rules(_before: State, _after: State, edit _tx: saved_state.Tx) {}
+  fn rules(before: State, after: State, edit tx: saved_state.Tx) {
+    runs_are_new = after.runs_opened >= before.runs_opened
+      and after.runs.all_changes(before.runs, (run, _, now) => {
+        now is none or before.runs_opened < Int(run) <= after.runs_opened
+      })
+
+    tx.guard_rule("a run's number is never used again", runs_are_new)
+  }
 }
 
 // ## Runs
@@ -28,4 +38,13 @@ pub fn State.open_run(edit self, program: Name) -> RunId {
   run = RunId(@runs_opened)
   @runs.insert(run, Run { program })
   run
+}
+
+pub fn State.check_open(self, run: RunId) {
+  if not @runs.has(run) { fail Rejection.no_such_run }
+}
+
+pub fn State.close_run(edit self, run: RunId) {
+  @check_open(run)
+  @runs.remove(run)
 }

@@ -1,10 +1,12 @@
-// Handles one connection. A command gets its reply only once its change is safely on disk.
+// Handles one connection. A command gets its reply only once its change is safely on disk, and a
+// query sees only what's on disk.
 import error
 import net
 import server/listener
 import server/rules
 import ./commands
-import ./protocol
+import ./protocol { Command }
+import ./queries
 import ./rejection { Rejection }
 import ./state { database }
 
@@ -49,8 +51,19 @@ pub fn send_goodbye(socket: net.Conn, reason: listener.EndReason) {
 }
 
 fn respond(line: [u8]) -> Text {
-  command = protocol.parse(line)
-  database.change(rules.no_caller(), (state, _) => commands.run(edit state, command))
+  match protocol.parse(line) {
+    :command(command) => apply_and_save(command)
+    :query(query) => queries.answer(database.state(), query)
+  }
+}
+
+// The store makes one change at a time, and discards a change that fails.
+fn apply_and_save(command: Command) -> Text {
+  database.change(rules.no_caller(), (state, tx) => {
+    // Closing runs is how an operator makes room, and lets recalibrations through.
+    if command is :close(_) { tx.allow_when_full() }
+    commands.apply(edit state, command)
+  })
 }
 
 fn store_failure_word(failure: error.Error) -> Str {

@@ -1,0 +1,36 @@
+// Lets a test send requests to a State, with no server or disk.
+import server/saved_state { fake_tx, run_rules }
+import ./commands
+import ./protocol
+import ./queries
+import ./state { State }
+
+// Returns the name of the first of the store's rules that this change breaks.
+pub fn broken_rule(before: State, after: State) -> Text? {
+  var tx = fake_tx("", Moment.epoch())
+  run_rules(before, after, edit tx)
+  tx.broken_rule.map(name => "{name}")
+}
+
+// Returns the reply. As in the store, a rejected request's draft is discarded.
+pub fn send(edit state: State, line: Str) -> Text {
+  var draft = copy state
+  reply = respond(edit draft, line) catch e { return "ERR {e.name}" }
+  expect broken_rule(state, draft) is none
+  state = draft
+  reply
+}
+
+fn respond(edit state: State, line: Str) -> Text {
+  match protocol.parse(line) {
+    :command(command) => commands.apply(edit state, command)
+    :query(query) => queries.answer(state, query)
+  }
+}
+
+pub fn state_after(lines: [Str]) -> State {
+  var state = State.new()
+  for line in lines { expect send(edit state, line).starts_with("OK") }
+
+  state
+}
