@@ -5,6 +5,10 @@ import ./state { State }
 // Returns the reply.
 pub fn apply(edit state: State, command: Command) -> Text {
   match command {
+    :define(frame, parent, pose) => {
+      state.define_frame(frame, parent, pose)
+      "OK {state.frame(frame).current}"
+    }
     :open(program) => "OK {state.open_run(program)}"
     :close(run) => {
       state.close_run(run)

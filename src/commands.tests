@@ -1,4 +1,27 @@
-import ./helpers { send, state_after }
+import ./helpers { at, send, state_after }
+
+test "a new frame is at version 1" {
+  var state = state_after(["DEFINE pallet base {at(500)}"])
+  expect send(edit state, "DEFINE nest pallet 1 2 3 1 0 0 0") == "OK 1"
+  expect send(edit state, "FRAMES") == "OK 2\nnest pallet 1\npallet base 1"
+  expect send(edit state, "VERSIONS nest") == "OK 1\n1 current 1 2 3 1 0 0 0"
+}
+
+test "no definition can make a cycle" {
+  var state = state_after(["DEFINE a base {at(1)}", "DEFINE b a {at(1)}"])
+  expect send(edit state, "DEFINE a b {at(1)}") == "ERR frame_exists"
+  expect send(edit state, "DEFINE base b {at(1)}") == "ERR frame_exists"
+  expect send(edit state, "DEFINE c c {at(1)}") == "ERR no_such_frame"
+}
+
+test "a chain has 64 frames at most" {
+  var state = state_after(["DEFINE f1 base {at(1)}"])
+  for depth in 2..=64 {
+    expect send(edit state, "DEFINE f{depth} f{depth - 1} {at(1)}") == "OK 1"
+  }
+
+  expect send(edit state, "DEFINE f65 f64 {at(1)}") == "ERR too_deep"
+}
 
 test "a run is listed until it's closed, and its number isn't used again" {
   var state = state_after(["OPEN weld", "OPEN weld"])
@@ -21,6 +44,12 @@ test "a rejected request is told why" {
     ("CLOSE -1", "bad_number"),
     ("CLOSE 99999999999999999999", "bad_number"),
     ("CLOSE 2", "no_such_run"),
+    ("DEFINE a", "wrong_argument_count"),
+    ("DEFINE a base 1 2 3", "wrong_argument_count"),
+    ("DEFINE a@1 base {at(1)}", "bad_name"),
+    ("DEFINE a base 0 0 0 0 0 0 2", "bad_rotation"),
+    ("VERSIONS a", "no_such_frame"),
+    ("VERSIONS base", "base_is_fixed"),
   ] {
     expect send(edit state, line) == "ERR {rejection}"
   }

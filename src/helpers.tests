@@ -34,3 +34,6 @@ pub fn state_after(lines: [Str]) -> State {
 
   state
 }
+
+// Returns a pose that's offset along x, and isn't rotated.
+pub fn at(x: Int) -> Text { "{x} 0 0 0 0 0 1" }

@@ -1,18 +1,30 @@
 // Parses a line into a request. README.md lists the commands.
 import ./names { Name, RunId }
+import ./poses { Pose }
 import ./rejection { Rejection }
 
 pub type Request = command(Command) | query(Query)
 
-pub type Command = open(program: Name) | close(run: RunId)
+pub type Command =
+  | define(frame: Name, parent: Name, pose: Pose)
+  | open(program: Name)
+  | close(run: RunId)
 
 // A listing starts after the item that `after` names, or else at the beginning.
-pub type Query = | runs(after: RunId?)
+pub type Query = frames(after: Name?) | versions(frame: Name, after: Int?) | runs(after: RunId?)
 
 pub fn parse(line: [u8]) -> Request {
-  match line.utf8_lossy().words().list()[..] {
+  text = line.utf8_lossy()
+  words = text.words().list()
+  match words[..] {
+    ["DEFINE", frame, parent, ..] =>
+      :command(:define(parse_name(frame), parse_name(parent), poses.parse(words[3..])))
     ["OPEN", program] => :command(:open(parse_name(program)))
     ["CLOSE", run] => :command(:close(parse_run(run)))
+    ["FRAMES"] => :query(:frames(none))
+    ["FRAMES", after] => :query(:frames(parse_name(after)))
+    ["VERSIONS", frame] => :query(:versions(parse_name(frame), none))
+    ["VERSIONS", frame, after] => :query(:versions(parse_name(frame), parse_number(after)))
     ["RUNS"] => :query(:runs(none))
     ["RUNS", after] => :query(:runs(parse_run(after)))
     [word, ..] if is_command(word) => fail Rejection.wrong_argument_count
@@ -20,7 +32,9 @@ pub fn parse(line: [u8]) -> Request {
   }
 }
 
-fn is_command(word: Str) -> Bool { word is "OPEN" | "CLOSE" | "RUNS" }
+fn is_command(word: Str) -> Bool {
+  word is "DEFINE" | "OPEN" | "CLOSE" | "FRAMES" | "VERSIONS" | "RUNS"
+}
 
 fn parse_name(word: Str) -> Name { Name.of(word) else fail Rejection.bad_name }
 

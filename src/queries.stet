@@ -1,5 +1,6 @@
 // The requests that only read.
-import ./names { RunId }
+import ./names { Name, RunId }
+import ./poses
 import ./protocol { Query }
 import ./state { State }
 
@@ -11,6 +12,8 @@ const lines_to_read = page_size + 1
 // Returns the reply.
 pub fn answer(state: State, query: Query) -> Text {
   match query {
+    :frames(after) => listing(frames(state, after))
+    :versions(frame, after) => listing(versions(state, frame, after))
     :runs(after) => listing(runs(state, after))
   }
 }
@@ -21,6 +24,21 @@ fn listing(lines: [Text]) -> Text {
   if lines.size > page_size { reply.add(" more") }
   for line in page { reply.add("\n{line}") }
   reply
+}
+
+fn frames(state: State, after: Name?) -> List<Text> {
+  state.frames.all().after(after).limit(lines_to_read).map(row => {
+    frame = row.value()
+    "{row.key()} {frame.parent} {frame.current}"
+  })
+}
+
+fn versions(state: State, name: Name, after: Int?) -> List<Text> {
+  _ = state.frame(name)
+  state.calibrations.all().under(name).after((name, after else 0)).limit(lines_to_read).map(row => {
+    (_, version) = row.key()
+    "{version} current {poses.format(row.value())}"
+  })
 }
 
 fn runs(state: State, after: RunId?) -> List<Text> {

@@ -4,4 +4,10 @@ pub type Rejection =
   | wrong_argument_count
   | bad_name
   | bad_number
-  | no_such_run  // It was never opened, or it's closed.
+  | bad_offset    // A coordinate is too large.
+  | bad_rotation  // The quaternion isn't of unit length.
+  | no_such_run   // It was never opened, or it's closed.
+  | no_such_frame
+  | frame_exists
+  | base_is_fixed  // The base has no versions, and can't be recalibrated.
+  | too_deep       // The frame's parent chain would be too long.

@@ -1,14 +1,27 @@
 // The stored tables, and the only functions that change them.
 import server/saved_state
 import server/store
-import ./names { Name, RunId }
+import ./names { base, Name, RunId, Version }
+import ./poses { Pose }
 import ./rejection { Rejection }
 
+const max_frames = 10_000
 const max_open_runs = 1_000
+const max_depth = 64
+
+// How many steps a frame is from the base.
+type Depth = Int where 0 <= it <= max_depth
+
+pub data Frame { parent: Name, depth: Depth, current: Version = 1 }
 
 pub data Run { program: Name }
 
 pub type State {
+  pub readonly frames: store.Table<Name, Frame> = store.Table(max_rows: max_frames),
+
+  // Each version of each frame, relative to the frame's parent.
+  pub readonly calibrations: store.Table<(Name, Int), Pose> = store.Table(),
+
   pub readonly runs: store.Table<RunId, Run> = store.Table(max_rows: max_open_runs),  // open ones
   runs_opened: Int = 0,
 }
@@ -22,6 +35,20 @@ pub const database = saved_state.Database<State>.new()
 pub State is saved_state.Stored {
   // This runs after every change, and nothing is saved if a rule is broken.
   fn rules(before: State, after: State, edit tx: saved_state.Tx) {
+    parents_come_first = after.frames.all_changes(before.frames, (name, was, now) => {
+      match (was, now) {
+        (none, some(frame)) => name != base and before.depth_of(frame.parent) == frame.depth - 1
+        (some(earlier), some(frame)) =>
+          frame.parent == earlier.parent and frame.depth == earlier.depth
+        (_, none) => false
+      }
+    })
+
+    tx.guard_rule("a frame stays on one parent, which was there before it", parents_come_first)
+
+    versions_are_fixed = after.calibrations.all_old_rows(before.calibrations, _ => false)
+    tx.guard_rule("a version always means the same pose", versions_are_fixed)
+
     runs_are_new = after.runs_opened >= before.runs_opened
       and after.runs.all_changes(before.runs, (run, _, now) => {
         now is none or before.runs_opened < Int(run) <= after.runs_opened
@@ -29,6 +56,26 @@ pub State is saved_state.Stored {
 
     tx.guard_rule("a run's number is never used again", runs_are_new)
   }
+}
+
+// ## Frames
+
+// Returns none if there's no such frame.
+fn State.depth_of(self, name: Name) -> Depth? {
+  if name == base { 0 } else { @frames.get(name)?.depth }
+}
+
+pub fn State.frame(self, name: Name) -> Frame {
+  if name == base { fail Rejection.base_is_fixed }
+  @frames.get(name) else fail Rejection.no_such_frame
+}
+
+pub fn State.define_frame(edit self, name: Name, parent: Name, pose: Pose) {
+  if name == base or @frames.has(name) { fail Rejection.frame_exists }
+  parent_depth = @depth_of(parent) else fail Rejection.no_such_frame
+  depth = Depth.of(parent_depth + 1) else fail Rejection.too_deep
+  @frames.insert(name, Frame { parent, depth })
+  @calibrations.insert((name, 1), pose)
 }
 
 // ## Runs

@@ -1,9 +1,16 @@
 // These tests break each of the store's rules on purpose, which the commands never do.
-import ./helpers { broken_rule, state_after }
+import ./helpers { at, broken_rule, state_after }
 
-// Returns the rule that this edit breaks, in a cell where run 1 is open and run 2 has closed.
+// Returns the rule that this edit breaks, in a cell where a nest is on a pallet, run 1 is open and
+// run 2 has closed.
 fn rule_broken_by(make_edit: fn(edit State)) -> Text? {
-  before = state_after(["OPEN weld", "OPEN glue", "CLOSE 2"])
+  before = state_after([
+    "DEFINE pallet base {at(500)}",
+    "DEFINE nest pallet {at(20)}",
+    "OPEN weld",
+    "OPEN glue",
+    "CLOSE 2",
+  ])
   var after = copy before
   make_edit(edit after)
   broken_rule(before, after)
@@ -13,4 +20,20 @@ test "a closed run can't come back" {
   rule = "a run's number is never used again"
   expect rule_broken_by(state => state.runs.put(RunId(2), Run { program: "glue" })) == rule
   expect rule_broken_by(state => { state.runs_opened = 1 }) == rule
+}
+
+test "a parent chain can't be made into a cycle, or cut off from the base" {
+  rule = "a frame stays on one parent, which was there before it"
+  expect rule_broken_by(state => _ = state.frames.update("pallet", f => { f.parent = "nest" }))
+    == rule
+  expect rule_broken_by(state => state.frames.put("loop", Frame { parent: "loop", depth: 1 }))
+    == rule
+  expect rule_broken_by(state => state.frames.put(base, Frame { parent: "nest", depth: 3 })) == rule
+  expect rule_broken_by(state => state.frames.remove("pallet")) == rule
+}
+
+test "a version's pose can't be changed or removed" {
+  rule = "a version always means the same pose"
+  expect rule_broken_by(state => state.calibrations.put(("nest", 1), Pose.identity())) == rule
+  expect rule_broken_by(state => state.calibrations.remove(("nest", 1))) == rule
 }
