@@ -48,6 +48,8 @@ test "a rejected request is told why" {
     ("DEFINE a base 1 2 3", "wrong_argument_count"),
     ("DEFINE a@1 base {at(1)}", "bad_name"),
     ("DEFINE a base 0 0 0 0 0 0 2", "bad_rotation"),
+    ("COMPOSE a", "no_such_frame"),
+    ("COMPOSE base a", "no_such_frame"),
     ("VERSIONS a", "no_such_frame"),
     ("VERSIONS base", "base_is_fixed"),
   ] {

@@ -1,5 +1,5 @@
 // Parses a line into a request. README.md lists the commands.
-import ./names { Name, RunId }
+import ./names { base, Name, RunId }
 import ./poses { Pose }
 import ./rejection { Rejection }
 
@@ -11,7 +11,11 @@ pub type Command =
   | close(run: RunId)
 
 // A listing starts after the item that `after` names, or else at the beginning.
-pub type Query = frames(after: Name?) | versions(frame: Name, after: Int?) | runs(after: RunId?)
+pub type Query =
+  | compose(frame: Name, reference: Name)
+  | frames(after: Name?)
+  | versions(frame: Name, after: Int?)
+  | runs(after: RunId?)
 
 pub fn parse(line: [u8]) -> Request {
   text = line.utf8_lossy()
@@ -21,6 +25,8 @@ pub fn parse(line: [u8]) -> Request {
       :command(:define(parse_name(frame), parse_name(parent), poses.parse(words[3..])))
     ["OPEN", program] => :command(:open(parse_name(program)))
     ["CLOSE", run] => :command(:close(parse_run(run)))
+    ["COMPOSE", frame] => :query(:compose(parse_name(frame), base))
+    ["COMPOSE", frame, reference] => :query(:compose(parse_name(frame), parse_name(reference)))
     ["FRAMES"] => :query(:frames(none))
     ["FRAMES", after] => :query(:frames(parse_name(after)))
     ["VERSIONS", frame] => :query(:versions(parse_name(frame), none))
@@ -33,7 +39,7 @@ pub fn parse(line: [u8]) -> Request {
 }
 
 fn is_command(word: Str) -> Bool {
-  word is "DEFINE" | "OPEN" | "CLOSE" | "FRAMES" | "VERSIONS" | "RUNS"
+  word is "DEFINE" | "OPEN" | "CLOSE" | "COMPOSE" | "FRAMES" | "VERSIONS" | "RUNS"
 }
 
 fn parse_name(word: Str) -> Name { Name.of(word) else fail Rejection.bad_name }

@@ -3,6 +3,7 @@ import ./names { Name, RunId }
 import ./poses
 import ./protocol { Query }
 import ./state { State }
+import ./transforms
 
 const page_size = 100
 
@@ -12,6 +13,8 @@ const lines_to_read = page_size + 1
 // Returns the reply.
 pub fn answer(state: State, query: Query) -> Text {
   match query {
+    :compose(frame, reference) =>
+      "OK {transforms.format(transforms.between(state, frame, reference))}"
     :frames(after) => listing(frames(state, after))
     :versions(frame, after) => listing(versions(state, frame, after))
     :runs(after) => listing(runs(state, after))

@@ -14,6 +14,9 @@ type Depth = Int where 0 <= it <= max_depth
 
 pub data Frame { parent: Name, depth: Depth, current: Version = 1 }
 
+// One version of one frame.
+pub data Stamp { frame: Name, version: Version }
+
 pub data Run { program: Name }
 
 pub type State {
@@ -76,6 +79,25 @@ pub fn State.define_frame(edit self, name: Name, parent: Name, pose: Pose) {
   depth = Depth.of(parent_depth + 1) else fail Rejection.too_deep
   @frames.insert(name, Frame { parent, depth })
   @calibrations.insert((name, 1), pose)
+}
+
+// Returns the current versions of a frame, its parent, and so on up to the base, which is left out.
+pub fn State.chain(self, name: Name) -> List<Stamp> {
+  if @depth_of(name) is none { fail Rejection.no_such_frame }
+
+  var chain = List<Stamp>(), next = name
+  while next != base {
+    frame = @frames.get(next) else panic("a frame's parent is never removed")
+    chain.push(Stamp { frame: next, version: frame.current })
+    next = frame.parent
+  }
+
+  chain
+}
+
+// Returns the pose of that version, relative to the frame's parent.
+pub fn State.pose(self, stamp: Stamp) -> Pose {
+  @calibrations.get((stamp.frame, stamp.version)) else panic("every version is kept")
 }
 
 // ## Runs

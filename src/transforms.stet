@@ -1,0 +1,37 @@
+// Composes chains of frames into one transform.
+import ./names { Name }
+import ./poses { Pose }
+import ./state { Stamp, State }
+
+// A pose, and the versions of all the frames that went into it.
+pub data Transform { pose: Pose, stamps: List<Stamp> }
+
+// Each frame in `chain` is followed by its parent. Returns the pose of the first frame, relative to
+// the parent of the last.
+pub fn along(state: State, chain: [Stamp]) -> Transform {
+  var pose = Pose.identity()
+  for stamp in chain { pose = state.pose(stamp).times(pose) }
+
+  Transform { pose, stamps: chain }
+}
+
+// Returns the current pose of `frame`, relative to `reference`.
+pub fn between(state: State, frame: Name, reference: Name) -> Transform {
+  var frame_chain = state.chain(frame), reference_chain = state.chain(reference)
+
+  // The ancestors that they share would cancel out, so the answer doesn't depend on them.
+  while not frame_chain.is_empty() and frame_chain.last() == reference_chain.last() {
+    _ = frame_chain.pop()
+    _ = reference_chain.pop()
+  }
+
+  up = along(state, frame_chain)
+  down = along(state, reference_chain)
+  Transform { pose: down.pose.inverse().times(up.pose), stamps: up.stamps + down.stamps }
+}
+
+pub fn format(transform: Transform) -> Text {
+  var text = poses.format(transform.pose)
+  for stamp in transform.stamps { text.add(" {stamp.frame}@{stamp.version}") }
+  text
+}
