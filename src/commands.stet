@@ -1,6 +1,7 @@
 // The requests that change the state.
 import ./protocol { Command }
 import ./state { State }
+import ./transforms
 
 // Returns the reply.
 pub fn apply(edit state: State, command: Command) -> Text {
@@ -10,6 +11,10 @@ pub fn apply(edit state: State, command: Command) -> Text {
       "OK {state.frame(frame).current}"
     }
     :open(program) => "OK {state.open_run(program)}"
+    :get(run, frame) => {
+      chain = state.use_frame(run, frame)
+      "OK {transforms.format(transforms.along(state, chain))}"
+    }
     :close(run) => {
       state.close_run(run)
       "OK"

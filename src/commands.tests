@@ -3,7 +3,7 @@ import ./helpers { at, send, state_after }
 test "a new frame is at version 1" {
   var state = state_after(["DEFINE pallet base {at(500)}"])
   expect send(edit state, "DEFINE nest pallet 1 2 3 1 0 0 0") == "OK 1"
-  expect send(edit state, "FRAMES") == "OK 2\nnest pallet 1\npallet base 1"
+  expect send(edit state, "FRAMES") == "OK 2\nnest pallet 1 0\npallet base 1 0"
   expect send(edit state, "VERSIONS nest") == "OK 1\n1 current 1 2 3 1 0 0 0"
 }
 
@@ -25,11 +25,34 @@ test "a chain has 64 frames at most" {
 
 test "a run is listed until it's closed, and its number isn't used again" {
   var state = state_after(["OPEN weld", "OPEN weld"])
-  expect send(edit state, "RUNS") == "OK 2\n1 weld\n2 weld"
+  expect send(edit state, "RUNS") == "OK 2\n1 weld 0\n2 weld 0"
   expect send(edit state, "CLOSE 2") == "OK"
   expect send(edit state, "CLOSE 2") == "ERR no_such_run"
   expect send(edit state, "OPEN glue") == "OK 3"
-  expect send(edit state, "RUNS") == "OK 2\n1 weld\n3 glue"
+  expect send(edit state, "RUNS") == "OK 2\n1 weld 0\n3 glue 0"
+}
+
+test "a run uses the frame that it asks for and all that it's mounted on, until it closes" {
+  var state = state_after([
+    "DEFINE pallet base {at(500)}",
+    "DEFINE nest pallet {at(20)}",
+    "OPEN weld",
+    "OPEN glue",
+  ])
+  for _ in 0..2 {
+    expect send(edit state, "GET 1 nest") == "OK {at(520)} nest@1 pallet@1"
+  }
+
+  expect send(edit state, "GET 2 pallet") == "OK {at(500)} pallet@1"
+  expect send(edit state, "GET 2 base") == "OK {at(0)}"
+  expect send(edit state, "USES 1") == "OK 2\nnest 1\npallet 1"
+  expect send(edit state, "USES 1 nest") == "OK 1\npallet 1"
+  expect send(edit state, "RUNS") == "OK 2\n1 weld 2\n2 glue 1"
+  expect send(edit state, "FRAMES") == "OK 2\nnest pallet 1 1\npallet base 1 2"
+
+  expect send(edit state, "CLOSE 1") == "OK"
+  expect send(edit state, "GET 1 nest") == "ERR no_such_run"
+  expect send(edit state, "FRAMES") == "OK 2\nnest pallet 1 0\npallet base 1 1"
 }
 
 test "a rejected request is told why" {
@@ -48,6 +71,8 @@ test "a rejected request is told why" {
     ("DEFINE a base 1 2 3", "wrong_argument_count"),
     ("DEFINE a@1 base {at(1)}", "bad_name"),
     ("DEFINE a base 0 0 0 0 0 0 2", "bad_rotation"),
+    ("GET 1 a", "no_such_frame"),
+    ("USES 2", "no_such_run"),
     ("COMPOSE a", "no_such_frame"),
     ("COMPOSE base a", "no_such_frame"),
     ("VERSIONS a", "no_such_frame"),

@@ -8,6 +8,7 @@ pub type Request = command(Command) | query(Query)
 pub type Command =
   | define(frame: Name, parent: Name, pose: Pose)
   | open(program: Name)
+  | get(run: RunId, frame: Name)
   | close(run: RunId)
 
 // A listing starts after the item that `after` names, or else at the beginning.
@@ -16,6 +17,7 @@ pub type Query =
   | frames(after: Name?)
   | versions(frame: Name, after: Int?)
   | runs(after: RunId?)
+  | uses(run: RunId, after: Name?)
 
 pub fn parse(line: [u8]) -> Request {
   text = line.utf8_lossy()
@@ -24,6 +26,7 @@ pub fn parse(line: [u8]) -> Request {
     ["DEFINE", frame, parent, ..] =>
       :command(:define(parse_name(frame), parse_name(parent), poses.parse(words[3..])))
     ["OPEN", program] => :command(:open(parse_name(program)))
+    ["GET", run, frame] => :command(:get(parse_run(run), parse_name(frame)))
     ["CLOSE", run] => :command(:close(parse_run(run)))
     ["COMPOSE", frame] => :query(:compose(parse_name(frame), base))
     ["COMPOSE", frame, reference] => :query(:compose(parse_name(frame), parse_name(reference)))
@@ -33,13 +36,15 @@ pub fn parse(line: [u8]) -> Request {
     ["VERSIONS", frame, after] => :query(:versions(parse_name(frame), parse_number(after)))
     ["RUNS"] => :query(:runs(none))
     ["RUNS", after] => :query(:runs(parse_run(after)))
+    ["USES", run] => :query(:uses(parse_run(run), none))
+    ["USES", run, after] => :query(:uses(parse_run(run), parse_name(after)))
     [word, ..] if is_command(word) => fail Rejection.wrong_argument_count
     else => fail Rejection.unknown_command
   }
 }
 
 fn is_command(word: Str) -> Bool {
-  word is "DEFINE" | "OPEN" | "CLOSE" | "COMPOSE" | "FRAMES" | "VERSIONS" | "RUNS"
+  word is "DEFINE" | "OPEN" | "GET" | "CLOSE" | "COMPOSE" | "FRAMES" | "VERSIONS" | "RUNS" | "USES"
 }
 
 fn parse_name(word: Str) -> Name { Name.of(word) else fail Rejection.bad_name }

@@ -18,6 +18,7 @@ pub fn answer(state: State, query: Query) -> Text {
     :frames(after) => listing(frames(state, after))
     :versions(frame, after) => listing(versions(state, frame, after))
     :runs(after) => listing(runs(state, after))
+    :uses(run, after) => listing(frames_used(state, run, after))
   }
 }
 
@@ -32,7 +33,7 @@ fn listing(lines: [Text]) -> Text {
 fn frames(state: State, after: Name?) -> List<Text> {
   state.frames.all().after(after).limit(lines_to_read).map(row => {
     frame = row.value()
-    "{row.key()} {frame.parent} {frame.current}"
+    "{row.key()} {frame.parent} {frame.current} {state.count_runs_holding(row.key())}"
   })
 }
 
@@ -45,5 +46,12 @@ fn versions(state: State, name: Name, after: Int?) -> List<Text> {
 }
 
 fn runs(state: State, after: RunId?) -> List<Text> {
-  state.runs.all().after(after).limit(lines_to_read).map(row => "{row.key()} {row.value().program}")
+  state.runs.all().after(after).limit(lines_to_read).map(row => {
+    "{row.key()} {row.value().program} {state.count_frames_held_by(row.key())}"
+  })
+}
+
+fn frames_used(state: State, run: RunId, after: Name?) -> List<Text> {
+  state.check_open(run)
+  state.frames_held_by(run, after, lines_to_read).map(name => "{name} {state.frame(name).current}")
 }

@@ -5,15 +5,15 @@ test "a listing has 100 lines at most, and says if there are more" {
   for _ in 0..101 { _ = send(edit state, "OPEN weld") }
 
   first_page = send(edit state, "RUNS")
-  expect first_page.starts_with("OK 100 more\n1 weld\n") and first_page.ends_with("\n100 weld")
-  expect send(edit state, "RUNS 1").starts_with("OK 100\n2 weld\n")
-  expect send(edit state, "RUNS 100") == "OK 1\n101 weld"
+  expect first_page.starts_with("OK 100 more\n1 weld 0\n") and first_page.ends_with("\n100 weld 0")
+  expect send(edit state, "RUNS 1").starts_with("OK 100\n2 weld 0\n")
+  expect send(edit state, "RUNS 100") == "OK 1\n101 weld 0"
   expect send(edit state, "RUNS 101") == "OK 0"
 }
 
 test "frames are listed in order of name, and a frame's versions don't include another's" {
   var state = state_after(["DEFINE b base {at(1)}", "DEFINE a base {at(2)}", "DEFINE ab a {at(3)}"])
-  expect send(edit state, "FRAMES a") == "OK 2\nab a 1\nb base 1"
+  expect send(edit state, "FRAMES a") == "OK 2\nab a 1 0\nb base 1 0"
   expect send(edit state, "VERSIONS a") == "OK 1\n1 current {at(2)}"
   expect send(edit state, "VERSIONS a 1") == "OK 0"
 }

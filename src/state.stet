@@ -7,6 +7,7 @@ import ./rejection { Rejection }
 
 const max_frames = 10_000
 const max_open_runs = 1_000
+const max_holds = 250_000
 const max_depth = 64
 
 // How many steps a frame is from the base.
@@ -19,6 +20,15 @@ pub data Stamp { frame: Name, version: Version }
 
 pub data Run { program: Name }
 
+// A hold says that a run uses a frame's current version. All that it says is in its key.
+data Hold {}
+type HoldKey = (Name, RunId)
+data HoldIndexes { run: store.Index<RunId> }
+
+HoldIndexes is store.Indexes<HoldKey, Hold> {
+  fn add_keys(edit self, key: HoldKey, _hold: Hold) { @run.add(key.1) }
+}
+
 pub type State {
   pub readonly frames: store.Table<Name, Frame> = store.Table(max_rows: max_frames),
 
@@ -27,6 +37,7 @@ pub type State {
 
   pub readonly runs: store.Table<RunId, Run> = store.Table(max_rows: max_open_runs),  // open ones
   runs_opened: Int = 0,
+  holds: store.Table<HoldKey, Hold, store.InMemory, HoldIndexes> = store.Table(max_rows: max_holds),
 }
 
 pub State is store.Tables
@@ -58,6 +69,18 @@ pub State is saved_state.Stored {
       })
 
     tx.guard_rule("a run's number is never used again", runs_are_new)
+
+    holds_follow_runs = after.holds.all_changes(before.holds, (key, _, now) => {
+      (now is not none) == after.runs.has(key.1)
+    })
+
+    tx.guard_rule("a run holds a frame until the run is closed", holds_follow_runs)
+
+    nothing_is_left = after.runs.all_changes(before.runs, (run, _, now) => {
+      now is not none or after.holds.count_by(it => it.run, run) == 0
+    })
+
+    tx.guard_rule("a closed run holds nothing", nothing_is_left)
   }
 }
 
@@ -113,7 +136,32 @@ pub fn State.check_open(self, run: RunId) {
   if not @runs.has(run) { fail Rejection.no_such_run }
 }
 
+// Returns the frame's chain, and has the run hold all of it, since a frame moves when its parent
+// does.
+pub fn State.use_frame(edit self, run: RunId, name: Name) -> List<Stamp> {
+  @check_open(run)
+  chain = @chain(name)
+  for stamp in chain {
+    if not @holds.has((stamp.frame, run)) { @holds.insert((stamp.frame, run), Hold {}) }
+  }
+
+  chain
+}
+
 pub fn State.close_run(edit self, run: RunId) {
   @check_open(run)
   @runs.remove(run)
+  for key in @holds.all_with_key(it => it.run, run).keys() { @holds.remove(key) }
 }
+
+// ## Holds
+
+// Returns the frames that a run holds, in order of name.
+pub fn State.frames_held_by(self, run: RunId, after: Name?, limit: Int) -> List<Name> {
+  start = after.map(name => (name, run))
+  @holds.all_with_key(it => it.run, run).after(start).limit(limit).keys().map(key => key.0)
+}
+
+pub fn State.count_frames_held_by(self, run: RunId) -> Int { @holds.count_by(it => it.run, run) }
+
+pub fn State.count_runs_holding(self, frame: Name) -> Int { @holds.count_under(frame) }

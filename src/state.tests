@@ -1,13 +1,14 @@
 // These tests break each of the store's rules on purpose, which the commands never do.
 import ./helpers { at, broken_rule, state_after }
 
-// Returns the rule that this edit breaks, in a cell where a nest is on a pallet, run 1 is open and
-// run 2 has closed.
+// Returns the rule that this edit breaks, in a cell where a nest is on a pallet, run 1 uses both
+// and run 2 has closed.
 fn rule_broken_by(make_edit: fn(edit State)) -> Text? {
   before = state_after([
     "DEFINE pallet base {at(500)}",
     "DEFINE nest pallet {at(20)}",
     "OPEN weld",
+    "GET 1 nest",
     "OPEN glue",
     "CLOSE 2",
   ])
@@ -36,4 +37,11 @@ test "a version's pose can't be changed or removed" {
   rule = "a version always means the same pose"
   expect rule_broken_by(state => state.calibrations.put(("nest", 1), Pose.identity())) == rule
   expect rule_broken_by(state => state.calibrations.remove(("nest", 1))) == rule
+}
+
+test "a hold lasts exactly as long as its run" {
+  rule = "a run holds a frame until the run is closed"
+  expect rule_broken_by(state => state.holds.remove(("nest", RunId(1)))) == rule
+  expect rule_broken_by(state => state.holds.put(("nest", RunId(2)), Hold {})) == rule
+  expect rule_broken_by(state => state.runs.remove(RunId(1))) == "a closed run holds nothing"
 }
