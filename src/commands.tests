@@ -3,7 +3,7 @@ import ./helpers { at, send, state_after }
 test "a new frame is at version 1" {
   var state = state_after(["DEFINE pallet base {at(500)}"])
   expect send(edit state, "DEFINE nest pallet 1 2 3 1 0 0 0") == "OK 1"
-  expect send(edit state, "FRAMES") == "OK 2\nnest pallet 1 0\npallet base 1 0"
+  expect send(edit state, "FRAMES") == "OK 2\nnest pallet 1 1 0\npallet base 1 1 0"
   expect send(edit state, "VERSIONS nest") == "OK 1\n1 current 1 2 3 1 0 0 0"
 }
 
@@ -32,13 +32,18 @@ test "a run is listed until it's closed, and its number isn't used again" {
   expect send(edit state, "RUNS") == "OK 2\n1 weld 0\n3 glue 0"
 }
 
-test "a run uses the frame that it asks for and all that it's mounted on, until it closes" {
-  var state = state_after([
+// A nest is on a pallet, and runs 1 and 2 are open, but haven't asked for anything.
+fn cell_with_two_runs() -> State {
+  state_after([
     "DEFINE pallet base {at(500)}",
     "DEFINE nest pallet {at(20)}",
     "OPEN weld",
     "OPEN glue",
   ])
+}
+
+test "a run uses the frame that it asks for and all that it's mounted on, until it closes" {
+  var state = cell_with_two_runs()
   for _ in 0..2 {
     expect send(edit state, "GET 1 nest") == "OK {at(520)} nest@1 pallet@1"
   }
@@ -48,11 +53,59 @@ test "a run uses the frame that it asks for and all that it's mounted on, until 
   expect send(edit state, "USES 1") == "OK 2\nnest 1\npallet 1"
   expect send(edit state, "USES 1 nest") == "OK 1\npallet 1"
   expect send(edit state, "RUNS") == "OK 2\n1 weld 2\n2 glue 1"
-  expect send(edit state, "FRAMES") == "OK 2\nnest pallet 1 1\npallet base 1 2"
+  expect send(edit state, "FRAMES") == "OK 2\nnest pallet 1 1 1\npallet base 1 1 2"
 
   expect send(edit state, "CLOSE 1") == "OK"
   expect send(edit state, "GET 1 nest") == "ERR no_such_run"
-  expect send(edit state, "FRAMES") == "OK 2\nnest pallet 1 0\npallet base 1 1"
+  expect send(edit state, "FRAMES") == "OK 2\nnest pallet 1 1 0\npallet base 1 1 1"
+}
+
+test "a recalibration is current at once if no run uses the frame, even if one uses its parent" {
+  var state = cell_with_two_runs()
+  expect send(edit state, "GET 1 pallet") == "OK {at(500)} pallet@1"
+  expect send(edit state, "RECALIBRATE nest {at(21)}") == "OK 2 current"
+  expect send(edit state, "PENDING") == "OK 0"
+  expect send(edit state, "GET 1 nest") == "OK {at(521)} nest@2 pallet@1"
+}
+
+test "a recalibration waits for the last run, even one that asks after it was queued" {
+  var state = cell_with_two_runs()
+  expect send(edit state, "GET 1 pallet") == "OK {at(500)} pallet@1"
+  expect send(edit state, "RECALIBRATE pallet {at(501)}") == "OK 2 queued 1"
+  for run in [1, 2] {
+    expect send(edit state, "GET {run} pallet") == "OK {at(500)} pallet@1"
+  }
+
+  expect send(edit state, "PENDING") == "OK 1\npallet 1 2 1 2"
+
+  expect send(edit state, "CLOSE 1") == "OK"
+  expect send(edit state, "PENDING") == "OK 1\npallet 1 2 2"
+  expect send(edit state, "COMPOSE pallet") == "OK {at(500)} pallet@1"
+
+  expect send(edit state, "CLOSE 2") == "OK"
+  expect send(edit state, "PENDING") == "OK 0"
+  expect send(edit state, "COMPOSE pallet") == "OK {at(501)} pallet@2"
+}
+
+test "a parent's recalibration waits for a run that asked only for its child" {
+  var state = cell_with_two_runs()
+  expect send(edit state, "GET 2 nest") == "OK {at(520)} nest@1 pallet@1"
+  expect send(edit state, "RECALIBRATE pallet {at(501)}") == "OK 2 queued 2"
+  expect send(edit state, "GET 2 nest") == "OK {at(520)} nest@1 pallet@1"
+  expect send(edit state, "CLOSE 2") == "OK"
+  expect send(edit state, "GET 1 nest") == "OK {at(521)} nest@1 pallet@2"
+}
+
+test "queued recalibrations each get a version, and take effect in order" {
+  var state = cell_with_two_runs()
+  expect send(edit state, "GET 1 nest").starts_with("OK")
+  expect send(edit state, "RECALIBRATE nest {at(21)}") == "OK 2 queued 1"
+  expect send(edit state, "RECALIBRATE nest {at(22)}") == "OK 3 queued 1"
+  expect send(edit state, "VERSIONS nest")
+    == "OK 3\n1 current {at(20)}\n2 queued {at(21)}\n3 queued {at(22)}"
+
+  expect send(edit state, "CLOSE 1") == "OK"
+  expect send(edit state, "VERSIONS nest 1") == "OK 2\n2 past {at(21)}\n3 current {at(22)}"
 }
 
 test "a rejected request is told why" {
@@ -71,6 +124,8 @@ test "a rejected request is told why" {
     ("DEFINE a base 1 2 3", "wrong_argument_count"),
     ("DEFINE a@1 base {at(1)}", "bad_name"),
     ("DEFINE a base 0 0 0 0 0 0 2", "bad_rotation"),
+    ("RECALIBRATE a {at(1)}", "no_such_frame"),
+    ("RECALIBRATE base {at(1)}", "base_is_fixed"),
     ("GET 1 a", "no_such_frame"),
     ("USES 2", "no_such_run"),
     ("COMPOSE a", "no_such_frame"),

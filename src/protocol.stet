@@ -7,6 +7,7 @@ pub type Request = command(Command) | query(Query)
 
 pub type Command =
   | define(frame: Name, parent: Name, pose: Pose)
+  | recalibrate(frame: Name, pose: Pose)
   | open(program: Name)
   | get(run: RunId, frame: Name)
   | close(run: RunId)
@@ -16,6 +17,7 @@ pub type Query =
   | compose(frame: Name, reference: Name)
   | frames(after: Name?)
   | versions(frame: Name, after: Int?)
+  | pending(after: Name?)
   | runs(after: RunId?)
   | uses(run: RunId, after: Name?)
 
@@ -25,6 +27,7 @@ pub fn parse(line: [u8]) -> Request {
   match words[..] {
     ["DEFINE", frame, parent, ..] =>
       :command(:define(parse_name(frame), parse_name(parent), poses.parse(words[3..])))
+    ["RECALIBRATE", frame, ..] => :command(:recalibrate(parse_name(frame), poses.parse(words[2..])))
     ["OPEN", program] => :command(:open(parse_name(program)))
     ["GET", run, frame] => :command(:get(parse_run(run), parse_name(frame)))
     ["CLOSE", run] => :command(:close(parse_run(run)))
@@ -34,6 +37,8 @@ pub fn parse(line: [u8]) -> Request {
     ["FRAMES", after] => :query(:frames(parse_name(after)))
     ["VERSIONS", frame] => :query(:versions(parse_name(frame), none))
     ["VERSIONS", frame, after] => :query(:versions(parse_name(frame), parse_number(after)))
+    ["PENDING"] => :query(:pending(none))
+    ["PENDING", after] => :query(:pending(parse_name(after)))
     ["RUNS"] => :query(:runs(none))
     ["RUNS", after] => :query(:runs(parse_run(after)))
     ["USES", run] => :query(:uses(parse_run(run), none))
@@ -44,7 +49,8 @@ pub fn parse(line: [u8]) -> Request {
 }
 
 fn is_command(word: Str) -> Bool {
-  word is "DEFINE" | "OPEN" | "GET" | "CLOSE" | "COMPOSE" | "FRAMES" | "VERSIONS" | "RUNS" | "USES"
+  word is "DEFINE" | "RECALIBRATE" | "OPEN" | "GET" | "CLOSE" | "COMPOSE" | "FRAMES" | "VERSIONS"
+    | "PENDING" | "RUNS" | "USES"
 }
 
 fn parse_name(word: Str) -> Name { Name.of(word) else fail Rejection.bad_name }

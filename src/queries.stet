@@ -17,6 +17,7 @@ pub fn answer(state: State, query: Query) -> Text {
       "OK {transforms.format(transforms.between(state, frame, reference))}"
     :frames(after) => listing(frames(state, after))
     :versions(frame, after) => listing(versions(state, frame, after))
+    :pending(after) => listing(pending(state, after))
     :runs(after) => listing(runs(state, after))
     :uses(run, after) => listing(frames_used(state, run, after))
   }
@@ -33,16 +34,41 @@ fn listing(lines: [Text]) -> Text {
 fn frames(state: State, after: Name?) -> List<Text> {
   state.frames.all().after(after).limit(lines_to_read).map(row => {
     frame = row.value()
-    "{row.key()} {frame.parent} {frame.current} {state.count_runs_holding(row.key())}"
+    "{row.key()} {frame.parent} {frame.current} {frame.latest} {state.count_runs_holding(row.key())}"
   })
 }
 
 fn versions(state: State, name: Name, after: Int?) -> List<Text> {
-  _ = state.frame(name)
+  current = state.frame(name).current
   state.calibrations.all().under(name).after((name, after else 0)).limit(lines_to_read).map(row => {
     (_, version) = row.key()
-    "{version} current {poses.format(row.value())}"
+    status = if version < current {
+      "past"
+    } else if version == current {
+      "current"
+    } else {
+      "queued"
+    }
+
+    "{version} {status} {poses.format(row.value())}"
   })
+}
+
+fn pending(state: State, after: Name?) -> List<Text> {
+  var lines = List<Text>()
+  for row in state.frames.all().after(after) {
+    (name, frame) = (row.key(), row.value())
+    if frame.current == frame.latest { continue }
+    lines.push("{name} {frame.current} {frame.latest} {awaited_runs(state, name)}")
+    if lines.size == lines_to_read { break }
+  }
+
+  lines
+}
+
+// Lists the runs that a recalibration of this frame has to wait for.
+pub fn awaited_runs(state: State, frame: Name) -> Text {
+  state.runs_holding(frame).map(run => "{run}").join(" ")
 }
 
 fn runs(state: State, after: RunId?) -> List<Text> {

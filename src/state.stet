@@ -13,7 +13,9 @@ const max_depth = 64
 // How many steps a frame is from the base.
 type Depth = Int where 0 <= it <= max_depth
 
-pub data Frame { parent: Name, depth: Depth, current: Version = 1 }
+// The versions after `current`, up to and including `latest`, are the queued recalibrations.
+pub data Frame { parent: Name, depth: Depth, current: Version = 1, latest: Version = 1 }
+  where current <= latest
 
 // One version of one frame.
 pub data Stamp { frame: Name, version: Version }
@@ -60,6 +62,28 @@ pub State is saved_state.Stored {
 
     tx.guard_rule("a frame stays on one parent, which was there before it", parents_come_first)
 
+    only_unused_frames_move = after.frames.all_changes(before.frames, (name, was, now) => {
+      was?.current == now?.current or after.holds.count_under(name) == 0
+    })
+
+    tx.guard_rule("a frame doesn't move while a run uses it", only_unused_frames_move)
+
+    nothing_is_stalled = after.frames.all_changes(
+      before.frames,
+      (name, _, _) => not after.is_stalled(name),
+    ) and after.holds.all_changes(before.holds, (key, _, _) => not after.is_stalled(key.0))
+    tx.guard_rule("a recalibration waits only while a run uses the frame", nothing_is_stalled)
+
+    versions_count_up = after.frames.all_changes(before.frames, (name, was, now) => {
+      frame = now else return false
+      latest_before = was?.latest else 0
+      frame.current >= (was?.current else 1)
+        and 0 <= frame.latest - latest_before <= 1
+        and (frame.latest == latest_before or after.calibrations.has((name, frame.latest)))
+    })
+
+    tx.guard_rule("each calibration gets the next version, and none goes back", versions_count_up)
+
     versions_are_fixed = after.calibrations.all_old_rows(before.calibrations, _ => false)
     tx.guard_rule("a version always means the same pose", versions_are_fixed)
 
@@ -82,6 +106,13 @@ pub State is saved_state.Stored {
 
     tx.guard_rule("a closed run holds nothing", nothing_is_left)
   }
+}
+
+// Returns whether the frame has a recalibration queued, with no run to wait for.
+fn State.is_stalled(self, name: Name) -> Bool {
+  @frames.get(name) is some(frame)
+    and frame.current < frame.latest
+    and @holds.count_under(name) == 0
 }
 
 // ## Frames
@@ -123,6 +154,27 @@ pub fn State.pose(self, stamp: Stamp) -> Pose {
   @calibrations.get((stamp.frame, stamp.version)) else panic("every version is kept")
 }
 
+// ## Recalibrations
+
+// Queues a new pose for a frame, and returns its version. If no run uses the frame, that version is
+// current at once.
+pub fn State.recalibrate(edit self, name: Name, pose: Pose) -> Version {
+  frame = @frame(name)
+  version = frame.latest + 1
+  @calibrations.insert((name, version), pose)
+  @frames.put(name, Frame { ..frame, latest: version })
+  @apply_queue_if_unused(name)
+  version
+}
+
+// All the queued versions take effect together, since no run can start to use one in between.
+fn State.apply_queue_if_unused(edit self, name: Name) {
+  frame = @frames.get(name) else panic("a frame is never removed")
+  if frame.current < frame.latest and @holds.count_under(name) == 0 {
+    @frames.put(name, Frame { ..frame, current: frame.latest })
+  }
+}
+
 // ## Runs
 
 pub fn State.open_run(edit self, program: Name) -> RunId {
@@ -151,7 +203,10 @@ pub fn State.use_frame(edit self, run: RunId, name: Name) -> List<Stamp> {
 pub fn State.close_run(edit self, run: RunId) {
   @check_open(run)
   @runs.remove(run)
-  for key in @holds.all_with_key(it => it.run, run).keys() { @holds.remove(key) }
+  for key in @holds.all_with_key(it => it.run, run).keys() {
+    @holds.remove(key)
+    @apply_queue_if_unused(key.0)
+  }
 }
 
 // ## Holds
@@ -163,5 +218,10 @@ pub fn State.frames_held_by(self, run: RunId, after: Name?, limit: Int) -> List<
 }
 
 pub fn State.count_frames_held_by(self, run: RunId) -> Int { @holds.count_by(it => it.run, run) }
+
+// Returns the runs that hold a frame, oldest first.
+pub fn State.runs_holding(self, frame: Name) -> List<RunId> {
+  @holds.all().under(frame).keys().map(key => key.1)
+}
 
 pub fn State.count_runs_holding(self, frame: Name) -> Int { @holds.count_under(frame) }

@@ -1,14 +1,17 @@
 // These tests break each of the store's rules on purpose, which the commands never do.
 import ./helpers { at, broken_rule, state_after }
 
-// Returns the rule that this edit breaks, in a cell where a nest is on a pallet, run 1 uses both
-// and run 2 has closed.
+// Returns the rule that this edit breaks. It starts from a cell where run 1 uses a pallet and its
+// nest, the nest's version 2 is queued, the tool is at version 2, and run 2 has closed.
 fn rule_broken_by(make_edit: fn(edit State)) -> Text? {
   before = state_after([
     "DEFINE pallet base {at(500)}",
     "DEFINE nest pallet {at(20)}",
     "OPEN weld",
     "GET 1 nest",
+    "RECALIBRATE nest {at(21)}",
+    "DEFINE tool base {at(90)}",
+    "RECALIBRATE tool {at(91)}",
     "OPEN glue",
     "CLOSE 2",
   ])
@@ -41,7 +44,29 @@ test "a version's pose can't be changed or removed" {
 
 test "a hold lasts exactly as long as its run" {
   rule = "a run holds a frame until the run is closed"
-  expect rule_broken_by(state => state.holds.remove(("nest", RunId(1)))) == rule
+  expect rule_broken_by(state => state.holds.remove(("pallet", RunId(1)))) == rule
   expect rule_broken_by(state => state.holds.put(("nest", RunId(2)), Hold {})) == rule
   expect rule_broken_by(state => state.runs.remove(RunId(1))) == "a closed run holds nothing"
+}
+
+fn set_versions(edit state: State, name: Name, current: Version, latest: Version) {
+  frame = state.frames.get(name) else panic("no such frame")
+  state.frames.put(name, Frame { ..frame, current, latest })
+}
+
+test "a recalibration can't take effect early, or be left waiting" {
+  expect rule_broken_by(state => set_versions(edit state, "nest", 2, 2))
+    == "a frame doesn't move while a run uses it"
+
+  rule = "a recalibration waits only while a run uses the frame"
+  expect rule_broken_by(state => set_versions(edit state, "tool", 2, 3)) == rule
+  expect rule_broken_by(state => state.holds.remove(("nest", RunId(1)))) == rule
+}
+
+test "a version can't be skipped, undone, dropped from the queue or left without a pose" {
+  (name, current, latest) = each(("tool", 4, 4), ("tool", 1, 1), ("nest", 1, 1), ("tool", 3, 3))
+  expect rule_broken_by(state => {
+    state.calibrations.put(("tool", 4), Pose.identity())
+    set_versions(edit state, name, current, latest)
+  }) == "each calibration gets the next version, and none goes back"
 }
