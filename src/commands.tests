@@ -1,4 +1,5 @@
 import ./helpers { at, send, state_after }
+import ./model { Model, Part, Step }
 
 test "a new frame is at version 1" {
   var state = state_after(["DEFINE pallet base {at(500)}"])
@@ -134,5 +135,18 @@ test "a rejected request is told why" {
     ("VERSIONS base", "base_is_fixed"),
   ] {
     expect send(edit state, line) == "ERR {rejection}"
+  }
+}
+
+test "every reply agrees with a plain model" (steps: List<Step>) {
+  var state = state_after([]), plain = Model.new()
+  for line in model.setup_lines() { expect send(edit state, line) == "OK 1" }
+
+  // Start with open runs, or most steps would be rejected. End by closing them, and see what's
+  // left.
+  opening: List<Step> = [:open, :open, :open]
+  closing: List<Step> = [:pending, :close(1), :close(2), :close(3), :close(4), :pending]
+  for step in opening + steps + closing + Part.all.map(part => Step.versions(part)) {
+    expect send(edit state, step.line()) == plain.reply(step)
   }
 }
