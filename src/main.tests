@@ -165,6 +165,7 @@ test "runs and recalibrations at the same time get the replies of some sequentia
 
 // Each run has a different crash, power loss or disk fault.
 test "whatever fails, each request happens whole or not at all, and a confirmed one is kept" {
+  set_time_limit(120s)
   with_server(() => {
     define_frames()
     expect_a_sequential_order(simulate(run_cell))

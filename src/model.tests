@@ -85,7 +85,10 @@ fn lineage(part: Part) -> List<Part> {
   [part] + lineage(parent)
 }
 
-fn listing(lines: [Text]) -> Text { "OK {lines.size}" + lines.map(line => "\n{line}").join("") }
+fn listing(lines: [Text]) -> Text {
+  header: Text = if lines.size > 100 { "OK 100 more" } else { "OK {lines.size}" }
+  header + lines.first_items(100).map(line => "\n{line}").join("")
+}
 
 fn Model.is_open(self, run: Int) -> Bool { @runs.get(run - 1)?.is_open else false }
 

@@ -31,3 +31,11 @@ test "PENDING's pages pass over the frames that have nothing queued" {
   expect first_page.starts_with("OK 100 more\n100 1 2 1\n") and first_page.ends_with("\n298 1 2 1")
   expect send(edit state, "PENDING 298") == "OK 2\n300 1 2 1\n302 1 2 1"
 }
+
+test "a frame's versions go on to a second page" {
+  var state = state_after(["DEFINE nest base {at(0)}"])
+  for _ in 0..100 { _ = send(edit state, "RECALIBRATE nest {at(0)}") }
+
+  expect send(edit state, "VERSIONS nest").starts_with("OK 100 more\n1 past ")
+  expect send(edit state, "VERSIONS nest 100") == "OK 1\n101 current {at(0)}"
+}
