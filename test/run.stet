@@ -1,27 +1,121 @@
-// A check of the built server, for what a simulation can't show: real sockets, speed and memory.
+// Fills the built server to each of its limits, over real sockets, and then kills and restarts it.
 import exec
 import net
 import settings
+import tasks
 import unix
+import server/listener
 
-fn main() {
-  program = Env.get("PROGRAM") else panic("PROGRAM isn't set")
-  port = settings.port("PORT") else panic("PORT isn't set")
+const frame_count = 10_000
+const run_count = 1_000
+const hold_count = 250_000
+const depth = 64
+const client_count = 50
+
+const still = "0 0 0 0 0 0 1"
+const step = "1000000000 0 0 0 0 0 1"
+
+// Frames 0 to 63 are one chain, and so are the next 64, and so on. Names are as long as can be.
+fn frame(number: Int) -> Text { number.zero_pad(64) }
+
+fn parent(number: Int) -> Text {
+  if number % depth == 0 { "base" } else { frame(number - 1) }
+}
+
+// Sends the requests in turn on a new connection, and returns the replies' lines.
+fn send_each(port: net.Port, requests: [Text]) -> List<Text> {
+  socket = net.connect("127.0.0.1", port)
+  var connection = listener.wrap_outgoing(socket.id(), 60s), lines = List<Text>()
+  for request in requests {
+    connection.send("{request}\n")
+    reply = connection.read_line(1 << 20).utf8_lossy()
+    lines.push(reply)
+    for _ in 0..listed_count(request, reply) {
+      lines.push(connection.read_line(1 << 20).utf8_lossy())
+    }
+  }
+
+  lines
+}
+
+fn listed_count(request: Str, reply: Str) -> Int {
+  if request.cut(' ').0 is not "FRAMES" | "VERSIONS" | "PENDING" | "RUNS" | "USES" { return 0 }
+  reply.words().get(1)?.to_int() else panic("{request} got {reply}")
+}
+
+fn check(port: net.Port, request: Text, expected: Str) {
+  reply = send_each(port, [request])[0]
+  if reply != expected { panic("{request} got {reply}") }
+}
+
+// Sends requests 0 to `count` - 1 from many clients at once, and panics unless all succeed. Each
+// batch of `depth` requests goes in order, so that a parent is defined before its child.
+fn load(port: net.Port, count: Int, request: concurrent fn(Int) -> Text) {
+  _ = tasks.map_index(count.ceil_div(depth), max_tasks: client_count, batch => {
+    first = batch * depth
+    requests = List.filled_by(min(depth, count - first), i => request(first + i))
+    for reply in send_each(port, requests) {
+      if not reply.starts_with("OK") { panic("one of {requests[0]} and the next few got {reply}") }
+    }
+  })
+}
+
+fn fill(port: net.Port) {
+  load(port, frame_count, i => "DEFINE {frame(i)} {parent(i)} {step}")
+  check(port, "DEFINE extra base {still}", "ERR full")
+  load(port, run_count, _ => "OPEN {frame(0)}")
+  check(port, "OPEN extra", "ERR full")
+
+  // Run 1 holds every frame, and the others hold the first few, until there are no holds left.
+  load(port, frame_count, i => "GET 1 {frame(i)}")
+  holds_each = (hold_count - frame_count) / (run_count - 1)
+  for last in [63, 127, 191, holds_each - 1] {
+    load(port, run_count - 1, i => "GET {i + 2} {frame(last)}")
+  }
+
+  load(port, (hold_count - frame_count) % (run_count - 1), i => "GET {i + 2} {frame(holds_each)}")
+  check(port, "GET {run_count} {frame(holds_each)}", "ERR full")
+  load(port, frame_count, i => "RECALIBRATE {frame(i)} {still}")
+}
+
+fn check_full_cell(port: net.Port) {
+  stamps = List.filled_by(depth, i => "{frame(depth - 1 - i)}@1").join(" ")
+  check(port, "GET 1 {frame(depth - 1)}", "OK 64000000000 0 0 0 0 0 1 {stamps}")
+
+  other_stamps = List.filled_by(depth, i => "{frame(2 * depth - 1 - i)}@1").join(" ")
+  check(port, "COMPOSE {frame(63)} {frame(127)}", "OK {still} {stamps} {other_stamps}")
+
+  for request in ["FRAMES", "RUNS", "USES 1"] { check(port, request, "OK 100 more") }
+
+  pending = send_each(port, ["PENDING"])
+  every_run = List.filled_by(run_count, i => "{i + 1}").join(" ")
+  if pending.size != 101 or pending[100] != "{frame(99)} 1 2 {every_run}" {
+    panic("PENDING didn't list every run")
+  }
+}
+
+fn start_server(program: Str, port: net.Port) -> exec.Child {
   command = exec.any_program(program, ["--listen", "127.0.0.1:{port}"])
   :started(server) = exec.start(command, exec.Start { output: :pipe, error: :inherit })
     else panic("the server didn't start")
   if Exec.stream(server, :output)?.next() is none { panic("the server didn't start") }
+  server
+}
 
-  var clients = List<net.Conn>(), runs = List<Int>()
-  for _ in 0..100 { clients.push(net.connect("127.0.0.1", port)) }
-  for client in clients { client.add("OPEN weld\n".bytes) }
-  for client in clients {
-    runs.push(
-      (client.next() else []).utf8_lossy().trim().trim_prefix("OK ").to_int() else panic("no run")
-    )
-  }
+fn main() {
+  program = Env.get("PROGRAM") else panic("PROGRAM isn't set")
+  port = settings.port("PORT") else panic("PORT isn't set")
 
-  if runs.sorted() != List.filled_by(100, i => i + 1) { panic("wrong runs") }
+  first_server = start_server(program, port)
+  fill(port)
+  check_full_cell(port)
+  _ = exec.stop(first_server, :kill, 10s)
+
+  server = start_server(program, port)
+  check_full_cell(port)
+  load(port, run_count, i => "CLOSE {i + 1}")
+  check(port, "PENDING", "OK 0")
+  check(port, "COMPOSE {frame(0)}", "OK {still} {frame(0)}@2")
 
   // On Windows, :term is a kill.
   stopped = exec.stop(server, :term, 10s)
