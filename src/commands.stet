@@ -1,11 +1,29 @@
 // The requests that change the state.
+import ./names { Name }
 import ./protocol { Command }
 import ./queries
-import ./state { State }
+import ./state { frames_only_advance, poses_are_kept, runs_keep_their_frames, State }
 import ./transforms
 
 // Returns the reply.
 pub fn apply(edit state: State, command: Command) -> Text {
+  claim runs_keep_their_frames(old state, state)
+  claim frames_only_advance(old state, state)
+  claim poses_are_kept(old state, state)
+  claim if (old state).is_rooted() { state.is_rooted() }
+  claim if (old state).waits_only_for_runs() { state.waits_only_for_runs() }
+  claim if (old state).holders_are_open() { state.holders_are_open() }
+
+  // Only a recalibration of a frame adds a version to it, and it adds just one.
+  claim if succeeds {
+    every name: Name {
+      if old state.frames.row(name) is some(was) {
+        is_recalibrated = command is :recalibrate(frame, _) and frame == name
+        state.frames.row(name) is some(now) and now.latest == was.latest + Int(is_recalibrated)
+      }
+    }
+  }
+
   match command {
     :define(frame, parent, pose) => {
       state.define_frame(frame, parent, pose)

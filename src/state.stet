@@ -108,6 +108,79 @@ pub State is saved_state.Stored {
   }
 }
 
+// ## What every command is proved to keep
+
+// Each frame is one step further from the base than its parent, which exists.
+pub spec fn State.is_rooted(self) -> Bool {
+  @frames.row(base) is none and every name: Name {
+    if @frames.row(name) is some(frame) {
+      if frame.parent == base {
+        frame.depth == 1
+      } else {
+        @frames.row(frame.parent) is some(parent) and frame.depth == parent.depth + 1
+      }
+    }
+  }
+}
+
+// A recalibration is only ever queued behind a run.
+pub spec fn State.waits_only_for_runs(self) -> Bool {
+  every name: Name {
+    if @frames.row(name) is some(frame) and frame.current < frame.latest { @is_held(name) }
+  }
+}
+
+// Only open runs hold frames.
+pub spec fn State.holders_are_open(self) -> Bool {
+  every name: Name, run: RunId {
+    if @has_hold(run, name) { @runs.row(run) is not none }
+  }
+}
+
+pub proof fn new_state_is_sound() {
+  claim State {}.is_rooted() and State {}.waits_only_for_runs() and State {}.holders_are_open()
+}
+
+pub spec fn State.has_hold(self, run: RunId, name: Name) -> Bool {
+  @holds.row((name, run)) is not none
+}
+
+spec fn State.is_held(self, name: Name) -> Bool {
+  any run: RunId { @has_hold(run, name) }
+}
+
+// Each run that's still open still holds its frames, and they're at the same versions.
+pub spec fn runs_keep_their_frames(before: State, after: State) -> Bool {
+  every name: Name, run: RunId {
+    if before.has_hold(run, name)
+        and after.runs.row(run) is not none
+        and before.frames.row(name) is some(was) {
+      after.has_hold(run, name) and after.frames.row(name)?.current == was.current
+    }
+  }
+}
+
+// No frame is removed or given another parent, and no version is undone or dropped from the queue.
+pub spec fn frames_only_advance(before: State, after: State) -> Bool {
+  every name: Name {
+    if before.frames.row(name) is some(was) {
+      after.frames.row(name) is some(now)
+        and now.parent == was.parent
+        and now.depth == was.depth
+        and now.current >= was.current
+        and now.latest >= was.latest
+    }
+  }
+}
+
+pub spec fn poses_are_kept(before: State, after: State) -> Bool {
+  every key: (Name, Int) {
+    if before.calibrations.row(key) is some(pose) {
+      identical(after.calibrations.row(key), some(pose))
+    }
+  }
+}
+
 // Returns whether the frame has a recalibration queued, with no run to wait for.
 fn State.is_stalled(self, name: Name) -> Bool {
   @frames.get(name) is some(frame)
@@ -128,6 +201,13 @@ pub fn State.frame(self, name: Name) -> Frame {
 }
 
 pub fn State.define_frame(edit self, name: Name, parent: Name, pose: Pose) {
+  claim if succeeds {
+    @frames.row(name) is some(frame)
+      and frame.parent == parent
+      and frame.latest == 1
+      and identical(@calibrations.row((name, 1)), some(pose))
+  }
+
   if name == base or @frames.has(name) { fail Rejection.frame_exists }
   parent_depth = @depth_of(parent) else fail Rejection.no_such_frame
   depth = Depth.of(parent_depth + 1) else fail Rejection.too_deep
@@ -135,12 +215,27 @@ pub fn State.define_frame(edit self, name: Name, parent: Name, pose: Pose) {
   @calibrations.insert((name, 1), pose)
 }
 
+// Says that `chain` has the current versions of `first`, its parent and so on, up to just before
+// `end`.
+spec fn State.leads_to(self, first: Name, chain: [Stamp], end: Name) -> Bool {
+  first == (chain.first()?.frame else end) and every i in 0..chain.size {
+    @frames.row(chain[i].frame) is some(frame)
+      and chain[i].version == frame.current
+      and frame.parent == if i + 1 < chain.size { chain[i + 1].frame } else { end }
+  }
+}
+
 // Returns the current versions of a frame, its parent, and so on up to the base, which is left out.
 pub fn State.chain(self, name: Name) -> List<Stamp> {
+  claim succeeds == (name == base or @frames.row(name) is not none)
+  claim if succeeds { @leads_to(name, result, base) }
+
   if @depth_of(name) is none { fail Rejection.no_such_frame }
 
   var chain = List<Stamp>(), next = name
   while next != base {
+    invariant @leads_to(name, chain, next)
+
     frame = @frames.get(next) else panic("a frame's parent is never removed")
     chain.push(Stamp { frame: next, version: frame.current })
     next = frame.parent
@@ -159,6 +254,15 @@ pub fn State.pose(self, stamp: Stamp) -> Pose {
 // Queues a new pose for a frame, and returns its version. If no run uses the frame, that version is
 // current at once.
 pub fn State.recalibrate(edit self, name: Name, pose: Pose) -> Version {
+  claim succeeds == (name != base and old @frames.row(name) is not none)
+  claim if succeeds {
+    old @frames.row(name) is some(was)
+      and result == was.latest + 1
+      and @frames.row(name)?.latest == result
+      and @frames.row(name)?.current == if @is_held(name) { was.current } else { result }
+      and identical(@calibrations.row((name, result)), some(pose))
+  }
+
   frame = @frame(name)
   version = frame.latest + 1
   @calibrations.insert((name, version), pose)
@@ -170,7 +274,7 @@ pub fn State.recalibrate(edit self, name: Name, pose: Pose) -> Version {
 // All the queued versions take effect together, since no run can start to use one in between.
 fn State.apply_queue_if_unused(edit self, name: Name) {
   frame = @frames.get(name) else panic("a frame is never removed")
-  if frame.current < frame.latest and @holds.count_under(name) == 0 {
+  if frame.current < frame.latest and not @is_in_use(name) {
     @frames.put(name, Frame { ..frame, current: frame.latest })
   }
 }
@@ -191,6 +295,11 @@ pub fn State.check_open(self, run: RunId) {
 // Returns the frame's chain, and has the run hold all of it, since a frame moves when its parent
 // does.
 pub fn State.use_frame(edit self, run: RunId, name: Name) -> List<Stamp> {
+  claim succeeds == (@runs.row(run) is not none and (name == base or @frames.row(name) is not none))
+  claim if succeeds {
+    @leads_to(name, result, base) and every stamp in result { @has_hold(run, stamp.frame) }
+  }
+
   @check_open(run)
   chain = @chain(name)
   for stamp in chain {
@@ -201,15 +310,47 @@ pub fn State.use_frame(edit self, run: RunId, name: Name) -> List<Stamp> {
 }
 
 pub fn State.close_run(edit self, run: RunId) {
+  claim succeeds == (old @runs.row(run) is not none)
+  claim if succeeds { @runs.row(run) is none }
+  claim if succeeds {
+    every name: Name, other: RunId {
+      @has_hold(other, name) == (other != run and (old self).has_hold(other, name))
+    }
+  }
+
+  claim runs_keep_their_frames(old self, self)
+  claim if (old self).waits_only_for_runs() { @waits_only_for_runs() }
+
   @check_open(run)
   @runs.remove(run)
-  for key in @holds.all_with_key(it => it.run, run).keys() {
+  keys = @holds.all_with_key(it => it.run, run).keys()
+  prove every key in keys { key.1 == run }
+  prove every name: Name {
+    if @has_hold(run, name) { keys.has((name, run)) }
+  }
+
+  for done, key in keys {
+    invariant every i in 0..done { @holds.row(keys[i]) is none }
+    invariant every name: Name, other: RunId {
+      if other != run { @has_hold(other, name) == (old self).has_hold(other, name) }
+    }
+
+    invariant every name: Name {
+      if @has_hold(run, name) { (old self).has_hold(run, name) }
+    }
+
     @holds.remove(key)
     @apply_queue_if_unused(key.0)
   }
 }
 
 // ## Holds
+
+fn State.is_in_use(self, name: Name) -> Bool {
+  claim result == @is_held(name)
+
+  @holds.count_under(name) > 0
+}
 
 // Returns the frames that a run holds, in order of name.
 pub fn State.frames_held_by(self, run: RunId, after: Name?, limit: Int) -> List<Name> {
