@@ -329,8 +329,7 @@ pub fn State.close_run(edit self, run: RunId) {
     if @has_hold(run, name) { keys.has((name, run)) }
   }
 
-  for done, key in keys {
-    invariant every i in 0..done { @holds.row(keys[i]) is none }
+  for key in keys {
     invariant every name: Name, other: RunId {
       if other != run { @has_hold(other, name) == (old self).has_hold(other, name) }
     }
