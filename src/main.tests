@@ -86,6 +86,17 @@ test "a run keeps its frames through silence, a dropped connection and a power f
   })
 }
 
+// It could be the start of "CLOSE 12".
+test "a line that's cut off by a dropped connection isn't run" {
+  with_server(() => {
+    queue_a_recalibration()
+    _ = write_bytes("other-robot", "CLOSE 1", 1s)
+    close("other-robot")
+    wait(1s)
+    expect send("operator", "RUNS") == "OK 1\n1 weld 1"
+  })
+}
+
 test "with a full disk, a run gets the frames that it holds, and none that it can't hold" {
   with_server(() => {
     queue_a_recalibration()
