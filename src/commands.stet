@@ -1,5 +1,5 @@
 // The requests that change the state.
-import ./names { Name }
+import ./names { Name, RunId }
 import ./protocol { Command }
 import ./queries
 import ./state { frames_only_advance, poses_are_kept, runs_keep_their_frames, State }
@@ -13,6 +13,13 @@ pub fn apply(edit state: State, command: Command) -> Text {
   claim if (old state).is_rooted() { state.is_rooted() }
   claim if (old state).waits_only_for_runs() { state.waits_only_for_runs() }
   claim if (old state).holders_are_open() { state.holders_are_open() }
+
+  // Nothing but its own CLOSE ends a run.
+  claim every id: RunId {
+    if old state.runs.row(id) is not none and state.runs.row(id) is none {
+      command is :close(closed) and closed == id
+    }
+  }
 
   // Only a recalibration of a frame adds a version to it, and it adds just one.
   claim if succeeds {
