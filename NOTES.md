@@ -23,3 +23,22 @@
    always means the same rotation and offset.
 5. A frame's parent chain never forms a cycle, and always ends at the robot base.
 6. What the server has confirmed is still true after a crash or a power failure.
+
+## Other rules
+- A run uses a frame from the first time that it asks for it or for a frame mounted on it, and not
+  from when it opens. So it may get a version that became current after it opened.
+- Several recalibrations may be queued for a frame. They take effect together, in order, so the
+  version rises by their number and runs only ever get the last. There's no way to withdraw one, but
+  a correction that's submitted while it's still queued keeps it from being served.
+- A recalibration gets a new version even if its pose is the same as before.
+- Recalibrating a parent moves its children relative to the base, but leaves their versions alone.
+  The parent's stamp shows the change.
+- Each frame's queue waits by itself, so two frames that are recalibrated together may become current
+  at different times.
+- Run numbers count from 1, and are never used again. Several runs may have the same program name.
+- Names and commands are case-sensitive. Frames are listed in byte order, and runs oldest first.
+- A quaternion is scaled to unit length when it's submitted. Numbers in replies are plain decimals,
+  rounded to nine places.
+- The base is the identity, has no stamp and isn't listed.
+- An idle connection stays open, unless the server is full and a new client needs its place. A
+  request that has begun has 30 seconds to arrive.
