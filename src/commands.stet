@@ -13,6 +13,8 @@ pub fn apply(edit state: State, command: Command) -> Text {
   claim if (old state).is_rooted() { state.is_rooted() }
   claim if (old state).waits_only_for_runs() { state.waits_only_for_runs() }
   claim if (old state).holders_are_open() { state.holders_are_open() }
+  claim if (old state).held_frames_exist() { state.held_frames_exist() }
+  claim if (old state).has_every_pose() { state.has_every_pose() }
 
   // Nothing but its own CLOSE ends a run.
   claim every id: RunId {

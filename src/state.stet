@@ -105,6 +105,11 @@ pub State is saved_state.Stored {
     })
 
     tx.guard_rule("a closed run holds nothing", nothing_is_left)
+
+    // The commands' claims start from a sound state, so no change may leave any other kind.
+    if not tx.skips_proof {
+      proved require if before.is_sound() { after.is_sound() }
+    }
   }
 }
 
@@ -137,9 +142,30 @@ pub spec fn State.holders_are_open(self) -> Bool {
   }
 }
 
-pub proof fn new_state_is_sound() {
-  claim State {}.is_rooted() and State {}.waits_only_for_runs() and State {}.holders_are_open()
+// Each version of a frame, from 1 to the newest, has a pose, and nothing else has one.
+pub spec fn State.has_every_pose(self) -> Bool {
+  every name: Name, version: Int {
+    (@calibrations.row((name, version)) is not none)
+      == (@frames.row(name) is some(frame) and 1 <= version <= frame.latest)
+  }
 }
+
+// Only frames that exist are held, so a new frame starts out free.
+pub spec fn State.held_frames_exist(self) -> Bool {
+  every name: Name, run: RunId {
+    if @has_hold(run, name) { @frames.row(name) is not none }
+  }
+}
+
+pub spec fn State.is_sound(self) -> Bool {
+  @is_rooted()
+    and @waits_only_for_runs()
+    and @holders_are_open()
+    and @held_frames_exist()
+    and @has_every_pose()
+}
+
+pub proof fn new_state_is_sound() { claim State.new().is_sound() }
 
 pub spec fn State.has_hold(self, run: RunId, name: Name) -> Bool {
   @holds.row((name, run)) is not none
