@@ -2,7 +2,9 @@
 import ./names { Name, RunId }
 import ./protocol { Command }
 import ./queries
-import ./state { frames_only_advance, poses_are_kept, runs_keep_their_frames, State }
+import ./state {
+  closed_runs_stay_closed, frames_only_advance, poses_are_kept, runs_keep_their_frames, State,
+}
 import ./transforms
 
 // Returns the reply.
@@ -10,16 +12,35 @@ pub fn apply(edit state: State, command: Command) -> Text {
   claim runs_keep_their_frames(old state, state)
   claim frames_only_advance(old state, state)
   claim poses_are_kept(old state, state)
+  claim closed_runs_stay_closed(old state, state)
   claim if (old state).is_rooted() { state.is_rooted() }
   claim if (old state).waits_only_for_runs() { state.waits_only_for_runs() }
   claim if (old state).holders_are_open() { state.holders_are_open() }
   claim if (old state).held_frames_exist() { state.held_frames_exist() }
   claim if (old state).has_every_pose() { state.has_every_pose() }
+  claim if (old state).open_runs_are_counted() { state.open_runs_are_counted() }
 
   // Nothing but its own CLOSE ends a run.
   claim every id: RunId {
     if old state.runs.row(id) is not none and state.runs.row(id) is none {
       command is :close(closed) and closed == id
+    }
+  }
+
+  // OPEN answers with the next number, which no run has ever had, and nothing else opens a run.
+  claim state.runs_opened == old state.runs_opened + Int(command is :open(_))
+  claim if command is :open(program) and (old state).is_sound() {
+    id = RunId(state.runs_opened)
+    succeeds
+      and result == "OK {id}"
+      and not (old state).has_issued(id)
+      and state.has_issued(id)
+      and state.runs.row(id)?.program == program
+  }
+
+  claim every id: RunId {
+    if old state.runs.row(id) is none and state.runs.row(id) is not none {
+      command is :open(_) and Int(id) == state.runs_opened
     }
   }
 

@@ -38,7 +38,7 @@ pub type State {
   pub readonly calibrations: store.Table<(Name, Int), Pose> = store.Table(),
 
   pub readonly runs: store.Table<RunId, Run> = store.Table(max_rows: max_open_runs),  // open ones
-  runs_opened: Int = 0,
+  pub readonly runs_opened: Int = 0,
   holds: store.Table<HoldKey, Hold, store.InMemory, HoldIndexes> = store.Table(max_rows: max_holds),
 }
 
@@ -157,12 +157,22 @@ pub spec fn State.held_frames_exist(self) -> Bool {
   }
 }
 
+// Says that this number has been given to a run, which may have closed since.
+pub spec fn State.has_issued(self, run: RunId) -> Bool { 1 <= Int(run) <= @runs_opened }
+
+pub spec fn State.open_runs_are_counted(self) -> Bool {
+  @runs_opened >= 0 and every run: RunId {
+    if @runs.row(run) is not none { @has_issued(run) }
+  }
+}
+
 pub spec fn State.is_sound(self) -> Bool {
   @is_rooted()
     and @waits_only_for_runs()
     and @holders_are_open()
     and @held_frames_exist()
     and @has_every_pose()
+    and @open_runs_are_counted()
 }
 
 pub proof fn new_state_is_sound() { claim State.new().is_sound() }
@@ -203,6 +213,15 @@ pub spec fn poses_are_kept(before: State, after: State) -> Bool {
   every key: (Name, Int) {
     if before.calibrations.row(key) is some(pose) {
       identical(after.calibrations.row(key), some(pose))
+    }
+  }
+}
+
+// A number that has been given out stays that way, and once its run has closed, it stays closed.
+pub spec fn closed_runs_stay_closed(before: State, after: State) -> Bool {
+  every run: RunId {
+    if before.has_issued(run) {
+      after.has_issued(run) and if before.runs.row(run) is none { after.runs.row(run) is none }
     }
   }
 }
