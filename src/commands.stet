@@ -3,7 +3,8 @@ import ./names { Name, RunId }
 import ./protocol { Command }
 import ./queries
 import ./state {
-  closed_runs_stay_closed, frames_only_advance, poses_are_kept, runs_keep_their_frames, State,
+  closed_runs_stay_closed, frames_only_advance, is_in_lineage, poses_are_kept,
+  runs_keep_their_frames, State,
 }
 import ./transforms
 
@@ -41,6 +42,19 @@ pub fn apply(edit state: State, command: Command) -> Text {
   claim every id: RunId {
     if old state.runs.row(id) is none and state.runs.row(id) is not none {
       command is :open(_) and Int(id) == state.runs_opened
+    }
+  }
+
+  // A GET has the run hold the frame and all that it's mounted on. Nothing else adds a hold, since
+  // a stray one would keep a recalibration waiting, and only the run's own CLOSE removes one.
+  claim if succeeds and (old state).is_rooted() {
+    every id: RunId, name: Name {
+      state.has_hold(id, name) == match command {
+        :get(run, frame) if run == id =>
+          (old state).has_hold(id, name) or is_in_lineage(old state, frame, name)
+        :close(run) if run == id => false
+        else => (old state).has_hold(id, name)
+      }
     }
   }
 

@@ -260,6 +260,23 @@ pub fn State.define_frame(edit self, name: Name, parent: Name, pose: Pose) {
   @calibrations.insert((name, 1), pose)
 }
 
+// The current versions of a frame, its parent, and so on. It stops at a parent that's no nearer the
+// base, which a rooted state doesn't have.
+pub spec fn lineage(frames: store.Table<Name, Frame>, name: Name) -> [Stamp] {
+  decreases frames.row(name)?.depth else 0
+  claim result.size <= (frames.row(name)?.depth else 0) + 1
+
+  frame = frames.row(name) else return []
+  stamp = Stamp { frame: name, version: frame.current }
+  if (frames.row(frame.parent)?.depth else 0) >= frame.depth { return [stamp] }
+  [stamp] + lineage(frames, frame.parent)
+}
+
+// Says that `link` is the frame `name`, or one that it's mounted on.
+pub spec fn is_in_lineage(state: State, name: Name, link: Name) -> Bool {
+  any stamp in lineage(state.frames, name) { stamp.frame == link }
+}
+
 // Says that `chain` has the current versions of `first`, its parent and so on, up to just before
 // `end`.
 spec fn State.leads_to(self, first: Name, chain: [Stamp], end: Name) -> Bool {
@@ -274,12 +291,14 @@ spec fn State.leads_to(self, first: Name, chain: [Stamp], end: Name) -> Bool {
 pub fn State.chain(self, name: Name) -> List<Stamp> {
   claim succeeds == (name == base or @frames.row(name) is not none)
   claim if succeeds { @leads_to(name, result, base) }
+  claim if succeeds and @is_rooted() { result == lineage(@frames, name) }
 
   if @depth_of(name) is none { fail Rejection.no_such_frame }
 
   var chain = List<Stamp>(), next = name
   while next != base {
     invariant @leads_to(name, chain, next)
+    invariant if @is_rooted() { chain + lineage(@frames, next) == lineage(@frames, name) }
 
     frame = @frames.get(next) else panic("a frame's parent is never removed")
     chain.push(Stamp { frame: next, version: frame.current })
@@ -343,6 +362,14 @@ pub fn State.use_frame(edit self, run: RunId, name: Name) -> List<Stamp> {
   claim succeeds == (@runs.row(run) is not none and (name == base or @frames.row(name) is not none))
   claim if succeeds {
     @leads_to(name, result, base) and every stamp in result { @has_hold(run, stamp.frame) }
+  }
+
+  claim if succeeds and @is_rooted() { result == lineage(@frames, name) }
+  claim if succeeds {
+    every other: RunId, link: Name {
+      is_asked_for = other == run and any stamp in result { stamp.frame == link }
+      @has_hold(other, link) == ((old self).has_hold(other, link) or is_asked_for)
+    }
   }
 
   @check_open(run)
