@@ -58,6 +58,11 @@ pub fn apply(edit state: State, command: Command) -> Text {
     }
   }
 
+  // A GET moves nothing, and its answer is made of the versions that the run now holds.
+  claim if command is :get(_, frame) and succeeds and (old state).is_rooted() {
+    identical(state.frames, old state.frames) and result == transforms.current_answer(state, frame)
+  }
+
   // Only a recalibration of a frame adds a version to it, and it adds just one.
   claim if succeeds {
     every name: Name {

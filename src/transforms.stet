@@ -1,14 +1,30 @@
 // Composes chains of frames into one transform.
+import server/store
 import ./names { Name }
 import ./poses { Pose }
-import ./state { Stamp, State }
+import ./state { lineage, Stamp, State }
 
 // A pose, and the versions of all the frames that went into it.
 pub data Transform { pose: Pose, stamps: List<Stamp> }
 
+// The product of these versions' poses, with the first one applied first.
+pub spec fn composed(calibrations: store.Table<(Name, Int), Pose>, chain: [Stamp]) -> Pose {
+  last = chain.last() else return Pose.identity()
+  pose = calibrations.row((last.frame, last.version)) else Pose.identity()
+  pose.times(composed(calibrations, chain[..chain.size - 1]))
+}
+
+// The reply that's made of the current versions of a frame and of all that it's mounted on.
+pub spec fn current_answer(state: State, frame: Name) -> [u8] {
+  stamps = lineage(state.frames, frame)
+  "OK {format(Transform { pose: composed(state.calibrations, stamps), stamps })}"
+}
+
 // Each frame in `chain` is followed by its parent. Returns the pose of the first frame, relative to
 // the parent of the last.
 pub fn along(state: State, chain: [Stamp]) -> Transform {
+  claim identical(result.pose, composed(state.calibrations, chain)) and result.stamps == chain
+
   var pose = Pose.identity()
   for stamp in chain { pose = state.pose(stamp).times(pose) }
 
