@@ -1,15 +1,34 @@
 // The requests that change the state.
-import ./names { Name, RunId }
+import ./names { base, Name, RunId }
 import ./protocol { Command }
 import ./queries
 import ./state {
-  closed_runs_stay_closed, frames_only_advance, is_in_lineage, poses_are_kept,
-  runs_keep_their_frames, State,
+  closed_runs_stay_closed, depth_is_length_of_lineage, frames_only_advance, is_in_lineage, lineage,
+  poses_are_kept, runs_keep_their_frames, State,
 }
 import ./transforms
 
+// The commands that README.md says are accepted, if there's room to save them.
+pub spec fn is_valid(state: State, command: Command) -> Bool {
+  match command {
+    :define(frame, parent, _) => not is_known(state, frame)
+      and is_known(state, parent)
+      and lineage(state.frames, parent).size < 64
+    :recalibrate(frame, _) => frame != base and is_known(state, frame)
+    :open(_) => true
+    :get(run, frame) => state.runs.row(run) is not none and is_known(state, frame)
+    :close(run) => state.runs.row(run) is not none
+  }
+}
+
+spec fn is_known(state: State, frame: Name) -> Bool {
+  frame == base or state.frames.row(frame) is not none
+}
+
 // Returns the reply.
 pub fn apply(edit state: State, command: Command) -> Text {
+  claim if (old state).is_rooted() { succeeds == is_valid(old state, command) }
+
   claim runs_keep_their_frames(old state, state)
   claim frames_only_advance(old state, state)
   claim poses_are_kept(old state, state)
@@ -27,6 +46,8 @@ pub fn apply(edit state: State, command: Command) -> Text {
       command is :close(closed) and closed == id
     }
   }
+
+  claim if command is :close(run) and succeeds { state.runs.row(run) is none and result == "OK" }
 
   // OPEN answers with the next number, which no run has ever had, and nothing else opens a run.
   claim state.runs_opened == old state.runs_opened + Int(command is :open(_))
@@ -63,6 +84,33 @@ pub fn apply(edit state: State, command: Command) -> Text {
     identical(state.frames, old state.frames) and result == transforms.current_answer(state, frame)
   }
 
+  // DEFINE adds the frame that was asked for, at version 1, and nothing else adds one.
+  claim if command is :define(name, parent, pose) and succeeds {
+    state.frames.row(name) is some(frame)
+      and frame.parent == parent
+      and frame.latest == 1
+      and identical(state.calibrations.row((name, 1)), some(pose))
+      and result == "OK 1"
+  }
+
+  claim every name: Name {
+    if old state.frames.row(name) is none and state.frames.row(name) is not none {
+      command is :define(defined, _, _) and defined == name
+    }
+  }
+
+  // RECALIBRATE saves its pose as the newest version, and says truly whether that has to wait.
+  claim if command is :recalibrate(name, pose) and succeeds {
+    state.frames.row(name) is some(frame)
+      and identical(state.calibrations.row((name, frame.latest)), some(pose))
+      and if state.is_held(name) {
+        frame.current < frame.latest
+          and result == "OK {frame.latest} queued {queries.awaited_runs(state, name)}"
+      } else {
+        frame.current == frame.latest and result == "OK {frame.latest} current"
+      }
+  }
+
   // Only a recalibration of a frame adds a version to it, and it adds just one.
   claim if succeeds {
     every name: Name {
@@ -75,6 +123,7 @@ pub fn apply(edit state: State, command: Command) -> Text {
 
   match command {
     :define(frame, parent, pose) => {
+      proof if state.is_rooted() { depth_is_length_of_lineage(state, parent) }
       state.define_frame(frame, parent, pose)
       "OK {state.frame(frame).current}"
     }

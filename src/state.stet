@@ -181,7 +181,7 @@ pub spec fn State.has_hold(self, run: RunId, name: Name) -> Bool {
   @holds.row((name, run)) is not none
 }
 
-spec fn State.is_held(self, name: Name) -> Bool {
+pub spec fn State.is_held(self, name: Name) -> Bool {
   any run: RunId { @has_hold(run, name) }
 }
 
@@ -270,6 +270,14 @@ pub spec fn lineage(frames: store.Table<Name, Frame>, name: Name) -> [Stamp] {
   stamp = Stamp { frame: name, version: frame.current }
   if (frames.row(frame.parent)?.depth else 0) >= frame.depth { return [stamp] }
   [stamp] + lineage(frames, frame.parent)
+}
+
+pub proof fn depth_is_length_of_lineage(state: State, name: Name) {
+  require state.is_rooted()
+  decreases state.frames.row(name)?.depth else 0
+  claim lineage(state.frames, name).size == (state.frames.row(name)?.depth else 0)
+
+  if state.frames.row(name) is some(frame) { depth_is_length_of_lineage(state, frame.parent) }
 }
 
 // Says that `link` is the frame `name`, or one that it's mounted on.
@@ -433,6 +441,8 @@ pub fn State.count_frames_held_by(self, run: RunId) -> Int { @holds.count_by(it 
 
 // Returns the runs that hold a frame, oldest first.
 pub fn State.runs_holding(self, frame: Name) -> List<RunId> {
+  claim every run: RunId { result.has(run) == @has_hold(run, frame) }
+
   @holds.all().under(frame).keys().map(key => key.1)
 }
 
