@@ -40,14 +40,16 @@ pub fn apply(edit state: State, command: Command) -> Text {
   claim if (old state).has_every_pose() { state.has_every_pose() }
   claim if (old state).open_runs_are_counted() { state.open_runs_are_counted() }
 
-  // Nothing but its own CLOSE ends a run.
+  // Nothing but its own CLOSE ends a run, or changes it.
   claim every id: RunId {
-    if old state.runs.row(id) is not none and state.runs.row(id) is none {
+    if old state.runs.row(id) is some(run) and state.runs.row(id) != run {
       command is :close(closed) and closed == id
     }
   }
 
-  claim if command is :close(run) and succeeds { state.runs.row(run) is none and result == "OK" }
+  claim if command is :close(run) and succeeds {
+    state.runs.row(run) is none and state.count_frames_held_by(run) == 0 and result == "OK"
+  }
 
   // OPEN answers with the next number, which no run has ever had, and nothing else opens a run.
   claim state.runs_opened == old state.runs_opened + Int(command is :open(_))

@@ -109,6 +109,16 @@ pub State is saved_state.Stored {
     // The commands' claims start from a sound state, so no change may leave any other kind.
     if not tx.skips_proof {
       proved require if before.is_sound() { after.is_sound() }
+
+      // The rules above are a backstop, and never refuse a command.
+      proved require if before.is_sound() { parents_come_first }
+      proved require if before.is_sound() { only_unused_frames_move }
+      proved require if before.is_sound() { nothing_is_stalled }
+      proved require if before.is_sound() { versions_count_up }
+      proved require if before.is_sound() { versions_are_fixed }
+      proved require if before.is_sound() { runs_are_new }
+      proved require if before.is_sound() { holds_follow_runs }
+      proved require if before.is_sound() { nothing_is_left }
     }
   }
 }
@@ -437,7 +447,11 @@ pub fn State.frames_held_by(self, run: RunId, after: Name?, limit: Int) -> List<
   @holds.all_with_key(it => it.run, run).after(start).limit(limit).keys().map(key => key.0)
 }
 
-pub fn State.count_frames_held_by(self, run: RunId) -> Int { @holds.count_by(it => it.run, run) }
+pub fn State.count_frames_held_by(self, run: RunId) -> Int {
+  claim (result == 0) == every name: Name { not @has_hold(run, name) }
+
+  @holds.count_by(it => it.run, run)
+}
 
 // Returns the runs that hold a frame, oldest first.
 pub fn State.runs_holding(self, frame: Name) -> List<RunId> {
