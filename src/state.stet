@@ -275,6 +275,7 @@ pub fn State.define_frame(edit self, name: Name, parent: Name, pose: Pose) {
 pub spec fn lineage(frames: store.Table<Name, Frame>, name: Name) -> [Stamp] {
   decreases frames.row(name)?.depth else 0
   claim result.size <= (frames.row(name)?.depth else 0) + 1
+  claim every stamp in result { frames.row(stamp.frame)?.current == stamp.version }
 
   frame = frames.row(name) else return []
   stamp = Stamp { frame: name, version: frame.current }

@@ -1,0 +1,69 @@
+// What follows from the commands' claims, over any number of commands. The server doesn't call
+// these functions. They're here to be proved.
+import ./commands
+import ./names { base, Name, RunId }
+import ./protocol { Command }
+import ./state { lineage, Stamp, State }
+import ./transforms { composed }
+
+// A frame never moves under a running program. Once a GET has been answered, it gets the same reply
+// again, whatever commands come in between, unless one of them is the run's own CLOSE.
+pub fn get_is_repeatable(edit state: State, run: RunId, frame: Name, between: [Command]) -> Bool {
+  proved require state.is_sound()
+  proved require every command in between { not (command is :close(closed) and closed == run) }
+  claim result
+
+  first = apply_or_discard(edit state, :get(run, frame)) else return true
+  spec start = state
+  for command in between {
+    invariant state.is_sound() and state.runs.row(run) is not none
+    invariant holds_lineage(start, state, run, frame)
+
+    _ = apply_or_discard(edit state, command)
+  }
+
+  proof lineage_is_kept(start, state, frame)
+  proof product_is_kept(start, state, lineage(start.frames, frame))
+  apply_or_discard(edit state, :get(run, frame)) == first
+}
+
+// Returns the reply. As in the store, a command that fails changes nothing.
+fn apply_or_discard(edit state: State, command: Command) -> Text? {
+  var draft = copy state
+  reply = commands.apply(edit draft, command) catch _ { return none }
+  state = draft
+  reply
+}
+
+spec fn holds_lineage(start: State, now: State, run: RunId, frame: Name) -> Bool {
+  every stamp in lineage(start.frames, frame) {
+    now.has_hold(run, stamp.frame) and is_unmoved(start, now, stamp)
+  }
+}
+
+// The stamp is still the frame's current version, with the same pose and the same parent.
+spec fn is_unmoved(start: State, now: State, stamp: Stamp) -> Bool {
+  key = (stamp.frame, stamp.version)
+  start.frames.row(stamp.frame) is some(was)
+    and now.frames.row(stamp.frame) is some(frame)
+    and frame.current == stamp.version
+    and frame.parent == was.parent
+    and identical(now.calibrations.row(key), start.calibrations.row(key))
+}
+
+proof fn lineage_is_kept(start: State, now: State, name: Name) {
+  require start.is_rooted(), now.is_rooted()
+  require name == base or start.frames.row(name) is not none
+  require every stamp in lineage(start.frames, name) { is_unmoved(start, now, stamp) }
+  decreases start.frames.row(name)?.depth else 0
+  claim lineage(now.frames, name) == lineage(start.frames, name)
+
+  if start.frames.row(name) is some(frame) { lineage_is_kept(start, now, frame.parent) }
+}
+
+proof fn product_is_kept(start: State, now: State, chain: [Stamp]) {
+  require every stamp in chain { is_unmoved(start, now, stamp) }
+  claim identical(composed(now.calibrations, chain), composed(start.calibrations, chain))
+
+  if chain.size > 0 { product_is_kept(start, now, chain[..chain.size - 1]) }
+}
