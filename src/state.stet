@@ -266,6 +266,12 @@ pub fn State.define_frame(edit self, name: Name, parent: Name, pose: Pose) {
   if name == base or @frames.has(name) { fail Rejection.frame_exists }
   parent_depth = @depth_of(parent) else fail Rejection.no_such_frame
   depth = Depth.of(parent_depth + 1) else fail Rejection.too_deep
+
+  // So neither `insert` can panic.
+  prove if @has_every_pose() {
+    @frames.row(name) is none and @calibrations.row((name, 1)) is none
+  }
+
   @frames.insert(name, Frame { parent, depth })
   @calibrations.insert((name, 1), pose)
 }
@@ -318,6 +324,12 @@ pub fn State.chain(self, name: Name) -> List<Stamp> {
   while next != base {
     invariant @leads_to(name, chain, next)
     invariant if @is_rooted() { chain + lineage(@frames, next) == lineage(@frames, name) }
+    invariant if @is_rooted() {
+      chain.size + (@frames.row(next)?.depth else 0) == (@frames.row(name)?.depth else 0)
+    }
+
+    // So the lookup below can't panic, and the walk ends.
+    prove if @is_rooted() { @frames.row(next) is not none and chain.size < max_depth }
 
     frame = @frames.get(next) else panic("a frame's parent is never removed")
     chain.push(Stamp { frame: next, version: frame.current })
@@ -327,8 +339,14 @@ pub fn State.chain(self, name: Name) -> List<Stamp> {
   chain
 }
 
+pub spec fn State.has_pose(self, stamp: Stamp) -> Bool {
+  @calibrations.row((stamp.frame, stamp.version)) is not none
+}
+
 // Returns the pose of that version, relative to the frame's parent.
 pub fn State.pose(self, stamp: Stamp) -> Pose {
+  proved require if @has_every_pose() { @has_pose(stamp) }
+
   @calibrations.get((stamp.frame, stamp.version)) else panic("every version is kept")
 }
 
@@ -348,6 +366,9 @@ pub fn State.recalibrate(edit self, name: Name, pose: Pose) -> Version {
 
   frame = @frame(name)
   version = frame.latest + 1
+
+  // So `insert` can't panic.
+  prove if @has_every_pose() { @calibrations.row((name, version)) is none }
   @calibrations.insert((name, version), pose)
   @frames.put(name, Frame { ..frame, latest: version })
   @apply_queue_if_unused(name)
@@ -365,8 +386,13 @@ fn State.apply_queue_if_unused(edit self, name: Name) {
 // ## Runs
 
 pub fn State.open_run(edit self, program: Name) -> RunId {
+  claim not (old self).has_issued(result) and @runs.row(result)?.program == program
+
   @runs_opened += 1
   run = RunId(@runs_opened)
+
+  // So `insert` can't panic.
+  prove if (old self).open_runs_are_counted() { @runs.row(run) is none }
   @runs.insert(run, Run { program })
   run
 }
@@ -415,7 +441,7 @@ pub fn State.close_run(edit self, run: RunId) {
   @check_open(run)
   @runs.remove(run)
   keys = @holds.all_with_key(it => it.run, run).keys()
-  prove every key in keys { key.1 == run }
+  prove every key in keys { key.1 == run and (old self).has_hold(run, key.0) }
   prove every name: Name {
     if @has_hold(run, name) { keys.has((name, run)) }
   }
@@ -429,6 +455,10 @@ pub fn State.close_run(edit self, run: RunId) {
       if @has_hold(run, name) { (old self).has_hold(run, name) }
     }
 
+    invariant frames_only_advance(old self, self)
+
+    // So `apply_queue_if_unused` can't panic.
+    prove if (old self).held_frames_exist() { @frames.row(key.0) is not none }
     @holds.remove(key)
     @apply_queue_if_unused(key.0)
   }

@@ -23,6 +23,10 @@ pub spec fn current_answer(state: State, frame: Name) -> [u8] {
 // Each frame in `chain` is followed by its parent. Returns the pose of the first frame, relative to
 // the parent of the last.
 pub fn along(state: State, chain: [Stamp]) -> Transform {
+  proved require if state.has_every_pose() {
+    every stamp in chain { state.has_pose(stamp) }
+  }
+
   claim identical(result.pose, composed(state.calibrations, chain)) and result.stamps == chain
 
   var pose = Pose.identity()
