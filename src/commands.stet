@@ -11,18 +11,14 @@ import ./transforms
 // The commands that README.md says are accepted, if there's room to save them.
 pub spec fn is_valid(state: State, command: Command) -> Bool {
   match command {
-    :define(frame, parent, _) => not is_known(state, frame)
-      and is_known(state, parent)
+    :define(frame, parent, _) => not state.is_known(frame)
+      and state.is_known(parent)
       and lineage(state.frames, parent).size < 64
-    :recalibrate(frame, _) => frame != base and is_known(state, frame)
+    :recalibrate(frame, _) => frame != base and state.is_known(frame)
     :open(_) => true
-    :get(run, frame) => state.runs.row(run) is not none and is_known(state, frame)
+    :get(run, frame) => state.runs.row(run) is not none and state.is_known(frame)
     :close(run) => state.runs.row(run) is not none
   }
-}
-
-spec fn is_known(state: State, frame: Name) -> Bool {
-  frame == base or state.frames.row(frame) is not none
 }
 
 // Returns the reply.

@@ -53,7 +53,7 @@ spec fn is_unmoved(start: State, now: State, stamp: Stamp) -> Bool {
 
 proof fn lineage_is_kept(start: State, now: State, name: Name) {
   require start.is_rooted(), now.is_rooted()
-  require name == base or start.frames.row(name) is not none
+  require start.is_known(name)
   require every stamp in lineage(start.frames, name) { is_unmoved(start, now, stamp) }
   decreases start.frames.row(name)?.depth else 0
   claim lineage(now.frames, name) == lineage(start.frames, name)

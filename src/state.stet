@@ -245,6 +245,10 @@ fn State.is_stalled(self, name: Name) -> Bool {
 
 // ## Frames
 
+pub spec fn State.is_known(self, name: Name) -> Bool {
+  name == base or @frames.row(name) is not none
+}
+
 // Returns none if there's no such frame.
 fn State.depth_of(self, name: Name) -> Depth? {
   if name == base { 0 } else { @frames.get(name)?.depth }
@@ -314,7 +318,7 @@ spec fn State.leads_to(self, first: Name, chain: [Stamp], end: Name) -> Bool {
 
 // Returns the current versions of a frame, its parent, and so on up to the base, which is left out.
 pub fn State.chain(self, name: Name) -> List<Stamp> {
-  claim succeeds == (name == base or @frames.row(name) is not none)
+  claim succeeds == @is_known(name)
   claim if succeeds { @leads_to(name, result, base) }
   claim if succeeds and @is_rooted() { result == lineage(@frames, name) }
 
@@ -404,7 +408,7 @@ pub fn State.check_open(self, run: RunId) {
 // Returns the frame's chain, and has the run hold all of it, since a frame moves when its parent
 // does.
 pub fn State.use_frame(edit self, run: RunId, name: Name) -> List<Stamp> {
-  claim succeeds == (@runs.row(run) is not none and (name == base or @frames.row(name) is not none))
+  claim succeeds == (@runs.row(run) is not none and @is_known(name))
   claim if succeeds {
     @leads_to(name, result, base) and every stamp in result { @has_hold(run, stamp.frame) }
   }

@@ -37,6 +37,13 @@ pub fn along(state: State, chain: [Stamp]) -> Transform {
 
 // Returns the current pose of `frame`, relative to `reference`.
 pub fn between(state: State, frame: Name, reference: Name) -> Transform {
+  claim succeeds == (state.is_known(frame) and state.is_known(reference))
+
+  // A queued version is never served, and nor is a past one.
+  claim if succeeds {
+    every stamp in result.stamps { state.frames.row(stamp.frame)?.current == stamp.version }
+  }
+
   var frame_chain = state.chain(frame), reference_chain = state.chain(reference)
 
   // The ancestors that they share would cancel out, so the answer doesn't depend on them.
