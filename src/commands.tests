@@ -1,3 +1,4 @@
+import ./exact_poses { Placement }
 import ./helpers { at, send, state_after }
 import ./model { Model, Part, Step }
 
@@ -97,6 +98,16 @@ test "a parent's recalibration waits for a run that asked only for its child" {
   expect send(edit state, "GET 1 nest") == "OK {at(521)} nest@1 pallet@2"
 }
 
+test "a queued rotation of a parent doesn't turn its child until the run closes" {
+  var state = cell_with_two_runs()
+  quarter_turn = "0 0 0.707106781 0.707106781"
+  expect send(edit state, "GET 1 nest") == "OK {at(520)} nest@1 pallet@1"
+  expect send(edit state, "RECALIBRATE pallet 500 0 0 {quarter_turn}") == "OK 2 queued 1"
+  expect send(edit state, "GET 1 nest") == "OK {at(520)} nest@1 pallet@1"
+  expect send(edit state, "CLOSE 1") == "OK"
+  expect send(edit state, "GET 2 nest") == "OK 500 20 0 {quarter_turn} nest@1 pallet@2"
+}
+
 test "queued recalibrations each get a version, and take effect in order" {
   var state = cell_with_two_runs()
   expect send(edit state, "GET 1 nest").starts_with("OK")
@@ -138,15 +149,50 @@ test "a rejected request is told why" {
   }
 }
 
-test "every reply agrees with a plain model" (steps: List<Step>) {
-  var state = state_after([]), plain = Model.new()
-  for line in model.setup_lines() { expect send(edit state, line) == "OK 1" }
+// ## Against the plain model
 
-  // Start with open runs, or most steps would be rejected. End by closing them, and see what's
-  // left.
-  opening: List<Step> = [:open, :open, :open]
-  closing: List<Step> = [:pending, :close(1), :close(2), :close(3), :close(4), :pending]
-  for step in opening + steps + closing + Part.all.map(part => Step.versions(part)) {
-    expect send(edit state, step.line()) == plain.reply(step)
+fn expect_agreement(steps: [Step]) {
+  var state = state_after([]), plain = Model.new()
+
+  // End by closing the runs one at a time, and see what's left.
+  closing: List<Step> = [:frames(none), :runs(none)]
+    + [1, 2, 3, 4, 5].flat_map(run => [Step.uses(run, none), :close(run), :pending(none)])
+    + Part.all.flat_map(part => [Step.versions(part, none), :compose(part, none)])
+  for step in steps + closing { expect send(edit state, step.line()) == plain.reply(step) }
+}
+
+test "every reply agrees with a plain model" (steps: List<Step>) { expect_agreement(steps) }
+
+// Where a frame is mounted. `parent` picks the base or one of the frames before it.
+data Mounting { parent: u8, place: Placement }
+
+// Returns the steps that mount four of the five frames and open three runs.
+fn set_up_cell(mountings: [Mounting; 4]) -> List<Step> {
+  parts = [Part.base, :pallet, :nest, :pin, :pin2]
+  var steps: List<Step> = [:open, :open, :open]
+  for index, mounting in mountings {
+    parent = parts[index - Int(mounting.parent) % (index + 1)]
+    steps.push(:define(parts[index + 1], parent, mounting.place))
   }
+
+  steps
+}
+
+// In an empty cell, most steps are rejected.
+test "every reply agrees with the model, in a cell of any shape" (
+  mountings: [Mounting; 4],
+  steps: List<Step>,
+) {
+  expect_agreement(set_up_cell(mountings) + steps)
+}
+
+test "every reply agrees with the model, starting with recalibrations queued" (
+  mountings: [Mounting; 4],
+  asked_for: [Part; 3],
+  recalibrations: [(Part, Placement); 4],
+  steps: List<Step>,
+) {
+  gets: List<Step> = [:get(1, asked_for[0]), :get(2, asked_for[1]), :get(3, asked_for[2])]
+  queuing = recalibrations.map(((part, place)) => Step.recalibrate(part, place))
+  expect_agreement(set_up_cell(mountings) + gets + queuing + gets + steps + gets)
 }

@@ -5,6 +5,7 @@ import tasks
 import server/scenarios {
   checkpoint, close, power_loss, send_sigterm, set_disk_fault, start, wait, write_bytes,
 }
+import ./exact_poses { Placement }
 import ./helpers { at }
 import ./model { Model, Part, RunNumber, Step }
 
@@ -115,6 +116,13 @@ test "with a full disk, a run gets the frames that it holds, and none that it ca
 
 type Call = concurrency_check.Call<Step, Text>
 
+const cell_frames: List<Step> = [
+  :define(:pallet, :base, Placement {}),
+  :define(:nest, :pallet, Placement {}),
+  :define(:pin, :nest, Placement {}),
+  :define(:tool, :base, Placement {}),
+]
+
 // The reply is none if the server didn't say whether the step happened.
 fn call(connection: Str, step: Step) -> Call {
   pace = concurrency_check.Timing { gaps: [0s, 0s, 1ms, 150ms] }
@@ -134,10 +142,10 @@ fn run_program(connection: Str) -> List<Call> {
 
 fn run_station(connection: Str) -> List<Call> {
   steps: List<Step> = [
-    :recalibrate(:pallet, 1),
-    :recalibrate(:nest, 10),
-    :pending,
-    :recalibrate(:pallet, 2),
+    :recalibrate(:pallet, Placement { offset: [1, 0, 0], turn: :third }),
+    :recalibrate(:nest, Placement { offset: [10, 0, 0] }),
+    :pending(none),
+    :recalibrate(:pallet, Placement { offset: [2, 0, 0], turn: :half_z }),
   ]
   steps.map(step => call(connection, step))
 }
@@ -148,12 +156,15 @@ fn run_cell() -> List<List<Call>> {
 
 // Reads what the callers left behind, and expects the model to explain all the replies.
 fn expect_a_sequential_order(calls: List<List<Call>>) {
-  audit: List<Step> = [:pending, :versions(:pallet), :versions(:nest)]
+  audit: List<Step> = [:pending(none), :versions(:pallet, none), :versions(:nest, none)]
   audit_calls = audit.map(step => call("auditor", step))
   expect audit_calls.all(made => made.result is some(reply) and reply.starts_with("OK"))
 
   history = concurrency_check.merge(calls + [audit_calls])
-  violation = concurrency_check.find_violation(Model.new(), history, (plain, made) => {
+  var at_start = Model.new()
+  for step in cell_frames { _ = at_start.reply(step) }
+
+  violation = concurrency_check.find_violation(at_start, history, (plain, made) => {
     if made.result is some("ERR full" | "ERR not_saved") { return true }
     made.result == plain.reply(made.request)
   })
@@ -162,7 +173,7 @@ fn expect_a_sequential_order(calls: List<List<Call>>) {
 }
 
 fn define_frames() {
-  for line in model.setup_lines() { expect send("setup", line) == "OK 1" }
+  for step in cell_frames { expect send("setup", step.line()) == "OK 1" }
 }
 
 test "runs and recalibrations at the same time get the replies of some sequential order" {

@@ -1,96 +1,114 @@
 // A slow, plain broker, written from SPEC.md and README.md. It calls none of the real code. Each
-// run remembers the versions that it was given, and every pose is an offset along x.
+// run remembers the versions that it was given.
+import ./exact_poses { ExactPose, Placement }
 
-pub table Part | parent: Str {
-  pallet       | "base"
-  nest         | "pallet"
-  pin          | "nest"
-  tool         | "base"
-}
+// One name begins with another, which a lookup by prefix could confuse with it.
+pub type Part = pallet | nest | pin | pin2 | tool | base
 
-pub type RunNumber = Int where 1 <= it <= 4
+pub type RunNumber = Int where 1 <= it <= 5
+type VersionNumber = Int where 0 <= it <= 3
 
 pub type Step =
+  | define(Part, parent: Part, Placement)
+  | recalibrate(Part, Placement)
   | open
   | get(RunNumber, Part)
   | close(RunNumber)
-  | recalibrate(Part, u8)
-  | compose(Part)
-  | versions(Part)
-  | pending
+  | compose(Part, reference: Part?)
+  | frames(after: Part?)
+  | versions(Part, after: VersionNumber?)
+  | pending(after: Part?)
+  | runs(after: RunNumber?)
+  | uses(RunNumber, after: Part?)
 
 pub fn Step.line(self) -> Text {
   match self {
+    :define(part, parent, place) => "DEFINE {part.name} {parent.name} {place.pose().words()}"
+    :recalibrate(part, place) => "RECALIBRATE {part.name} {place.pose().words()}"
     :open => "OPEN weld"
     :get(run, part) => "GET {run} {part.name}"
     :close(run) => "CLOSE {run}"
-    :recalibrate(part, x) => "RECALIBRATE {part.name} {x} 0 0 0 0 0 1"
-    :compose(part) => "COMPOSE {part.name}"
-    :versions(part) => "VERSIONS {part.name}"
-    :pending => "PENDING"
+    :compose(part, reference) => "COMPOSE {part.name}{optional_name(reference)}"
+    :frames(after) => "FRAMES{optional_name(after)}"
+    :versions(part, after) => "VERSIONS {part.name}{optional_number(after)}"
+    :pending(after) => "PENDING{optional_name(after)}"
+    :runs(after) => "RUNS{optional_number(after)}"
+    :uses(run, after) => "USES {run}{optional_name(after)}"
   }
 }
 
-// These bring a new server to the state that a new Model is in.
-pub fn setup_lines() -> List<Text> {
-  Part.all.map(part => "DEFINE {part.name} {part.parent} 0 0 0 0 0 0 1")
-}
+fn optional_name(part: Part?) -> Text { part.map(given => " {given.name}") else "" }
 
-// A frame's version is the number of offsets that have taken effect.
-data History { applied: List<Int> = [0], queued: List<Int> = [] }
+fn optional_number(number: Int?) -> Text { number.map(given => " {given}") else "" }
+
+// A frame's version is the number of poses that have taken effect.
+data History { parent: Part, applied: List<ExactPose>, queued: List<ExactPose> = [] }
 data ModelRun { is_open: Bool = true, versions: Map<Part, Int> = Map() }
 
-pub type Model {
-  frames: Map<Part, History> = Map.of(Part.all, part => (part, History {})),
-  runs: List<ModelRun> = [],
-}
+pub type Model { frames: Map<Part, History> = Map(), runs: List<ModelRun> = [] }
 
 pub fn Model.new() -> Model { Model {} }
 
 // Takes a step, and returns the reply that the server should give.
 pub fn Model.reply(edit self, step: Step) -> Text {
+  if @error(step) is some(word) { return "ERR {word}" }
+
   match step {
+    :define(part, parent, place) => {
+      @frames[part] = History { parent, applied: [place.pose()] }
+      "OK 1"
+    }
+    :recalibrate(part, place) => {
+      @frames[part].queued.push(place.pose())
+      @apply_queues()
+      if @frames[part].queued.is_empty() { return "OK {@version(part)} current" }
+      "OK {@newest_version(part)} queued {@users(part).join(" ")}"
+    }
     :open => {
       @runs.push(ModelRun {})
       "OK {@runs.size}"
     }
     :get(run, part) => {
-      if not @is_open(run) { return "ERR no_such_run" }
-      for link in lineage(part) {
+      for link in @lineage(part) {
         _ = @runs[run - 1].versions.get_or_insert(link, @version(link))
       }
 
-      @transform(part, link => @runs[run - 1].versions[link])
+      @transform(part, :base, link => @runs[run - 1].versions[link])
     }
     :close(run) => {
-      if not @is_open(run) { return "ERR no_such_run" }
       @runs[run - 1].is_open = false
       @apply_queues()
       "OK"
     }
-    :recalibrate(part, x) => {
-      @frames[part].queued.push(x)
-      @apply_queues()
-      if @frames[part].queued.is_empty() { return "OK {@version(part)} current" }
-      "OK {@newest_version(part)} queued {@users(part).join(" ")}"
-    }
-    :compose(part) => @transform(part, link => @version(link))
-    :versions(part) => listing(@version_lines(part))
-    :pending => listing(@pending_lines())
+    :compose(part, reference) => @transform(part, reference else :base, link => @version(link))
+    :frames(after) => listing(@parts_after(after).map(part => @frame_line(part)))
+    :versions(part, after) => listing(@version_lines(part, after else 0))
+    :pending(after) => listing(@pending_lines(after))
+    :runs(after) => listing(@run_lines(after else 0))
+    :uses(run, after) => listing(@use_lines(run, after))
   }
 }
 
-fn lineage(part: Part) -> List<Part> {
-  parent = Part.from_name(part.parent) else return [part]
-  [part] + lineage(parent)
+fn Model.error(self, step: Step) -> Text? {
+  match step {
+    :define(part, _, _) if @knows(part) => "frame_exists"
+    :get(run, _) | :close(run) | :uses(run, _) if not @is_open(run) => "no_such_run"
+    :recalibrate(:base, _) | :versions(:base, _) => "base_is_fixed"
+    :define(_, part, _) | :recalibrate(part, _) | :get(_, part) | :versions(part, _)
+      if not @knows(part) => "no_such_frame"
+    :compose(part, reference) if not (@knows(part) and @knows(reference else :base)) =>
+      "no_such_frame"
+    else => none
+  }
 }
 
-fn listing(lines: [Text]) -> Text {
-  header: Text = if lines.size > 100 { "OK 100 more" } else { "OK {lines.size}" }
-  header + lines.first_items(100).map(line => "\n{line}").join("")
-}
+fn Model.knows(self, part: Part) -> Bool { part is :base or @frames.has(part) }
 
 fn Model.is_open(self, run: Int) -> Bool { @runs.get(run - 1)?.is_open else false }
+
+fn Model.lineage(self, part: Part) -> List<Part> {
+  if part is :base { [] } else { [part] + @lineage(@frames[part].parent) }
+}
 
 fn Model.version(self, part: Part) -> Int { @frames[part].applied.size }
 
@@ -106,32 +124,78 @@ fn Model.users(self, part: Part) -> List<Text> {
 }
 
 fn Model.apply_queues(edit self) {
-  for part in Part.all {
+  for part in @frames.keys() {
     while not @frames[part].queued.is_empty() and @users(part).is_empty() {
-      x = @frames[part].queued.remove(0)
-      @frames[part].applied.push(x)
+      pose = @frames[part].queued.remove(0)
+      @frames[part].applied.push(pose)
     }
   }
 }
 
-fn Model.transform(self, part: Part, version_of: fn(Part) -> Int) -> Text {
-  x = lineage(part).sum(link => @frames[link].applied[version_of(link) - 1])
-  stamps = lineage(part).map(link => "{link.name}@{version_of(link)}")
-  "OK {x} 0 0 0 0 0 1 {stamps.join(" ")}"
+// ## Transforms
+
+// This always goes by way of the base, which the server doesn't.
+fn Model.transform(self, part: Part, reference: Part, version_of: fn(Part) -> Int) -> Text {
+  pose = @in_base(part, version_of).then(@in_base(reference, version_of).inverse())
+  (up, down) = (@lineage(part), @lineage(reference))
+  links = up.filter(link => not down.has(link)) + down.filter(link => not up.has(link))
+  "OK {pose.words()}{links.map(link => " {link.name}@{version_of(link)}").join("")}"
 }
 
-fn Model.version_lines(self, part: Part) -> List<Text> {
+fn Model.in_base(self, part: Part, version_of: fn(Part) -> Int) -> ExactPose {
+  var pose = ExactPose {}
+  for link in @lineage(part) {
+    pose = pose.then(@frames[link].applied[version_of(link) - 1])
+  }
+
+  pose
+}
+
+// ## Listings
+
+fn listing(lines: [Text]) -> Text {
+  header: Text = if lines.size > 100 { "OK 100 more" } else { "OK {lines.size}" }
+  header + lines.first_items(100).map(line => "\n{line}").join("")
+}
+
+fn Model.parts_after(self, after: Part?) -> List<Part> {
+  @frames.keys().filter(part => part.name > (after?.name else "")).sorted_by(part => part.name)
+}
+
+fn Model.frame_line(self, part: Part) -> Text {
+  parent = @frames[part].parent
+  "{part.name} {parent.name} {@version(part)} {@newest_version(part)} {@users(part).size}"
+}
+
+fn Model.version_lines(self, part: Part, after: Int) -> List<Text> {
   history = @frames[part]
   statuses = List.filled(history.applied.size - 1, "past")
     + ["current"]
     + List.filled(history.queued.size, "queued")
-  offsets = history.applied + history.queued
-  List.filled_by(offsets.size, i => "{i + 1} {statuses[i]} {offsets[i]} 0 0 0 0 0 1")
+  var lines = List<Text>()
+  for index, pose in history.applied + history.queued {
+    if index >= after { lines.push("{index + 1} {statuses[index]} {pose.words()}") }
+  }
+
+  lines
 }
 
-fn Model.pending_lines(self) -> List<Text> {
-  Part.all
+fn Model.pending_lines(self, after: Part?) -> List<Text> {
+  @parts_after(after)
     .filter(part => not @frames[part].queued.is_empty())
     .map(part => "{part.name} {@version(part)} {@newest_version(part)} {@users(part).join(" ")}")
-    .sorted()
+}
+
+fn Model.run_lines(self, after: Int) -> List<Text> {
+  var lines = List<Text>()
+  for index, run in @runs {
+    if run.is_open and index >= after { lines.push("{index + 1} weld {run.versions.size}") }
+  }
+
+  lines
+}
+
+fn Model.use_lines(self, run: Int, after: Part?) -> List<Text> {
+  versions = @runs[run - 1].versions
+  @parts_after(after).filter(part => versions.has(part)).map(part => "{part.name} {versions[part]}")
 }
