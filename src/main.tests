@@ -1,6 +1,5 @@
 // These tests run the real main on a simulated network, disk and clock.
 import concurrency_check
-import sim
 import tasks
 import server/scenarios {
   checkpoint, close, power_loss, send_sigterm, set_disk_fault, start, wait, write_bytes,
@@ -114,82 +113,151 @@ test "with a full disk, a run gets the frames that it holds, and none that it ca
 
 // ## Callers at the same time
 
-type Call = concurrency_check.Call<Step, Text>
+// A call is one step, apart from the audit, which sends several at once.
+type Call = concurrency_check.Call<List<Step>, Text>
 
-const cell_frames: List<Step> = [
+const turned = Placement { offset: [1, 0, 0], turn: :third }
+const shifted = Placement { offset: [10, 0, 0] }
+const flipped = Placement { offset: [2, 0, 0], turn: :half_z }
+
+const pallet_and_nest: List<Step> = [
   :define(:pallet, :base, Placement {}),
-  :define(:nest, :pallet, Placement {}),
-  :define(:pin, :nest, Placement {}),
-  :define(:tool, :base, Placement {}),
+  :define(:nest, :pallet, shifted),
 ]
 
-// The reply is none if the server didn't say whether the step happened.
-fn call(connection: Str, step: Step) -> Call {
+fn send_steps(connection: Str, steps: [Step]) -> Text {
+  send(connection, steps.map(step => step.line()).join("\n"))
+}
+
+fn model_replies(edit plain: Model, steps: [Step]) -> Text {
+  steps.map(step => plain.reply(step)).join("\n")
+}
+
+// Takes these steps on a new server, and returns a model in the same state.
+fn set_up(steps: [Step]) -> Model {
+  var plain = Model.new()
+  expect send_steps("setup", steps) == model_replies(edit plain, steps)
+  plain
+}
+
+// The reply is none if the server didn't say whether the steps happened.
+fn call(connection: Str, steps: List<Step>) -> Call {
   pace = concurrency_check.Timing { gaps: [0s, 0s, 1ms, 150ms] }
-  concurrency_check.call_or_unknown(step, pace, request => {
-    reply = send(connection, request.line())
+  concurrency_check.call_or_unknown(steps, pace, request => {
+    reply = send_steps(connection, request)
     if reply is "" | "ERR maybe_saved" { none } else { reply }
   })
 }
 
-fn run_program(connection: Str) -> List<Call> {
-  opened = call(connection, :open)
-  number = opened.result?.strip_prefix("OK ")?.to_int() else return [opened]
-  run = RunNumber.of(number) else panic("only a few runs are opened")
-  steps: List<Step> = [:get(run, sim.one_of([Part.nest, :pallet])), :get(run, :nest), :close(run)]
-  [opened] + steps.map(step => call(connection, step))
+fn call_each(connection: Str, steps: [Step]) -> List<Call> {
+  steps.map(step => call(connection, [step]))
 }
 
-fn run_station(connection: Str) -> List<Call> {
-  steps: List<Step> = [
-    :recalibrate(:pallet, Placement { offset: [1, 0, 0], turn: :third }),
-    :recalibrate(:nest, Placement { offset: [10, 0, 0] }),
+// Each caller takes its own steps in turn.
+fn run_callers(callers: [List<Step>]) -> List<List<Call>> {
+  tasks.map_index(callers.size, i => call_each("caller-{i}", callers[i]))
+}
+
+// Reads what the callers left behind, and expects the model to explain all the replies. Only a
+// server that has met a fault may refuse to save.
+fn expect_a_sequential_order(plain: Model, calls: List<List<Call>>, may_refuse: Bool = false) {
+  audit = call("auditor", [
+    :frames(none),
+    :runs(none),
     :pending(none),
-    :recalibrate(:pallet, Placement { offset: [2, 0, 0], turn: :half_z }),
-  ]
-  steps.map(step => call(connection, step))
-}
+    :uses(1, none),
+    :uses(2, none),
+    :versions(:pallet, none),
+    :versions(:nest, none),
+  ])
+  expect audit.result is some(reply) and reply.starts_with("OK")
 
-fn run_cell() -> List<List<Call>> {
-  tasks.map_index(3, i => if i == 0 { run_station("station") } else { run_program("robot-{i}") })
-}
-
-// Reads what the callers left behind, and expects the model to explain all the replies.
-fn expect_a_sequential_order(calls: List<List<Call>>) {
-  audit: List<Step> = [:pending(none), :versions(:pallet, none), :versions(:nest, none)]
-  audit_calls = audit.map(step => call("auditor", step))
-  expect audit_calls.all(made => made.result is some(reply) and reply.starts_with("OK"))
-
-  history = concurrency_check.merge(calls + [audit_calls])
-  var at_start = Model.new()
-  for step in cell_frames { _ = at_start.reply(step) }
-
-  violation = concurrency_check.find_violation(at_start, history, (plain, made) => {
-    if made.result is some("ERR full" | "ERR not_saved") { return true }
-    made.result == plain.reply(made.request)
+  history = concurrency_check.merge(calls + [[audit]])
+  violation = concurrency_check.find_violation(plain, history, (so_far, made) => {
+    if may_refuse and made.result is some("ERR full" | "ERR not_saved") { return true }
+    made.result == model_replies(edit so_far, made.request)
   })
 
   expect violation is none
 }
 
-fn define_frames() {
-  for step in cell_frames { expect send("setup", step.line()) == "OK 1" }
+fn run_program(connection: Str, first_frame: Part) -> List<Call> {
+  opened = call(connection, [:open])
+  number = opened.result?.strip_prefix("OK ")?.to_int() else return [opened]
+  run = RunNumber.of(number) else panic("only a few runs are opened")
+  [opened] + call_each(connection, [:get(run, first_frame), :get(run, :nest), :close(run)])
 }
 
-test "runs and recalibrations at the same time get the replies of some sequential order" {
+test "runs and recalibrations at the same time get the replies of some sequential order" (
+  asks_for_pallet_first: [Bool; 2],
+  places: [Placement; 3],
+) {
+  station: List<Step> = [
+    :recalibrate(:pallet, places[0]),
+    :recalibrate(:nest, places[1]),
+    :pending(none),
+    :recalibrate(:pallet, places[2]),
+  ]
   with_server(() => {
-    define_frames()
-    calls = simulate(only: [], run_cell)
+    plain = set_up(pallet_and_nest)
+    calls = simulate(only: [], () => tasks.map_index(3, i => {
+      if i == 2 { return call_each("station", station) }
+      run_program("robot-{i}", if asks_for_pallet_first[i] { :pallet } else { :nest })
+    }))
+
     expect calls.all(own => own.all(made => made.result is some(reply) and reply.starts_with("OK")))
-    expect_a_sequential_order(calls)
+    expect_a_sequential_order(plain, calls)
   })
 }
 
-// Each run has a different crash, power loss or disk fault.
-test "whatever fails, each request happens whole or not at all, and a confirmed one is kept" {
-  set_time_limit(120s)
+test "any requests at the same time get the replies of some sequential order" (
+  callers: [[Step; 3]; 3],
+) {
   with_server(() => {
-    define_frames()
-    expect_a_sequential_order(simulate(run_cell))
+    plain = set_up(pallet_and_nest + [:open, :open, :get(1, :nest), :recalibrate(:pallet, turned)])
+    calls = simulate(only: [], () => run_callers(callers.map(steps => copy steps[..])))
+    expect calls.all(own => own.all(made => made.result is not none))
+    expect_a_sequential_order(plain, calls)
   })
+}
+
+// ## Crashes and disk faults
+
+// Each run has a different crash, power loss or disk fault. Each request has to happen whole or not
+// at all, and a confirmed one has to be kept. A simulation's runs share a budget of steps, and many
+// more calls than these would cut its runs short, so add a test for a new case.
+fn expect_to_survive_faults(setup: [Step], callers: [List<Step>]) {
+  with_server(() => {
+    plain = set_up(setup)
+    expect_a_sequential_order(plain, simulate(() => run_callers(callers)), may_refuse: true)
+  })
+}
+
+test "whatever fails as runs open, a confirmed request is kept" {
+  set_time_limit(120s)
+  expect_to_survive_faults(pallet_and_nest, [
+    [:open, :get(1, :pallet), :get(1, :nest), :close(1)],
+    [:open, :get(2, :nest)],
+    [:recalibrate(:pallet, turned), :define(:pin, :nest, shifted)],
+  ])
+}
+
+test "whatever fails as one run takes over from another, a confirmed request is kept" {
+  set_time_limit(120s)
+  one_run = pallet_and_nest + [:open, :get(1, :pallet)]
+  expect_to_survive_faults(one_run, [
+    [:get(1, :nest), :close(1)],
+    [:open, :get(2, :nest), :close(2)],
+    [:recalibrate(:pallet, turned), :recalibrate(:nest, flipped), :pending(none)],
+  ])
+}
+
+test "whatever fails as the last runs close, a confirmed request is kept" {
+  set_time_limit(120s)
+  two_runs = pallet_and_nest + [:open, :open, :get(1, :nest), :get(2, :pallet)]
+  expect_to_survive_faults(two_runs + [:recalibrate(:pallet, turned)], [
+    [:close(1), :compose(:nest, none)],
+    [:get(2, :nest), :close(2)],
+    [:recalibrate(:nest, turned), :pending(none), :recalibrate(:pallet, flipped)],
+  ])
 }
