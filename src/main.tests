@@ -50,6 +50,17 @@ test "a line that isn't a command closes the connection, and the lines after it 
   })
 }
 
+test "a request that has begun has 30 seconds to arrive, however it trickles in" {
+  with_server(() => {
+    _ = write_bytes("slow", "OPEN ", 29s)
+    expect send("slow", "weld") == "OK 1"
+
+    expect not write_bytes("slower", "OPEN ", 20s).is_closed()
+    expect write_bytes("slower", "we", 11s).is_closed()
+    expect send("operator", "RUNS") == "OK 1\n1 weld 0"
+  })
+}
+
 test "a shutdown doesn't wait for an idle client" {
   with_server(() => {
     expect send("robot", "OPEN weld") == "OK 1"
@@ -83,6 +94,20 @@ test "a run keeps its frames through silence, a dropped connection and a power f
     expect send("robot-again", "GET 1 pallet") == "OK {at(500)} pallet@1"
     expect send("robot-again", "CLOSE 1") == "OK"
     expect send("robot-again", "COMPOSE pallet") == "OK {at(501)} pallet@2"
+  })
+}
+
+test "a power failure doesn't bring back a closed run, its number or a past version" {
+  with_server(() => {
+    queue_a_recalibration()
+    expect send("robot", "CLOSE 1") == "OK"
+
+    power_loss()
+    start([])
+    expect send("robot-again", "GET 1 pallet") == "ERR no_such_run"
+    expect send("robot-again", "OPEN weld") == "OK 2"
+    expect send("robot-again", "GET 2 pallet") == "OK {at(501)} pallet@2"
+    expect send("station-again", "RECALIBRATE pallet {at(502)}") == "OK 3 queued 2"
   })
 }
 

@@ -39,3 +39,35 @@ test "a frame's versions go on to a second page" {
   expect send(edit state, "VERSIONS nest").starts_with("OK 100 more\n1 past ")
   expect send(edit state, "VERSIONS nest 100") == "OK 1\n101 current {at(0)}"
 }
+
+test "FRAMES and a run's USES go on to a second page, which has nothing of another run's" {
+  var state = state_after(["OPEN weld", "OPEN glue"])
+  for name in 100..=201 { _ = send(edit state, "DEFINE {name} base {at(0)}") }
+  for name in 100..=200 { _ = send(edit state, "GET 1 {name}") }
+  _ = send(edit state, "GET 2 201")
+
+  frames_page = send(edit state, "FRAMES")
+  expect frames_page.starts_with("OK 100 more\n100 base 1 1 1\n")
+  expect frames_page.ends_with("\n199 base 1 1 1")
+  expect send(edit state, "FRAMES 199") == "OK 2\n200 base 1 1 1\n201 base 1 1 1"
+
+  uses_page = send(edit state, "USES 1")
+  expect uses_page.starts_with("OK 100 more\n100 1\n") and uses_page.ends_with("\n199 1")
+  expect send(edit state, "USES 1 199") == "OK 1\n200 1"
+}
+
+test "names are case-sensitive and listed in byte order, and runs are listed oldest first" {
+  var state = state_after([])
+  for name in ["a", "_", "B", "A", "9", "10", ".", "-"] {
+    expect send(edit state, "DEFINE {name} base {at(0)}") == "OK 1"
+  }
+
+  listed = send(edit state, "FRAMES")
+  expect listed.lines()[1..].map(line => line.cut(' ').0).join(" ") == "- . 10 9 A B _ a"
+
+  for run in 1..=10 { expect send(edit state, "OPEN weld") == "OK {run}" }
+  for run in [10, 9, 2] { _ = send(edit state, "GET {run} a") }
+
+  expect send(edit state, "RUNS 8") == "OK 2\n9 weld 1\n10 weld 1"
+  expect send(edit state, "RECALIBRATE a {at(0)}") == "OK 2 queued 2 9 10"
+}
