@@ -136,6 +136,23 @@ test "with a full disk, a run gets the frames that it holds, and none that it ca
   })
 }
 
+// A station that was told "not_saved" would submit it again, and might make two versions.
+test "a change whose sync fails is reported as one that may have been saved" {
+  with_server(() => {
+    queue_a_recalibration()
+    set_disk_fault(:error)
+    expect send("station", "RECALIBRATE pallet {at(502)}") == "ERR maybe_saved"
+
+    // The store doesn't try this one, since it's still in doubt about the last.
+    expect send("robot", "CLOSE 1") == "ERR not_saved"
+
+    set_disk_fault(:ok)
+    power_loss()
+    start([])
+    expect send("robot-again", "GET 1 pallet") == "OK {at(500)} pallet@1"
+  })
+}
+
 // ## Callers at the same time
 
 // A call is one step, apart from the audit, which sends several at once.
