@@ -1,0 +1,122 @@
+// Runs the built server short of memory, and then short of room for connections.
+import exec
+import net
+import settings
+import tasks
+import unix
+import server/listener
+
+const still = "0 0 0 0 0 0 1"
+const moved = "1 0 0 0 0 0 1"
+
+// A long name fills the memory sooner.
+const frame = "f".repeat(64)
+
+// About 120,000 recalibrations fill this much.
+const memory_limit = "32M"
+const max_recalibrations = 1_000_000
+const station_count = 50
+
+// This leaves room for about 50 connections.
+const max_files = 128
+
+fn ask(edit connection: listener.Connection, request: Str) -> Text {
+  connection.send("{request}\n")
+  connection.read_line(1 << 20).utf8_lossy()
+}
+
+fn ask_once(port: net.Port, request: Str) -> Text {
+  socket = net.connect("127.0.0.1", port)
+  var connection = listener.wrap_outgoing(socket.id(), 60s)
+  ask(edit connection, request)
+}
+
+fn check(port: net.Port, request: Str, expected: Str) {
+  reply = ask_once(port, request)
+  if reply != expected { panic("{request} got {reply}") }
+}
+
+fn start_server(program: Str, port: net.Port, data: Str, start: exec.Start) -> exec.Child {
+  command = exec.any_program(program, ["--listen", "127.0.0.1:{port}", "--data", data])
+  :started(server) =
+    exec.start(command, exec.Start { ..start, output: :pipe }) else panic("the server didn't start")
+  if Exec.stream(server, :output)?.next() is none { panic("the server didn't start") }
+  server
+}
+
+// A recalibration that got no reply may have been saved.
+data Submitted { confirmed: Int, unanswered: Int = 0 }
+
+// As it fills, the server may reach its hard limit for a moment, and then it drops connections.
+fn recalibrate_until_full(port: net.Port) -> Submitted {
+  socket = net.connect("127.0.0.1", port)
+  var connection = listener.wrap_outgoing(socket.id(), 60s)
+  for confirmed in 0..max_recalibrations {
+    reply = ask(edit connection, "RECALIBRATE {frame} {moved}") catch :aborted {
+      return Submitted { confirmed, unanswered: 1 }
+    }
+
+    if reply == "ERR full" { return Submitted { confirmed } }
+    if not reply.ends_with(" queued 1") { panic("a recalibration got {reply}") }
+  }
+
+  panic("the memory never filled")
+}
+
+// The run keeps its frame and can still close, and each confirmed recalibration takes effect.
+fn check_full_memory(program: Str, port: net.Port) {
+  limit = exec.EnvVar { name: "STET_MEMORY", value: memory_limit }
+  server = start_server(program, port, "full-memory", exec.Start { settings: [limit] })
+  check(port, "DEFINE {frame} base {still}", "OK 1")
+  check(port, "OPEN weld", "OK 1")
+  check(port, "GET 1 {frame}", "OK {still} {frame}@1")
+
+  stations = tasks.map_index(station_count, _ => recalibrate_until_full(port))
+  _ = tasks.sleep(3s)  // The server gets back the memory that the burst took.
+  check(port, "GET 1 {frame}", "OK {still} {frame}@1")
+  check(port, "CLOSE 1", "OK")
+
+  reply = ask_once(port, "COMPOSE {frame}")
+  version = reply.strip_prefix("OK {moved} {frame}@")?.to_int() else panic("COMPOSE got {reply}")
+  extra = version - 1 - stations.sum(station => station.confirmed)
+  if not (0 <= extra <= stations.sum(station => station.unanswered)) {
+    panic("there are {extra} more versions than were confirmed")
+  }
+
+  _ = exec.stop(server, :kill, 10s)
+}
+
+// Returns as many connections as the server will take, which have each had a reply.
+fn connect_until_busy(port: net.Port) -> List<net.Conn> {
+  var sockets = List<net.Conn>()
+  while sockets.size < max_files {
+    socket = net.connect("127.0.0.1", port)
+    var connection = listener.wrap_outgoing(socket.id(), 60s)
+    reply = ask(edit connection, "PENDING")
+    if reply == "ERR busy" { return sockets }
+    if reply != "OK 0" { panic("PENDING got {reply}") }
+    sockets.push(socket)
+  }
+
+  panic("the server never said that it was busy")
+}
+
+// Idle clients can't keep out the operator who has come to close a run.
+fn check_full_listener(program: Str, port: net.Port) {
+  limit = exec.ResourceLimit { resource: :files, soft: max_files, hard: max_files }
+  server = start_server(program, port, "full-listener", exec.Start { limits: [limit] })
+  check(port, "OPEN weld", "OK 1")
+  _idle_clients = connect_until_busy(port)
+  _ = tasks.sleep(6s)  // A client counts as idle after five seconds.
+  check(port, "CLOSE 1", "OK")
+  _ = exec.stop(server, :kill, 10s)
+}
+
+fn main() {
+  program = Env.get("PROGRAM") else panic("PROGRAM isn't set")
+  port = settings.port("PORT") else panic("PORT isn't set")
+  check_full_memory(program, port)
+
+  // Windows has no limit on a process's open files.
+  if Process.system() is not :windows { check_full_listener(program, port) }
+}
