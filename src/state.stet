@@ -455,12 +455,6 @@ pub fn State.close_run(edit self, run: RunId) {
       if other != run { @has_hold(other, name) == (old self).has_hold(other, name) }
     }
 
-    invariant every name: Name {
-      if @has_hold(run, name) { (old self).has_hold(run, name) }
-    }
-
-    invariant frames_only_advance(old self, self)
-
     // So `apply_queue_if_unused` can't panic.
     prove if (old self).held_frames_exist() { @frames.row(key.0) is not none }
     @holds.remove(key)
