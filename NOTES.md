@@ -12,6 +12,9 @@
   frame and close any run.
 - **Can a frame be removed, or moved to another parent?** The spec asks for neither, so here it
   can't.
+- **How long are past versions kept?** Here they're all kept for ever, in memory, at about 200 bytes
+  each. If they fill it, every command that adds data gets `ERR full` until the memory limit is
+  raised.
 
 ## Rules that must always hold
 1. A frame never moves under my running program. For as long as my run is open, it gets the same
@@ -42,3 +45,6 @@
 - The base is the identity, has no stamp and isn't listed.
 - An idle connection stays open, unless the server is full and a new client needs its place. A
   request that has begun has 30 seconds to arrive.
+- When memory is full, a run still gets the frames that it holds, and can close. But while the memory
+  is filling under load, a connection may be dropped with no reply.
+- If the disk can't take even a small write, `CLOSE` gets `ERR full` too, and the run stays open.

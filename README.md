@@ -67,12 +67,27 @@ A listing is `OK n` followed by n lines, 100 at most. If it's `OK 100 more`, ask
 | `unknown_command`, `line_too_long`, `busy` | It isn't a command, it's over 1,024 bytes, or there are too many connections. The server then closes the connection. |
 
 ## What's proved
-These are proved of the code that changes the tables, taking the storage library's word for how a table behaves.
-- Getting a frame makes the run a user of the current version of that frame and its whole parent chain. No command changes the current version of a frame that an open run uses, and the run uses it until that run's own `CLOSE`.
-- A recalibration is queued only while an open run uses the frame, and is never dropped from the queue.
-- A frame starts at version 1. Each recalibration gets the next number, nothing else adds one, and the current version never goes back. A version's pose never changes.
-- Every frame is one step further from the base than its parent, so a parent chain has no cycle and ends at the base.
+These are proved of `commands.apply`, which carries out every command, and of the code that it calls.
+- Once a run's `GET` has been answered, the same `GET` gets the same reply, whatever commands come in between, until that run's own `CLOSE` (src/guarantees.stet).
+- A `GET` makes the run a user of the frame and its whole parent chain, and its answer is composed from just those frames' current versions, in order. Nothing else makes a run a user of a frame, and only the run's own `CLOSE` ends that.
+- No command changes the current version of a frame that an open run uses. A recalibration is queued only while an open run uses the frame, and is never dropped from the queue. Its reply gives its version, and says truly whether it's queued.
+- A frame starts at version 1, with the parent and pose that were submitted. Each recalibration saves its pose under the next number, nothing else adds one, and the current version never goes back. Every version from 1 to the newest has a pose, which never changes.
+- A frame keeps its parent, and is one step further from the base than that is. So a parent chain has no cycle, and following it reaches the base in 64 steps at most.
+- `OPEN` answers with a number that no run has had. Nothing else opens a run, and a closed run stays closed.
+- A command is accepted just when it's valid: the frames that it names exist, apart from a new one, which mustn't; its run is open; the chain isn't too long; and it doesn't recalibrate the base. It can still be refused for lack of room, or if it can't be saved.
 
-The server also checks such rules on every change, and saves nothing if one is broken.
+Of the queries, it's proved that `COMPOSE` accepts any two frames that exist and uses only current versions, and that the runs which are looked up for a queued recalibration are exactly those that use the frame.
 
-The rest is only tested: parsing, that each request calls the right function, the arithmetic and text of the replies, the listings, that callers at the same time get the replies of some sequential order, and that confirmed changes survive crashes and disk faults. test/run.stet fills the built server to its limits on frames, runs and uses.
+**Where the proofs stop.**
+- They start from a parsed request, and take the storage library's word for how a table behaves and that a failed command is discarded.
+- Most assume sound tables (`State.is_sound`). It's proved that empty tables are sound, and that every change which the server saves keeps them so. Tables that are read back from the disk aren't checked for that.
+- They're about requests that don't panic. It's proved that sound tables have the pose or frame that each lookup in src/state.stet relies on, and that no new frame, version or run finds its key taken. Other panics, such as a count that overflows, aren't ruled out. One would end that connection, and save nothing.
+- They say which poses are multiplied for a `GET`, but not that the multiplication is right, or how a pose, a stamp or a list of runs is written as text.
+
+**Checked at run time.** `State.rules` checks rules like these on every change, and nothing is saved if one is broken. It's proved that no command on sound tables breaks one. The store checks the limits on frames, runs and uses.
+
+**Only tested.**
+- Parsing, which error a rejected request gets, the arithmetic and text of the replies, the pose that `COMPOSE` gives, and the listings. Every kind of request is compared with a plain model, on generated trees with rotations and queued recalibrations.
+- That callers at the same time get the replies of some sequential order.
+- That confirmed changes survive crashes, power failures and disk faults, and that a request which meets one happens whole or not at all.
+- Timeouts and limits. test/run.stet fills the built server to its limits on frames, runs and uses, and test/scarce.stet runs it short of memory and of room for connections.
