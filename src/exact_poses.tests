@@ -1,8 +1,6 @@
 // Poses for the plain model, in whole numbers. The parts of these quaternions are all multiples of
 // a half, and so are those of their products, so the server's floats have to match them exactly.
 
-import arrays
-
 // Each quaternion is `qx qy qz qw`, counted in halves. A third of a turn is about a diagonal.
 pub table Turn | halves: [Int; 4] {
   still        | [0, 0, 0, 2]
@@ -25,9 +23,10 @@ pub data ExactPose { offset: [Int; 3] = [0, 0, 0], halves: [Int; 4] = [0, 0, 0, 
 // Returns the pose that applies this one, and then `outer`.
 pub fn ExactPose.then(self, outer: ExactPose) -> ExactPose {
   [x, y, z] = rotate(outer.halves, @offset)
+  [qx, qy, qz, qw] = product(outer.halves, @halves)
   ExactPose {
     offset: [x + outer.offset[0], y + outer.offset[1], z + outer.offset[2]],
-    halves: arrays.map(product(outer.halves, @halves), part => part / 2),
+    halves: [qx / 2, qy / 2, qz / 2, qw / 2],
   }
 }
 
