@@ -63,6 +63,35 @@ fn recalibrate_until_full(port: net.Port) -> Submitted {
   panic("the memory never filled")
 }
 
+// Sends requests 0 to `count` - 1 from many clients at once, and panics unless all succeed.
+fn load(port: net.Port, count: Int, request: concurrent fn(Int) -> Text) {
+  _ = tasks.map_index(station_count, client => {
+    socket = net.connect("127.0.0.1", port)
+    var connection = listener.wrap_outgoing(socket.id(), 60s)
+    for i in client..count by station_count {
+      reply = ask(edit connection, request(i))
+      if not reply.starts_with("OK") { panic("{request(i)} got {reply}") }
+    }
+  })
+}
+
+// Closing a run takes memory for each frame that it uses.
+fn check_large_close(program: Str, port: net.Port) {
+  limit = exec.EnvVar { name: "STET_MEMORY", value: memory_limit }
+  server = start_server(program, port, "large-close", exec.Start { settings: [limit] })
+  check(port, "DEFINE {frame} base {still}", "OK 1")
+  check(port, "OPEN weld", "OK 1")
+  check(port, "GET 1 {frame}", "OK {still} {frame}@1")
+  load(port, 1_000, i => "DEFINE nest-{i} base {still}")
+  load(port, 1_000, i => "GET 1 nest-{i}")
+  load(port, 1_000, i => "RECALIBRATE nest-{i} {moved}")
+
+  _ = tasks.map_index(station_count, _ => recalibrate_until_full(port))
+  check(port, "CLOSE 1", "OK")
+  check(port, "PENDING", "OK 0")
+  _ = exec.stop(server, :kill, 10s)
+}
+
 // The run keeps its frame and can still close, and each confirmed recalibration takes effect.
 fn check_full_memory(program: Str, port: net.Port) {
   limit = exec.EnvVar { name: "STET_MEMORY", value: memory_limit }
@@ -116,6 +145,7 @@ fn main() {
   program = Env.get("PROGRAM") else panic("PROGRAM isn't set")
   port = settings.port("PORT") else panic("PORT isn't set")
   check_full_memory(program, port)
+  check_large_close(program, port)
 
   // Windows has no limit on a process's open files.
   if Process.system() is not :windows { check_full_listener(program, port) }
