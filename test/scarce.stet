@@ -44,6 +44,8 @@ fn start_server(program: Str, port: net.Port, data: Str, start: exec.Start) -> e
   server
 }
 
+// ## Memory
+
 // A recalibration that got no reply may have been saved.
 data Submitted { confirmed: Int, unanswered: Int = 0 }
 
@@ -61,35 +63,6 @@ fn recalibrate_until_full(port: net.Port) -> Submitted {
   }
 
   panic("the memory never filled")
-}
-
-// Sends requests 0 to `count` - 1 from many clients at once, and panics unless all succeed.
-fn load(port: net.Port, count: Int, request: concurrent fn(Int) -> Text) {
-  _ = tasks.map_index(station_count, client => {
-    socket = net.connect("127.0.0.1", port)
-    var connection = listener.wrap_outgoing(socket.id(), 60s)
-    for i in client..count by station_count {
-      reply = ask(edit connection, request(i))
-      if not reply.starts_with("OK") { panic("{request(i)} got {reply}") }
-    }
-  })
-}
-
-// Closing a run takes memory for each frame that it uses.
-fn check_large_close(program: Str, port: net.Port) {
-  limit = exec.EnvVar { name: "STET_MEMORY", value: memory_limit }
-  server = start_server(program, port, "large-close", exec.Start { settings: [limit] })
-  check(port, "DEFINE {frame} base {still}", "OK 1")
-  check(port, "OPEN weld", "OK 1")
-  check(port, "GET 1 {frame}", "OK {still} {frame}@1")
-  load(port, 1_000, i => "DEFINE nest-{i} base {still}")
-  load(port, 1_000, i => "GET 1 nest-{i}")
-  load(port, 1_000, i => "RECALIBRATE nest-{i} {moved}")
-
-  _ = tasks.map_index(station_count, _ => recalibrate_until_full(port))
-  check(port, "CLOSE 1", "OK")
-  check(port, "PENDING", "OK 0")
-  _ = exec.stop(server, :kill, 10s)
 }
 
 // The run keeps its frame and can still close, and each confirmed recalibration takes effect.
@@ -114,6 +87,106 @@ fn check_full_memory(program: Str, port: net.Port) {
 
   _ = exec.stop(server, :kill, 10s)
 }
+
+// ## Large runs in a full memory
+
+const depth = 50
+
+// What takes up the memory that a cell has left.
+type Filler = past_versions | more_runs
+
+// Every run uses every frame, and every frame has a recalibration queued.
+data Cell { chains: Int, runs: Int, memory: Literal, filler: Filler }
+
+const cells: List<Cell> = [
+  Cell { chains: 20, runs: 1, memory: "32M", filler: :past_versions },
+  Cell { chains: 200, runs: 1, memory: "64M", filler: :past_versions },
+  Cell { chains: 200, runs: 25, memory: "160M", filler: :past_versions },
+  Cell { chains: 5, runs: 1_000, memory: "128M", filler: :past_versions },
+  Cell { chains: 200, runs: 1, memory: "64M", filler: :more_runs },
+  Cell { chains: 5, runs: 1, memory: "32M", filler: :more_runs },
+]
+
+// Level 0 is mounted on the base.
+fn link(chain: Int, level: Int) -> Text {
+  if level < 0 { "base" } else { "{chain}.{level}.".pad_end(64, 'f') }
+}
+
+fn ask_for_every_frame(cell: Cell, run: Int) -> List<Text> {
+  List.filled_by(cell.chains, chain => "GET {run} {link(chain, depth - 1)}")
+}
+
+// Sends the requests in turn. Returns false if one of them finds the server full.
+fn has_room_for(port: net.Port, requests: [Text]) -> Bool {
+  socket = net.connect("127.0.0.1", port)
+  var connection = listener.wrap_outgoing(socket.id(), 60s)
+  for request in requests {
+    reply = ask(edit connection, request)
+    if reply == "ERR full" { return false }
+    if not reply.starts_with("OK") { panic("{request} got {reply}") }
+  }
+
+  true
+}
+
+fn load(port: net.Port, batches: Int, requests: concurrent fn(Int) -> List<Text>) {
+  fits = tasks.map_index(batches, max_tasks: station_count, i => has_room_for(port, requests(i)))
+  if fits.has(false) { panic("the cell didn't fit") }
+}
+
+// Returns the number of open runs.
+fn fill(port: net.Port, cell: Cell) -> Int {
+  load(port, cell.chains, chain => {
+    List.filled_by(depth, level => "DEFINE {link(chain, level)} {link(chain, level - 1)} {still}")
+  })
+
+  load(port, 1, _ => List.filled_by(cell.runs, _ => "OPEN weld"))
+  load(port, cell.runs, i => ask_for_every_frame(cell, i + 1))
+  load(port, cell.chains, chain => {
+    List.filled_by(depth, level => "RECALIBRATE {link(chain, level)} {moved}")
+  })
+
+  var runs = cell.runs
+  match cell.filler {
+    :past_versions => {
+      burst = List.filled_by(1_000, _ => "RECALIBRATE {link(0, 0)} {moved}")
+      _ = tasks.map_index(station_count, _ => {
+        while has_room_for(port, burst) {}
+      })
+    }
+    :more_runs => while has_room_for(port, ["OPEN weld"]) {
+      runs += 1
+      if not has_room_for(port, ask_for_every_frame(cell, runs)) { break }
+    }
+  }
+
+  runs
+}
+
+fn check_reads(port: net.Port, cell: Cell) {
+  load(port, 1, _ => ask_for_every_frame(cell, 1))
+  for listing in ["FRAMES", "PENDING", "RUNS", "USES 1"] { load(port, 1, _ => [listing]) }
+}
+
+// However large the runs are and whatever has filled the memory, a request that adds no data still
+// works, so every run can close and every recalibration takes effect.
+fn check_full_cell(program: Str, port: net.Port, data: Str, cell: Cell) {
+  limit = exec.EnvVar { name: "STET_MEMORY", value: "{cell.memory}" }
+  start = exec.Start { settings: [limit] }
+  first_server = start_server(program, port, data, start)
+  runs = fill(port, cell)
+  check_reads(port, cell)
+  check(port, "CLOSE {runs}", "OK")
+  _ = exec.stop(first_server, :kill, 10s)
+
+  server = start_server(program, port, data, start)
+  if runs > 1 { check_reads(port, cell) }
+  for run in 1..runs { check(port, "CLOSE {run}", "OK") }
+  check(port, "PENDING", "OK 0")
+  _ = exec.stop(server, :kill, 10s)
+}
+
+// ## Connections
 
 // Returns as many connections as the server will take, which have each had a reply.
 fn connect_until_busy(port: net.Port) -> List<net.Conn> {
@@ -145,7 +218,7 @@ fn main() {
   program = Env.get("PROGRAM") else panic("PROGRAM isn't set")
   port = settings.port("PORT") else panic("PORT isn't set")
   check_full_memory(program, port)
-  check_large_close(program, port)
+  for index, cell in cells { check_full_cell(program, port, "full-cell-{index}", cell) }
 
   // Windows has no limit on a process's open files.
   if Process.system() is not :windows { check_full_listener(program, port) }
