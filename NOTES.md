@@ -45,6 +45,8 @@
 - The base is the identity, has no stamp and isn't listed.
 - An idle connection stays open, unless the server is full and a new client needs its place. A
   request that has begun has 30 seconds to arrive.
-- When memory is full, a run still gets the frames that it holds, and can close. But while the memory
-  is filling under load, a connection may be dropped with no reply.
+- When memory is full, a run still gets the frames that it holds, and can close. To leave room for
+  that, memory counts as full at 70% of its limit, less 8 MB, 2 KB for each frame and 128 bytes for
+  each use of a frame by a run. A cell at every limit needs about 160 MB. If memory is nearly full
+  and busy clients take over 8 MB between them, a connection may still be dropped with no reply.
 - If the disk can't take even a small write, `CLOSE` gets `ERR full` too, and the run stays open.

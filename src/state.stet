@@ -490,3 +490,20 @@ pub fn State.runs_holding(self, frame: Name) -> List<RunId> {
 }
 
 pub fn State.count_runs_holding(self, frame: Name) -> Int { @holds.count_under(frame) }
+
+// ## Memory
+
+// Closing a run copies the parts of the tables that it changes, and logs each row. The largest runs
+// were measured at about 1,500 bytes for each frame. A run's holds lie among the others', so those
+// may all be copied too.
+const closing_bytes_per_frame = 2_048
+const closing_bytes_per_hold = 128
+
+// Returns enough memory to close any one run.
+pub fn State.bytes_to_close_a_run(self) -> Int {
+  @frames.size() * closing_bytes_per_frame + @holds.size() * closing_bytes_per_hold
+}
+
+pub fn State.count_rows(self) -> Int {
+  @frames.size() + @calibrations.size() + @runs.size() + @holds.size()
+}

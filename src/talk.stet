@@ -2,6 +2,7 @@
 // query sees only what's on disk.
 import error
 import net
+import server/config
 import server/listener
 import server/rules
 import ./commands
@@ -11,6 +12,9 @@ import ./rejection { Rejection }
 import ./state { database }
 
 const max_line_size = 1_024
+
+// A client that's waiting for the disk takes about 100 KB, so this is enough for 80 at once.
+const bytes_for_busy_clients = 8 << 20
 
 // A controller may be silent for as long as its program runs. A run outlives its connection, so a
 // full server can safely drop an idle client to make room.
@@ -59,11 +63,23 @@ fn respond(line: [u8]) -> Text {
 
 // The store makes one change at a time, and discards a change that fails.
 fn apply_and_save(command: Command) -> Text {
+  has_room = has_memory_for_more_rows()
   database.change(rules.no_caller(), (state, tx) => {
     // Closing runs is how an operator makes room, and lets recalibrations through.
     if command is :close(_) { tx.allow_when_full() }
-    commands.apply(edit state, command)
+    rows_before = state.count_rows()
+    reply = commands.apply(edit state, command)
+    if state.count_rows() > rows_before and not has_room {
+      fail error.new(507, "memory is full, apart from what's kept for closing runs")
+    }
+
+    reply
   })
+}
+
+// The store would let the tables grow until there was no memory left to close a large run.
+fn has_memory_for_more_rows() -> Bool {
+  config.has_memory_for_growth(database.state().bytes_to_close_a_run() + bytes_for_busy_clients)
 }
 
 fn store_failure_word(failure: error.Error) -> Str {

@@ -12,7 +12,7 @@ const moved = "1 0 0 0 0 0 1"
 // A long name fills the memory sooner.
 const frame = "f".repeat(64)
 
-// About 120,000 recalibrations fill this much.
+// About 60,000 recalibrations fill this much.
 const memory_limit = "32M"
 const max_recalibrations = 1_000_000
 const station_count = 50
@@ -46,19 +46,13 @@ fn start_server(program: Str, port: net.Port, data: Str, start: exec.Start) -> e
 
 // ## Memory
 
-// A recalibration that got no reply may have been saved.
-data Submitted { confirmed: Int, unanswered: Int = 0 }
-
-// As it fills, the server may reach its hard limit for a moment, and then it drops connections.
-fn recalibrate_until_full(port: net.Port) -> Submitted {
+// Returns the number of recalibrations that were confirmed.
+fn recalibrate_until_full(port: net.Port) -> Int {
   socket = net.connect("127.0.0.1", port)
   var connection = listener.wrap_outgoing(socket.id(), 60s)
   for confirmed in 0..max_recalibrations {
-    reply = ask(edit connection, "RECALIBRATE {frame} {moved}") catch :aborted {
-      return Submitted { confirmed, unanswered: 1 }
-    }
-
-    if reply == "ERR full" { return Submitted { confirmed } }
+    reply = ask(edit connection, "RECALIBRATE {frame} {moved}")
+    if reply == "ERR full" { return confirmed }
     if not reply.ends_with(" queued 1") { panic("a recalibration got {reply}") }
   }
 
@@ -73,18 +67,10 @@ fn check_full_memory(program: Str, port: net.Port) {
   check(port, "OPEN weld", "OK 1")
   check(port, "GET 1 {frame}", "OK {still} {frame}@1")
 
-  stations = tasks.map_index(station_count, _ => recalibrate_until_full(port))
-  _ = tasks.sleep(3s)  // The server gets back the memory that the burst took.
+  confirmed = tasks.map_index(station_count, _ => recalibrate_until_full(port)).sum()
   check(port, "GET 1 {frame}", "OK {still} {frame}@1")
   check(port, "CLOSE 1", "OK")
-
-  reply = ask_once(port, "COMPOSE {frame}")
-  version = reply.strip_prefix("OK {moved} {frame}@")?.to_int() else panic("COMPOSE got {reply}")
-  extra = version - 1 - stations.sum(station => station.confirmed)
-  if not (0 <= extra <= stations.sum(station => station.unanswered)) {
-    panic("there are {extra} more versions than were confirmed")
-  }
-
+  check(port, "COMPOSE {frame}", "OK {moved} {frame}@{confirmed + 1}")
   _ = exec.stop(server, :kill, 10s)
 }
 
@@ -93,16 +79,15 @@ fn check_full_memory(program: Str, port: net.Port) {
 const depth = 50
 
 // What takes up the memory that a cell has left.
-type Filler = past_versions | more_runs
+pub type Filler = past_versions | more_runs
 
 // Every run uses every frame, and every frame has a recalibration queued.
-data Cell { chains: Int, runs: Int, memory: Literal, filler: Filler }
+pub data Cell { chains: Int, runs: Int, memory: Literal, filler: Filler }
 
+// slow/largest_cells.stet has those that reach the limit on uses.
 const cells: List<Cell> = [
   Cell { chains: 20, runs: 1, memory: "32M", filler: :past_versions },
-  Cell { chains: 200, runs: 1, memory: "64M", filler: :past_versions },
-  Cell { chains: 200, runs: 25, memory: "160M", filler: :past_versions },
-  Cell { chains: 5, runs: 1_000, memory: "128M", filler: :past_versions },
+  Cell { chains: 199, runs: 1, memory: "64M", filler: :past_versions },
   Cell { chains: 200, runs: 1, memory: "64M", filler: :more_runs },
   Cell { chains: 5, runs: 1, memory: "32M", filler: :more_runs },
 ]
@@ -149,7 +134,8 @@ fn fill(port: net.Port, cell: Cell) -> Int {
   var runs = cell.runs
   match cell.filler {
     :past_versions => {
-      burst = List.filled_by(1_000, _ => "RECALIBRATE {link(0, 0)} {moved}")
+      check(port, "DEFINE {frame} base {still}", "OK 1")  // Its replies have no runs to list.
+      burst = List.filled_by(1_000, _ => "RECALIBRATE {frame} {moved}")
       _ = tasks.map_index(station_count, _ => {
         while has_room_for(port, burst) {}
       })
@@ -170,7 +156,7 @@ fn check_reads(port: net.Port, cell: Cell) {
 
 // However large the runs are and whatever has filled the memory, a request that adds no data still
 // works, so every run can close and every recalibration takes effect.
-fn check_full_cell(program: Str, port: net.Port, data: Str, cell: Cell) {
+pub fn check_full_cell(program: Str, port: net.Port, data: Str, cell: Cell) {
   limit = exec.EnvVar { name: "STET_MEMORY", value: "{cell.memory}" }
   start = exec.Start { settings: [limit] }
   first_server = start_server(program, port, data, start)

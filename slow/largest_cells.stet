@@ -1,0 +1,15 @@
+// Fills the memory around the largest cells that the limits allow. The gate doesn't run this, so
+// run it from an empty folder, with the built server in PROGRAM and a free port in PORT.
+import settings
+import ../test/scarce { Cell, check_full_cell }
+
+const cells: List<Cell> = [
+  Cell { chains: 199, runs: 25, memory: "160M", filler: :past_versions },
+  Cell { chains: 5, runs: 1_000, memory: "128M", filler: :past_versions },
+]
+
+fn main() {
+  program = Env.get("PROGRAM") else panic("PROGRAM isn't set")
+  port = settings.port("PORT") else panic("PORT isn't set")
+  for index, cell in cells { check_full_cell(program, port, "full-cell-{index}", cell) }
+}
