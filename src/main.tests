@@ -136,6 +136,15 @@ test "with a full disk, a run gets the frames that it holds, and none that it ca
   })
 }
 
+test "a run gets the frames that it holds after another client's change has failed to sync" {
+  with_server(() => {
+    queue_a_recalibration()
+    set_disk_fault(:error)
+    expect send("station", "RECALIBRATE pallet {at(502)}") == "ERR maybe_saved"
+    expect send("robot", "GET 1 pallet") == "OK {at(500)} pallet@1"
+  })
+}
+
 // A station that was told "not_saved" would submit it again, and might make two versions.
 test "a change whose sync fails is reported as one that may have been saved" {
   with_server(() => {
