@@ -210,7 +210,7 @@ fn run_callers(callers: [List<Step>]) -> List<List<Call>> {
 }
 
 // Reads what the callers left behind, and expects the model to explain all the replies. Only a
-// server that has met a fault may refuse to save.
+// server that has met a fault may refuse, and only what it would have to save.
 fn expect_a_sequential_order(plain: Model, calls: List<List<Call>>, may_refuse: Bool = false) {
   audit = call("auditor", [
     :frames(none),
@@ -225,7 +225,10 @@ fn expect_a_sequential_order(plain: Model, calls: List<List<Call>>, may_refuse: 
 
   history = concurrency_check.merge(calls + [[audit]])
   violation = concurrency_check.find_violation(plain, history, (so_far, made) => {
-    if may_refuse and made.result is some("ERR full" | "ERR not_saved") { return true }
+    if may_refuse and made.result is some("ERR full" | "ERR not_saved") {
+      return not made.request.all(step => so_far.only_reads(step))
+    }
+
     made.result == model_replies(edit so_far, made.request)
   })
 
@@ -311,4 +314,22 @@ test "whatever fails as the last runs close, a confirmed request is kept" {
     [:get(2, :nest), :close(2)],
     [:recalibrate(:nest, turned), :pending(none), :recalibrate(:pallet, flipped)],
   ])
+}
+
+test "whatever has gone wrong with the disk, a request that only reads is answered at once" (
+  asked_for: [Part; 2],
+  steps: [Step; 6],
+) {
+  fault = each(scenarios.DiskFault.full, :error, :slow(1m))
+  with_server(() => {
+    gets: List<Step> = [:get(1, asked_for[0]), :get(2, asked_for[1])]
+    var plain = set_up(pallet_and_nest + [:open, :open] + gets + [:recalibrate(:pallet, turned)])
+    set_disk_fault(fault)
+    _ = write_bytes("station", "RECALIBRATE nest {at(1)}\n", 1s)
+
+    asks_again = Part.all.flat_map(part => [Step.get(1, part), :get(2, part)])
+    reads = (asks_again + steps[..]).filter(step => plain.only_reads(step))
+    expect send_steps("robot", reads) == model_replies(edit plain, reads)
+    set_disk_fault(:ok)
+  })
 }

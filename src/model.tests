@@ -89,6 +89,16 @@ pub fn Model.reply(edit self, step: Step) -> Text {
   }
 }
 
+// Returns whether a step is a query, or asks for frames that its run has been given already.
+pub fn Model.only_reads(self, step: Step) -> Bool {
+  match step {
+    :define(_, _, _) | :recalibrate(_, _) | :open | :close(_) => false
+    :get(run, part) =>
+      @error(step) is none and @lineage(part).all(link => @runs[run - 1].versions.has(link))
+    :compose(_, _) | :frames(_) | :versions(_, _) | :pending(_) | :runs(_) | :uses(_, _) => true
+  }
+}
+
 fn Model.error(self, step: Step) -> Text? {
   match step {
     :define(part, _, _) if @knows(part) => "frame_exists"
