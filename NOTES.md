@@ -45,6 +45,8 @@
 - The base is the identity, has no stamp and isn't listed.
 - An idle connection stays open, unless the server is full and a new client needs its place. A
   request that has begun has 30 seconds to arrive.
+- While the disk is slow, full or failing, a run still gets the frames that it holds at once, and
+  `COMPOSE` and the listings still work.
 - When memory is full, a run still gets the frames that it holds, and can close. To leave room for
   that, memory counts as full at 70% of its limit, less 8 MB, 2 KB for each frame and 128 bytes for
   each use of a frame by a run. A cell at every limit needs about 160 MB. If memory is nearly full

@@ -67,8 +67,8 @@ A listing is `OK n` followed by n lines, 100 at most. If it's `OK 100 more`, ask
 | `unknown_command`, `line_too_long`, `busy` | It isn't a command, it's over 1,024 bytes, or there are too many connections. The server then closes the connection. |
 
 ## What's proved
-These are proved of `commands.apply`, which carries out every command, and of the code that it calls.
-- Once a run's `GET` has been answered, the same `GET` gets the same reply, whatever commands come in between, until that run's own `CLOSE` (src/guarantees.stet).
+These are proved of `commands.apply`, which makes every change, of `queries.repeated_get`, which answers a `GET` that needs none, and of the code that they call.
+- Once a run's `GET` has been answered, the same `GET` gets the same reply, whatever commands come in between, until that run's own `CLOSE`, and it has nothing more to save (src/guarantees.stet).
 - A `GET` makes the run a user of the frame and its whole parent chain, and its answer is composed from just those frames' current versions, in order. Nothing else makes a run a user of a frame, and only the run's own `CLOSE` ends that.
 - No command changes the current version of a frame that an open run uses. A recalibration is queued only while an open run uses the frame, and is never dropped from the queue. Its reply gives its version, and says truly whether it's queued.
 - A frame starts at version 1, with the parent and pose that were submitted. Each recalibration saves its pose under the next number, nothing else adds one, and the current version never goes back. Every version from 1 to the newest has a pose, which never changes.

@@ -3,17 +3,22 @@
 import ./commands
 import ./names { base, Name, RunId }
 import ./protocol { Command }
+import ./queries
 import ./state { lineage, Stamp, State }
 import ./transforms { composed }
 
 // A frame never moves under a running program. Once a GET has been answered, it gets the same reply
-// again, whatever commands come in between, unless one of them is the run's own CLOSE.
+// again, whatever commands come in between, unless one of them is the run's own CLOSE. The server
+// answers a GET by `queries.repeated_get` if it can, and otherwise as a command. This holds
+// whichever gave the first reply, and both give the later one.
 pub fn get_is_repeatable(edit state: State, run: RunId, frame: Name, between: [Command]) -> Bool {
   proved require state.is_sound()
   proved require every command in between { not (command is :close(closed) and closed == run) }
   claim result
 
-  first = apply_or_discard(edit state, :get(run, frame)) else return true
+  answered =
+    queries.repeated_get(state, run, frame) else apply_or_discard(edit state, :get(run, frame))
+  first = answered else return true
   spec start = state
   for command in between {
     invariant state.is_sound() and state.runs.row(run) is not none
@@ -24,7 +29,8 @@ pub fn get_is_repeatable(edit state: State, run: RunId, frame: Name, between: [C
 
   proof lineage_is_kept(start, state, frame)
   proof product_is_kept(start, state, lineage(start.frames, frame))
-  apply_or_discard(edit state, :get(run, frame)) == first
+  queries.repeated_get(state, run, frame) == first
+    and apply_or_discard(edit state, :get(run, frame)) == first
 }
 
 // Returns the reply. As in the store, a command that fails changes nothing.

@@ -23,6 +23,17 @@ pub fn answer(state: State, query: Query) -> Text {
   }
 }
 
+// Returns the reply to a GET that has nothing to save, or none if it has to be run as a command.
+pub fn repeated_get(state: State, run: RunId, frame: Name) -> Text? {
+  claim if state.is_rooted() { (result is not none) == state.has_served(run, frame) }
+  claim if state.is_rooted() and result is some(reply) {
+    reply == transforms.current_answer(state, frame)
+  }
+
+  chain = try state.held_chain(run, frame)
+  "OK {transforms.format(transforms.along(state, chain))}"
+}
+
 fn listing(lines: [Text]) -> Text {
   page = lines.first_items(page_size)
   var reply = "OK {page.size}"

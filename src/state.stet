@@ -430,6 +430,23 @@ pub fn State.use_frame(edit self, run: RunId, name: Name) -> List<Stamp> {
   chain
 }
 
+// Says that the run is open, and already holds the frame and all that it's mounted on.
+pub spec fn State.has_served(self, run: RunId, name: Name) -> Bool {
+  @runs.row(run) is not none
+    and @is_known(name)
+    and every stamp in lineage(@frames, name) { @has_hold(run, stamp.frame) }
+}
+
+// Returns the frame's chain, if `use_frame` would succeed and have no hold to add.
+pub fn State.held_chain(self, run: RunId, name: Name) -> List<Stamp>? {
+  claim if @is_rooted() { (result is not none) == @has_served(run, name) }
+  claim if @is_rooted() and result is some(chain) { chain == lineage(@frames, name) }
+
+  if not @runs.has(run) { return none }
+  chain = @chain(name) catch _ { return none }  // It only fails if there's no such frame.
+  if chain.all(stamp => @holds.has((stamp.frame, run))) { chain } else { none }
+}
+
 pub fn State.close_run(edit self, run: RunId) {
   claim succeeds == (old @runs.row(run) is not none)
   claim if succeeds { @runs.row(run) is none }
@@ -502,8 +519,4 @@ const closing_bytes_per_hold = 128
 // Returns enough memory to close any one run.
 pub fn State.bytes_to_close_a_run(self) -> Int {
   @frames.size() * closing_bytes_per_frame + @holds.size() * closing_bytes_per_hold
-}
-
-pub fn State.count_rows(self) -> Int {
-  @frames.size() + @calibrations.size() + @runs.size() + @holds.size()
 }

@@ -56,6 +56,9 @@ pub fn send_goodbye(socket: net.Conn, reason: listener.EndReason) {
 
 fn respond(line: [u8]) -> Text {
   match protocol.parse(line) {
+    // A running robot mustn't depend on the disk for the frames that it already holds.
+    :command(:get(run, frame)) =>
+      queries.repeated_get(database.state(), run, frame) else apply_and_save(:get(run, frame))
     :command(command) => apply_and_save(command)
     :query(query) => queries.answer(database.state(), query)
   }
@@ -63,13 +66,16 @@ fn respond(line: [u8]) -> Text {
 
 // The store makes one change at a time, and discards a change that fails.
 fn apply_and_save(command: Command) -> Text {
-  has_room = has_memory_for_more_rows()
+  // Closing runs is how an operator makes room, and lets recalibrations through. Every other
+  // command that gets this far adds rows.
+  is_close = command is :close(_)
+  has_room = is_close or has_memory_for_more_rows()
   database.change(rules.no_caller(), (state, tx) => {
-    // Closing runs is how an operator makes room, and lets recalibrations through.
-    if command is :close(_) { tx.allow_when_full() }
-    rows_before = state.count_rows()
+    if is_close { tx.allow_when_full() }
+
+    // This comes first, so that an invalid command is told why even when there's no room.
     reply = commands.apply(edit state, command)
-    if state.count_rows() > rows_before and not has_room {
+    if not has_room {
       fail error.new(507, "memory is full, apart from what's kept for closing runs")
     }
 
