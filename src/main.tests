@@ -61,6 +61,17 @@ test "a request that has begun has 30 seconds to arrive, however it trickles in"
   })
 }
 
+test "a reply isn't held back while the requests behind it wait for the disk" {
+  with_server(() => {
+    queue_a_recalibration()
+    set_disk_fault(:slow(2s))
+    later = "RECALIBRATE pallet {at(502)}\n".repeat(3)
+    expect write_bytes("robot", "GET 1 pallet\n{later}", 1s).bytes() == "OK {at(500)} pallet@1\n"
+    expect write_bytes("robot", "", 2s).bytes() == "OK 3 queued 1\n"
+    set_disk_fault(:ok)
+  })
+}
+
 test "a shutdown doesn't wait for an idle client" {
   with_server(() => {
     expect send("robot", "OPEN weld") == "OK 1"
