@@ -45,6 +45,9 @@
 - The base is the identity, has no stamp and isn't listed.
 - An idle connection stays open, unless the server is full and a new client needs its place. A
   request that has begun has 30 seconds to arrive.
+- A client may send several requests at once. They're run in order, and each reply is sent as soon as
+  it's ready. If the client hangs up without reading the replies, only the first few KB of a long
+  batch may be run.
 - While the disk is slow, full or failing, a run still gets the frames that it holds at once, and
   `COMPOSE` and the listings still work.
 - When memory is full, a run still gets the frames that it holds, and can close. To leave room for

@@ -72,6 +72,19 @@ test "a reply isn't held back while the requests behind it wait for the disk" {
   })
 }
 
+test "the requests that have arrived are run, even if their client doesn't stay for the replies" {
+  // None of these is run, just as if the client had stayed.
+  ending = each("", "OPEN weld", "HELLO\nOPEN weld\n", "OPEN{" ".repeat(1_017)}weld\nOPEN weld\n")
+  with_server(() => {
+    set_disk_fault(:slow(1s))
+    _ = write_bytes("script", "OPEN weld\r\n".repeat(5) + ending, 100ms)
+    close("script")
+    wait(10s)
+    set_disk_fault(:ok)
+    expect send("operator", "OPEN glue") == "OK 6"
+  })
+}
+
 test "a shutdown doesn't wait for an idle client" {
   with_server(() => {
     expect send("robot", "OPEN weld") == "OK 1"

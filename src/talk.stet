@@ -29,7 +29,7 @@ pub const options: listener.Options = listener.Options {
 pub fn handle_connection(edit connection: listener.Connection) {
   loop {
     connection.mark_idle()  // A shutdown doesn't wait for a connection that is between requests.
-    line = connection.read_line(max_line_size)
+    line = next_line(edit connection)
     reply = respond(line) catch e {
       match e {
         // The client may be speaking another protocol, so its later lines mustn't run as commands.
@@ -42,8 +42,26 @@ pub fn handle_connection(edit connection: listener.Connection) {
       }
     }
 
-    connection.send("{reply}\n")
+    send_now(edit connection, reply) catch :aborted {}  // `next_line` will end the connection.
   }
+}
+
+// A client that hangs up without waiting for its replies aborts the connection. The requests that
+// have been received by then are still run.
+fn next_line(edit connection: listener.Connection) -> List<u8> {
+  connection.read_line(max_line_size) catch :aborted {
+    size = connection.buffered().first_items(max_line_size + 1).find('\n')
+      else fail listener.EndReason.aborted
+    line = copy connection.buffered()[..size]
+    connection.skip(size + 1)
+    line
+  }
+}
+
+// `send` would hold the reply back behind the next request, which may wait for the disk.
+fn send_now(edit connection: listener.Connection, reply: Str) {
+  connection.send("{reply}\n")
+  connection.flush()
 }
 
 pub fn send_goodbye(socket: net.Conn, reason: listener.EndReason) {
