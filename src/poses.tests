@@ -11,6 +11,10 @@ test "a rounded quaternion is scaled to unit length" {
   expect reformat("0 0 0 0 0 0 1.0009") == "0 0 0 0 0 0 1"
 }
 
+test "a length of 0.999 is within 0.001 of 1" {
+  expect reformat("0 0 0 0 0 0 0.999") == "0 0 0 0 0 0 1"
+}
+
 test "anything else isn't a rotation" {
   rotation = each("0 0 0 0", "0 0 0 1.0011", "0 0 0 0.9989", "90 0 0 1", "1e300 0 0 1e300")
   expect reformat("0 0 0 {rotation}") fails :bad_rotation
