@@ -15,6 +15,19 @@ test "a length of 0.999 is within 0.001 of 1" {
   expect reformat("0 0 0 0 0 0 0.999") == "0 0 0 0 0 0 1"
 }
 
+// Each direction is in tenths, and is of unit length, so these decimals have exactly this length.
+test "the limits on a quaternion's length are the same in every direction, and include both ends" {
+  tenths =
+    each([0, 0, 0, 10], [0, 6, 0, -8], [5, 5, 5, 5], [1, 1, 7, 7], [-1, 3, 3, 9], [2, 4, 4, 8])
+  billionths = each(999_000_000, 1_001_000_000) + each(-1..=1)
+  words = "0 0 0 {tenths.map(part => "{part * billionths}e-10").join(" ")}"
+  if 999_000_000 <= billionths <= 1_001_000_000 {
+    expect reformat(words) == "0 0 0 {tenths.map(part => "{F64(part) / 10.0}").join(" ")}"
+  } else {
+    expect reformat(words) fails :bad_rotation
+  }
+}
+
 test "anything else isn't a rotation" {
   rotation = each("0 0 0 0", "0 0 0 1.0011", "0 0 0 0.9989", "90 0 0 1", "1e300 0 0 1e300")
   expect reformat("0 0 0 {rotation}") fails :bad_rotation
