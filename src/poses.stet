@@ -13,6 +13,9 @@ const max_offset = 1e9
 // is more likely a mistake, such as Euler angles, than a rotation.
 const unit_length_tolerance = 0.001
 
+// In binary, a length of exactly 0.999 comes out a little further than 0.001 from 1.
+const rounding_error = 1e-12
+
 const decimal_places = 9
 
 pub fn parse(words: [Str]) -> Pose {
@@ -32,7 +35,7 @@ fn parse_offset(word: Str) -> F64 {
 
 fn rotation_of(parts: [F64; 4]) -> space.Quat<F64> {
   length = parts.map(part => part * part).sum().sqrt()
-  if (length - 1.0).abs() > unit_length_tolerance { fail Rejection.bad_rotation }
+  if (length - 1.0).abs() > unit_length_tolerance + rounding_error { fail Rejection.bad_rotation }
   space.Quat { parts }.normalize() else panic("its length is close to 1")
 }
 
