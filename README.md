@@ -76,7 +76,7 @@ These are proved of `commands.apply`, which makes every change, of `queries.repe
 - `OPEN` answers with a number that no run has had. Nothing else opens a run, and a closed run stays closed.
 - A command is accepted just when it's valid: the frames that it names exist, apart from a new one, which mustn't; its run is open; the chain isn't too long; and it doesn't recalibrate the base. It can still be refused for lack of room, or if it can't be saved.
 
-Of the queries, it's proved that `COMPOSE` accepts any two frames that exist and uses only current versions, and that the runs which are looked up for a queued recalibration are exactly those that use the frame.
+Of the queries, it's proved that `COMPOSE` accepts any two frames that exist, that its pose is made of just the versions that are stamped on it, that those are current, and that the runs which are looked up for a queued recalibration are exactly those that use the frame.
 
 **Where the proofs stop.**
 - They start from a parsed request, and take the storage library's word for how a table behaves and that a failed command is discarded.
@@ -87,7 +87,7 @@ Of the queries, it's proved that `COMPOSE` accepts any two frames that exist and
 **Checked at run time.** `State.rules` checks rules like these on every change, and nothing is saved if one is broken. It's proved that no command on sound tables breaks one. The store checks the limits on frames, runs and uses.
 
 **Only tested.**
-- Parsing, which error a rejected request gets, the arithmetic and text of the replies, the pose that `COMPOSE` gives, and the listings. Every kind of request is compared with a plain model, on generated trees with rotations and queued recalibrations.
+- Parsing, which error a rejected request gets, the arithmetic and text of the replies, which frames `COMPOSE` goes through, and the listings. Every kind of request is compared with a plain model, on generated trees with rotations and queued recalibrations.
 - That callers at the same time get the replies of some sequential order.
 - That confirmed changes survive crashes, power failures and disk faults, and that a request which meets one happens whole or not at all.
 - Timeouts and limits. test/run.stet fills the built server to its limits on frames, runs and uses, and test/scarce.stet runs it short of memory and of room for connections.

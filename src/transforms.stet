@@ -14,6 +14,15 @@ pub spec fn composed(calibrations: store.Table<(Name, Int), Pose>, chain: [Stamp
   pose.times(composed(calibrations, chain[..chain.size - 1]))
 }
 
+// The pose that goes toward the base by the stamps before `turn`, and away from it by the rest.
+spec fn up_and_down(
+  calibrations: store.Table<(Name, Int), Pose>,
+  stamps: [Stamp],
+  turn: Int,
+) -> Pose {
+  composed(calibrations, stamps[turn..]).inverse().times(composed(calibrations, stamps[..turn]))
+}
+
 // The reply that's made of the current versions of a frame and of all that it's mounted on.
 pub spec fn current_answer(state: State, frame: Name) -> [u8] {
   stamps = lineage(state.frames, frame)
@@ -44,6 +53,13 @@ pub fn between(state: State, frame: Name, reference: Name) -> Transform {
     every stamp in result.stamps { state.frames.row(stamp.frame)?.current == stamp.version }
   }
 
+  // The pose is made of the versions that are stamped on it, and of nothing else.
+  claim if succeeds {
+    any turn in 0..=result.stamps.size {
+      identical(result.pose, up_and_down(state.calibrations, result.stamps, turn))
+    }
+  }
+
   var frame_chain = state.chain(frame), reference_chain = state.chain(reference)
 
   // The ancestors that they share would cancel out, so the answer doesn't depend on them.
@@ -54,7 +70,12 @@ pub fn between(state: State, frame: Name, reference: Name) -> Transform {
 
   up = along(state, frame_chain)
   down = along(state, reference_chain)
-  Transform { pose: down.pose.inverse().times(up.pose), stamps: up.stamps + down.stamps }
+  pose = down.pose.inverse().times(up.pose)
+  spec turn = up.stamps.size
+  stamps = up.stamps + down.stamps
+  prove stamps[..turn] == frame_chain and stamps[turn..] == reference_chain
+  prove identical(pose, up_and_down(state.calibrations, stamps, turn))
+  Transform { pose, stamps }
 }
 
 pub fn format(transform: Transform) -> Text {
