@@ -1,9 +1,19 @@
 # Notes
 
 ## Open questions
+- **Should frames that were measured together take effect together?** Here each frame's queue waits
+  by itself. Say a run uses a pallet at x = 500, with a nest at 20 on it that the run hasn't asked
+  for. A station measures them at 505 and 15, so the nest is still at 520. The pallet's recalibration
+  is queued, the nest's is current at once, and the run is then told that the nest is at 515. Only the
+  stamps show it. The other choice is a command that recalibrates several frames as one.
+- **How does a client safely repeat a command that got no reply?** Here it can't be sure. A listing
+  leaves out a change that's still being saved, so a repeated `RECALIBRATE` may make two versions, and
+  a repeated `OPEN` two runs. The other choice is for the client to send the version that it expects,
+  or an id for the request.
 - **Does a run end when its controller's connection drops?** Here it doesn't, and nor does a restart
   of the server end it, because the robot may still be moving. So a controller that crashes holds
-  its frames until someone closes its run.
+  its frames until someone closes its run, and once 1,000 runs are left open, every `OPEN` gets
+  `ERR full`.
 - **What does a run get if it first asks for a frame while a recalibration is queued?** Here it gets
   the current, old version, and the recalibration waits for that run too. So runs that always
   overlap can hold a recalibration back for ever. The other choice is to refuse or stall the
@@ -14,7 +24,11 @@
   can't.
 - **How long are past versions kept?** Here they're all kept for ever, in memory, at about 200 bytes
   each. If they fill it, every command that adds data gets `ERR full` until the memory limit is
-  raised.
+  raised, so no robot can start a program. Stations that are stuck in a loop can fill 128 MB in under
+  a minute. The other choices are to forget old versions, or to keep them on disk.
+- **Must a run be able to close while the disk is full?** Here `CLOSE` gets `ERR full` if it can't be
+  saved, and the run stays open, so its recalibrations wait until someone makes room. The other
+  choice is to close it unsaved, but a restart could then bring back the run and its old versions.
 
 ## Rules that must always hold
 1. A frame never moves under my running program. For as long as my run is open, it gets the same
@@ -36,8 +50,6 @@
 - A recalibration gets a new version even if its pose is the same as before.
 - Recalibrating a parent moves its children relative to the base, but leaves their versions alone.
   The parent's stamp shows the change.
-- Each frame's queue waits by itself, so two frames that are recalibrated together may become current
-  at different times.
 - Run numbers count from 1, and are never used again. Several runs may have the same program name.
 - Names and commands are case-sensitive. Frames are listed in byte order, and runs oldest first.
 - A quaternion is scaled to unit length when it's submitted. Numbers in replies are plain decimals,
@@ -54,4 +66,3 @@
   that, memory counts as full at 70% of its limit, less 8 MB, 2 KB for each frame and 128 bytes for
   each use of a frame by a run. A cell at every limit needs about 160 MB. If memory is nearly full
   and busy clients take over 8 MB between them, a connection may still be dropped with no reply.
-- If the disk can't take even a small write, `CLOSE` gets `ERR full` too, and the run stays open.

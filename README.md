@@ -6,6 +6,8 @@ A TCP server that owns a robot cell's frame table. It serves version-stamped fra
 
 Frames and open runs are saved in the `--data` folder before each reply. There's no sign-in, so listen only on the cell's own network.
 
+If the folder is missing or empty, the server starts with no frames, and gives out run numbers from 1 again. So after the first start, set `DATA_THERE=1`, and it will refuse to start without its data. `STET_MEMORY=1G` sets its memory limit.
+
 ## An example
 Connect with any line-based client, such as `nc 127.0.0.1 7400`. The lines marked `>` are the ones to send.
 
@@ -63,7 +65,7 @@ A listing is `OK n` followed by n lines, 100 at most. If it's `OK 100 more`, ask
 | `too_deep` | A parent chain has 64 frames at most. |
 | `full` | The disk or memory is full, or there would be over 10,000 frames, 1,000 open runs or 250,000 uses of a frame by a run. |
 | `not_saved` | The change couldn't be saved. Try again. |
-| `maybe_saved` | The change may have been saved, as when there's no reply. Check a listing before you repeat it. `GET` and `CLOSE` are safe to repeat. |
+| `maybe_saved` | The change may have been saved, as when there's no reply. `GET`, `CLOSE` and `DEFINE` are safe to repeat. Check a listing before you repeat `RECALIBRATE` or `OPEN`, but a change that's still being saved won't show there yet. |
 | `unknown_command`, `line_too_long`, `busy` | It isn't a command, it's over 1,024 bytes, or there are too many connections. The server then closes the connection. |
 
 ## What's proved
@@ -79,9 +81,9 @@ These are proved of `commands.apply`, which makes every change, of `queries.repe
 Of the queries, it's proved that `COMPOSE` accepts any two frames that exist, that its pose is made of just the versions that are stamped on it, that those are current, and that the runs which are looked up for a queued recalibration are exactly those that use the frame.
 
 **Where the proofs stop.**
-- They start from a parsed request, and take the storage library's word for how a table behaves and that a failed command is discarded.
+- They start from a parsed request and end at the text of its reply, so they don't cover the code that passes it between the connection and the store (src/talk.stet). They take the storage library's word for how a table behaves and that a failed command is discarded.
 - Most assume sound tables (`State.is_sound`). It's proved that empty tables are sound, and that every change which the server saves keeps them so. Tables that are read back from the disk aren't checked for that.
-- They're about requests that don't panic. It's proved that sound tables have the pose or frame that each lookup in src/state.stet relies on, and that no new frame, version or run finds its key taken. Other panics, such as a count that overflows, aren't ruled out. One would fail that request, and save nothing.
+- They're about requests that don't panic. It's proved that sound tables have the pose or frame that each lookup in src/state.stet relies on, and that no new frame, version or run finds its key taken. Other panics, such as a count that overflows, aren't ruled out, and nor is running out of memory. Either would end that connection with no reply.
 - They say which poses are multiplied for a `GET`, but not that the multiplication is right, or how a pose, a stamp or a list of runs is written as text.
 
 **Checked at run time.** `State.rules` checks rules like these on every change, and nothing is saved if one is broken. It's proved that no command on sound tables breaks one. The store checks the limits on frames, runs and uses.
@@ -90,4 +92,5 @@ Of the queries, it's proved that `COMPOSE` accepts any two frames that exist, th
 - Parsing, which error a rejected request gets, the arithmetic and text of the replies, which frames `COMPOSE` goes through, and the listings. Every kind of request is compared with a plain model, on generated trees with rotations and queued recalibrations.
 - That callers at the same time get the replies of some sequential order.
 - That confirmed changes survive crashes, power failures and disk faults, and that a request which meets one happens whole or not at all.
-- Timeouts and limits. test/run.stet fills the built server to its limits on frames, runs and uses, and test/scarce.stet runs it short of memory and of room for connections.
+- That a run gets the frames that it holds whatever the disk does, and can close when memory is full.
+- Timeouts and limits. test/run.stet fills the built server to its limits on frames, runs and uses, and test/scarce.stet runs it short of memory and of room for connections. slow/largest_cells.stet fills the memory around the largest cells, and has to be run by hand.
