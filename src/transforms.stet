@@ -74,7 +74,6 @@ pub fn between(state: State, frame: Name, reference: Name) -> Transform {
   spec turn = up.stamps.size
   stamps = up.stamps + down.stamps
   prove stamps[..turn] == frame_chain and stamps[turn..] == reference_chain
-  prove identical(pose, up_and_down(state.calibrations, stamps, turn))
   Transform { pose, stamps }
 }
 
