@@ -70,7 +70,7 @@ A listing is `OK n` followed by n lines, 100 at most. If it's `OK 100 more`, ask
 
 ## What's proved
 These are proved of `commands.apply`, which makes every change, of `queries.repeated_get`, which answers a `GET` that needs none, and of the code that they call.
-- Once a run's `GET` has been answered, the same `GET` gets the same reply, whatever commands come in between, until that run's own `CLOSE`, and it has nothing more to save (src/guarantees.stet).
+- Once a run's `GET` has been answered, the same `GET` gets the same reply, whatever commands come in between, until that run's own `CLOSE` (src/guarantees.stet). The repeat has nothing to save.
 - A `GET` makes the run a user of the frame and its whole parent chain, and its answer is composed from just those frames' current versions, in order. Nothing else makes a run a user of a frame, and only the run's own `CLOSE` ends that.
 - No command changes the current version of a frame that an open run uses. A recalibration is queued only while an open run uses the frame, and is never dropped from the queue. Its reply gives its version, and says truly whether it's queued.
 - A frame starts at version 1, with the parent and pose that were submitted. Each recalibration saves its pose under the next number, nothing else adds one, and the current version never goes back. Every version from 1 to the newest has a pose, which never changes.
@@ -78,12 +78,12 @@ These are proved of `commands.apply`, which makes every change, of `queries.repe
 - `OPEN` answers with a number that no run has had. Nothing else opens a run, and a closed run stays closed.
 - A command is accepted just when it's valid: the frames that it names exist, apart from a new one, which mustn't; its run is open; the chain isn't too long; and it doesn't recalibrate the base. It can still be refused for lack of room, or if it can't be saved.
 
-Of the queries, it's proved that `COMPOSE` accepts any two frames that exist, that its pose is made of just the versions that are stamped on it, that those are current, and that the runs which are looked up for a queued recalibration are exactly those that use the frame.
+Of the queries, it's proved that `COMPOSE` accepts any two frames that exist, and that its pose is made of just the versions that are stamped on it, which are all current. It's also proved that the runs which are looked up for a queued recalibration are exactly those that use the frame.
 
 **Where the proofs stop.**
 - They start from a parsed request and end at the text of its reply, so they don't cover the code that passes it between the connection and the store (src/talk.stet). They take the storage library's word for how a table behaves and that a failed command is discarded.
 - Most assume sound tables (`State.is_sound`). It's proved that empty tables are sound, and that every change which the server saves keeps them so. Tables that are read back from the disk aren't checked for that.
-- They're about requests that don't panic. It's proved that sound tables have the pose or frame that each lookup in src/state.stet relies on, and that no new frame, version or run finds its key taken. Other panics, such as a count that overflows, aren't ruled out, and nor is running out of memory. Either would end that connection with no reply.
+- They're about requests that don't panic. It's proved that sound tables have the pose or frame that each lookup in src/state.stet relies on, and that no new frame, version or run finds its key taken. Other panics, such as a count that overflows, aren't ruled out. One would fail that request, and save nothing. Nor is running out of memory ruled out.
 - They say which poses are multiplied for a `GET`, but not that the multiplication is right, or how a pose, a stamp or a list of runs is written as text.
 
 **Checked at run time.** `State.rules` checks rules like these on every change, and nothing is saved if one is broken. It's proved that no command on sound tables breaks one. The store checks the limits on frames, runs and uses.
