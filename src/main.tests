@@ -85,6 +85,22 @@ test "the requests that have arrived are run, even if their client doesn't stay 
   })
 }
 
+// If it got later replies, it would take them for the ones that it missed.
+test "a client that stops reading is dropped, and gets no replies after a gap" {
+  with_server(() => {
+    _ = send(
+      "station",
+      "DEFINE pallet base {at(500)}\n" + "RECALIBRATE pallet {at(501)}\n".repeat(99),
+    )
+    page = send("station", "VERSIONS pallet")
+    _ = write_bytes("stuck", "VERSIONS pallet\n".repeat(100), 0s)
+    wait(2m)
+    reply = write_bytes("stuck", "", 1s)
+    expect reply.is_closed()
+    expect "{page}\n".repeat(99).bytes.starts_with(reply.bytes())
+  })
+}
+
 test "a shutdown doesn't wait for an idle client" {
   with_server(() => {
     expect send("robot", "OPEN weld") == "OK 1"
