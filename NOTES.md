@@ -6,29 +6,6 @@
   for. A station measures them at 505 and 15, so the nest is still at 520. The pallet's recalibration
   is queued, the nest's is current at once, and the run is then told that the nest is at 515. Only the
   stamps show it. The other choice is a command that recalibrates several frames as one.
-- **How does a client safely repeat a command that got no reply?** Here it can't be sure. A listing
-  leaves out a change that's still being saved, so a repeated `RECALIBRATE` may make two versions, and
-  a repeated `OPEN` two runs. The other choice is for the client to send the version that it expects,
-  or an id for the request.
-- **Does a run end when its controller's connection drops?** Here it doesn't, and nor does a restart
-  of the server end it, because the robot may still be moving. So a controller that crashes holds
-  its frames until someone closes its run, and once 1,000 runs are left open, every `OPEN` gets
-  `ERR full`.
-- **What does a run get if it first asks for a frame while a recalibration is queued?** Here it gets
-  the current, old version, and the recalibration waits for that run too. So runs that always
-  overlap can hold a recalibration back for ever. The other choice is to refuse or stall the
-  newcomer, which stops a robot.
-- **Who may do what?** The spec has no sign-in, so anyone who can reach the port may recalibrate any
-  frame and close any run.
-- **Can a frame be removed, or moved to another parent?** The spec asks for neither, so here it
-  can't.
-- **How long are past versions kept?** Here they're all kept for ever, in memory, at about 200 bytes
-  each. If they fill it, every command that adds data gets `ERR full` until the memory limit is
-  raised, so no robot can start a program. Stations that are stuck in a loop can fill 128 MB in under
-  a minute. The other choices are to forget old versions, or to keep them on disk.
-- **Must a run be able to close while the disk is full?** Here `CLOSE` gets `ERR full` if it can't be
-  saved, and the run stays open, so its recalibrations wait until someone makes room. The other
-  choice is to close it unsaved, but a restart could then bring back the run and its old versions.
 
 ## Rules that must always hold
 1. A frame never moves under my running program. For as long as my run is open, it gets the same
@@ -42,6 +19,15 @@
 6. What the server has confirmed is still true after a crash or a power failure.
 
 ## Other rules
+- There's no sign-in, so anyone who can reach the port may recalibrate any frame and close any run.
+- A run outlives its connection and a restart, because the robot may still be moving. So a controller
+  that crashes holds its frames until someone closes its run.
+- A run that first asks for a frame while a recalibration is queued gets the current version, and is
+  waited for. So runs that always overlap can hold a recalibration back for ever.
+- A `CLOSE` that can't be saved, as on a full disk, is refused, and the run stays open.
+- Repeating an unanswered `RECALIBRATE` or `OPEN` may do it twice.
+- A frame can't be removed, or moved to another parent.
+- All past versions are kept, in memory, at about 200 bytes each.
 - A run uses a frame from the first time that it asks for it or for a frame mounted on it, and not
   from when it opens. So it may get a version that became current after it opened.
 - Several recalibrations may be queued for a frame. They take effect together, in order, so the
