@@ -25,18 +25,18 @@ fn ask(edit connection: listener.Connection, request: Str) -> Text {
   connection.read_line(1 << 20).utf8_lossy()
 }
 
-fn ask_once(port: net.Port, request: Str) -> Text {
+pub fn ask_once(port: net.Port, request: Str) -> Text {
   socket = net.connect("127.0.0.1", port)
   var connection = listener.wrap_outgoing(socket.id(), 60s)
   ask(edit connection, request)
 }
 
-fn check(port: net.Port, request: Str, expected: Str) {
+pub fn check(port: net.Port, request: Str, expected: Str) {
   reply = ask_once(port, request)
   if reply != expected { panic("{request} got {reply}") }
 }
 
-fn start_server(program: Str, port: net.Port, data: Str, start: exec.Start) -> exec.Child {
+pub fn start_server(program: Str, port: net.Port, data: Str, start: exec.Start) -> exec.Child {
   command = exec.any_program(program, ["--listen", "127.0.0.1:{port}", "--data", data])
   :started(server) =
     exec.start(command, exec.Start { ..start, output: :pipe }) else panic("the server didn't start")
@@ -102,7 +102,7 @@ fn ask_for_every_frame(cell: Cell, run: Int) -> List<Text> {
 }
 
 // Sends the requests in turn. Returns false if one of them finds the server full.
-fn has_room_for(port: net.Port, requests: [Text]) -> Bool {
+pub fn has_room_for(port: net.Port, requests: [Text]) -> Bool {
   socket = net.connect("127.0.0.1", port)
   var connection = listener.wrap_outgoing(socket.id(), 60s)
   for request in requests {
