@@ -1,4 +1,5 @@
-// Has stations fill the built server's memory, and expects the robots to carry on.
+// Has stations fill the built server's memory in every way that they can, and expects the robots to
+// carry on.
 import exec
 import net
 import settings
@@ -6,58 +7,93 @@ import tasks
 import ./scarce { ask_once, check, has_room_for, start_server }
 
 const still = "0 0 0 0 0 0 1"
-const station_count = 50
 
 // README.md promises room for this many more runs, which each use this many frames.
 const run_count = 50
 const frame_count = 100
 
-fn frame(number: Int) -> Text { "f{number}" }
+// What the stations keep sending.
+pub type Filler = recalibrations | definitions
 
-// Returns once even a lone station is refused after a pause.
-fn fill(port: net.Port) {
-  burst = List.filled_by(frame_count, i => "RECALIBRATE {frame(i)} {still}")
-  loop {
-    _ = tasks.map_index(station_count, _ => {
-      while has_room_for(port, burst) {}
+// Each of the `earlier_runs` uses every frame throughout, so recalibrations are queued if it's 1 or
+// more.
+pub data Flood { memory: Literal, filler: Filler, stations: Int = 50, earlier_runs: Int = 0 }
+
+// slow/largest_floods.stet has those that take longer.
+const floods: List<Flood> = [
+  Flood { memory: "32M", filler: :recalibrations },
+  Flood { memory: "32M", filler: :recalibrations, stations: 400, earlier_runs: 10 },
+  Flood { memory: "32M", filler: :definitions },
+]
+
+// The longest names take the most room.
+fn long_name(start: Str) -> Text { "{start}.".pad_end(64, 'f') }
+
+fn frame(number: Int) -> Text { long_name("{number}") }
+
+fn next_requests(filler: Filler) -> List<Text> {
+  match filler {
+    :recalibrations => List.filled_by(frame_count, i => "RECALIBRATE {frame(i)} {still}")
+    :definitions => List.filled_by(frame_count, _ => {
+      "DEFINE {long_name("new{Random.below(1 << 60)}")} base {still}"
     })
-
-    _ = tasks.sleep(300ms)
-    if not has_room_for(port, burst[..1]) { return }
   }
 }
 
-fn open_run(port: net.Port) -> Int {
-  reply = ask_once(port, "OPEN weld")
-  reply.strip_prefix("OK ")?.to_int() else panic("OPEN got {reply}")
+fn loop_until_refused(port: net.Port, flood: Flood) {
+  _ = tasks.map_index(flood.stations, _ => {
+    while has_room_for(port, next_requests(flood.filler)) {}
+  })
+}
+
+// Returns once even a lone station is refused after a pause.
+fn fill(port: net.Port, flood: Flood) {
+  loop {
+    loop_until_refused(port, flood)
+    _ = tasks.sleep(300ms)
+    if not has_room_for(port, next_requests(flood.filler)) { return }
+  }
+}
+
+// Opens a run, has it get every frame, and returns its number.
+fn start_program(port: net.Port) -> Int {
+  reply = ask_once(port, "OPEN {long_name("weld")}")
+  run = reply.strip_prefix("OK ")?.to_int() else panic("OPEN got {reply}")
+  gets = List.filled_by(frame_count, i => "GET {run} {frame(i)}")
+  if not has_room_for(port, gets) { panic("GET got ERR full") }
+  run
 }
 
 fn run_programs(port: net.Port) {
-  runs = tasks.map_index(run_count, _ => {
-    run = open_run(port)
-    gets = List.filled_by(frame_count, i => "GET {run} {frame(i)}")
-    if not has_room_for(port, gets) { panic("GET got ERR full") }
-    run
-  })
-
+  runs = tasks.map_index(run_count, _ => start_program(port))
   for run in runs { check(port, "CLOSE {run}", "OK") }
+}
+
+// However the stations have filled the memory, the promised runs can open, get their frames and
+// close. That's still so while the stations try again, afterward, and after a restart.
+pub fn check_room_for_runs(program: Str, port: net.Port, data: Str, flood: Flood) {
+  limit = exec.EnvVar { name: "STET_MEMORY", value: "{flood.memory}" }
+  start = exec.Start { settings: [limit] }
+  first_server = start_server(program, port, data, start)
+  for i in 0..frame_count { check(port, "DEFINE {frame(i)} base {still}", "OK 1") }
+  _ = tasks.map_index(flood.earlier_runs, max_tasks: run_count, _ => start_program(port))
+
+  fill(port, flood)
+  run_programs(port)
+  _ = tasks.all(() => fill(port, flood), () => run_programs(port))
+  fill(port, flood)
+  run_programs(port)
+  _ = exec.stop(first_server, :kill, 10s)
+
+  server = start_server(program, port, data, start)
+  run_programs(port)
+  fill(port, flood)
+  run_programs(port)
+  _ = exec.stop(server, :kill, 10s)
 }
 
 fn main() {
   program = Env.get("PROGRAM") else panic("PROGRAM isn't set")
   port = settings.port("PORT") else panic("PORT isn't set")
-  start = exec.Start { settings: [exec.EnvVar { name: "STET_MEMORY", value: "128M" }] }
-
-  first_server = start_server(program, port, "data", start)
-  for i in 0..frame_count { check(port, "DEFINE {frame(i)} base {still}", "OK 1") }
-  for _ in 0..2 {
-    fill(port)
-    run_programs(port)
-  }
-
-  _ = exec.stop(first_server, :kill, 10s)
-
-  server = start_server(program, port, "data", start)
-  run_programs(port)
-  _ = exec.stop(server, :kill, 10s)
+  for index, flood in floods { check_room_for_runs(program, port, "flood-{index}", flood) }
 }
