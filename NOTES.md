@@ -17,6 +17,7 @@
    always means the same rotation and offset.
 5. A frame's parent chain never forms a cycle, and always ends at the robot base.
 6. What the server has confirmed is still true after a crash or a power failure.
+7. Stored versions never use up the room that's kept for runs.
 
 ## Other rules
 - There's no sign-in, so anyone who can reach the port may recalibrate any frame and close any run.
@@ -50,5 +51,6 @@
   `COMPOSE` and the listings still work.
 - When memory is full, a run still gets the frames that it holds, and can close. To leave room for
   that, memory counts as full at 70% of its limit, less 8 MB, 2 KB for each frame and 128 bytes for
-  each use of a frame by a run. A cell at every limit needs about 160 MB. If memory is nearly full
-  and busy clients take over 8 MB between them, a connection may still be dropped with no reply.
+  each use of a frame by a run. Stations are refused sooner still, as README.md says. A cell at every
+  limit needs about 172 MB. If memory is nearly full and busy clients take over 8 MB between them, a
+  connection may still be dropped with no reply.

@@ -6,7 +6,9 @@ A TCP server that owns a robot cell's frame table. It serves version-stamped fra
 
 Frames and open runs are saved in the `--data` folder before each reply. There's no sign-in, so listen only on the cell's own network.
 
-If the folder is missing or empty, the server starts with no frames, and gives out run numbers from 1 again. So after the first start, set `DATA_THERE=1`, and it will refuse to start without its data. `STET_MEMORY=1G` sets its memory limit.
+If the folder is missing or empty, the server starts with no frames, and gives out run numbers from 1 again. So after the first start, set `DATA_THERE=1`, and it will refuse to start without its data.
+
+`STET_MEMORY=1G` sets its memory limit. **8 MB of that is kept for new runs,** which is about twice what 50 more open runs take if they use 100 frames each. Once only that much room is left, `DEFINE` and recalibrations get `ERR full` until the limit is raised, while `OPEN` and `GET` carry on. A folder that was filled by a build without this rule, or under a higher limit, may need 12 MB more to have that room.
 
 ## An example
 Connect with any line-based client, such as `nc 127.0.0.1 7400`. The lines marked `>` are the ones to send.
@@ -63,7 +65,7 @@ A listing is `OK n` followed by n lines, 100 at most. If it's `OK 100 more`, ask
 | `no_such_run`, `no_such_frame`, `frame_exists` | A closed run counts as no run. |
 | `base_is_fixed` | The base has no versions, and can't be recalibrated. |
 | `too_deep` | A parent chain has 64 frames at most. |
-| `full` | The disk or memory is full, or there would be over 10,000 frames, 1,000 open runs or 250,000 uses of a frame by a run. |
+| `full` | The disk or memory is full, the room that's left is kept for runs, or there would be over 10,000 frames, 1,000 open runs or 250,000 uses of a frame by a run. |
 | `not_saved` | The change couldn't be saved. Try again. |
 | `maybe_saved` | The change may have been saved, as when there's no reply. `GET`, `CLOSE` and `DEFINE` are safe to repeat. Check a listing before you repeat `RECALIBRATE` or `OPEN`, but a change that's still being saved won't show there yet. |
 | `unknown_command`, `line_too_long`, `busy` | It isn't a command, it's over 1,024 bytes, or there are too many connections. The server then closes the connection. |
@@ -93,4 +95,5 @@ Of the queries, it's proved that `COMPOSE` accepts any two frames that exist, an
 - That callers at the same time get the replies of some sequential order.
 - That confirmed changes survive crashes, power failures and disk faults, and that a request which meets one happens whole or not at all.
 - That a run gets the frames that it holds whatever the disk does, and can close when memory is full.
-- Timeouts and limits. test/run.stet fills the built server to its limits on frames, runs and uses, and test/scarce.stet runs it short of memory and of room for connections. slow/largest_cells.stet fills the memory around the largest cells, and has to be run by hand.
+- That stations leave room for 50 more runs (test/room_for_runs.stet).
+- Timeouts and limits. test/run.stet fills the built server to its limits on frames, runs and uses, and test/scarce.stet runs it short of memory and of room for connections. The scripts in slow/ fill larger memories, around the largest cells, and have to be run by hand.

@@ -4,7 +4,7 @@ import settings
 import ../test/scarce { Cell, check_full_cell }
 
 const cells: List<Cell> = [
-  Cell { chains: 199, runs: 25, memory: "160M", filler: :past_versions },
+  Cell { chains: 199, runs: 25, memory: "172M", filler: :past_versions },
   Cell { chains: 5, runs: 1_000, memory: "128M", filler: :past_versions },
 ]
 

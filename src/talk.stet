@@ -16,6 +16,10 @@ const max_line_size = 1_024
 // A client that's waiting for the disk takes about 100 KB, so this is enough for 80 at once.
 const bytes_for_busy_clients = 8 << 20
 
+// Stations are refused this much sooner than robots are. Fifty runs that use 100 frames each were
+// measured at up to 4.3 MB, and the rest is for what stations add between being checked and saved.
+const bytes_for_new_runs = 8 << 20
+
 // A controller may be silent for as long as its program runs. A run outlives its connection, so a
 // full server can safely drop an idle client to make room.
 pub const options: listener.Options = listener.Options {
@@ -84,26 +88,30 @@ fn respond(line: [u8]) -> Text {
 
 // The store makes one change at a time, and discards a change that fails.
 fn apply_and_save(command: Command) -> Text {
-  // Closing runs is how an operator makes room, and lets recalibrations through. Every other
-  // command that gets this far adds rows.
-  is_close = command is :close(_)
-  has_room = is_close or has_memory_for_more_rows()
+  has_room = has_memory_for(command)
   database.change(rules.no_caller(), (state, tx) => {
-    if is_close { tx.allow_when_full() }
+    if command is :close(_) { tx.allow_when_full() }
 
     // This comes first, so that an invalid command is told why even when there's no room.
     reply = commands.apply(edit state, command)
     if not has_room {
-      fail error.new(507, "memory is full, apart from what's kept for closing runs")
+      fail error.new(507, "memory is full, apart from what's kept for runs")
     }
 
     reply
   })
 }
 
-// The store would let the tables grow until there was no memory left to close a large run.
-fn has_memory_for_more_rows() -> Bool {
-  config.has_memory_for_growth(database.state().bytes_to_close_a_run() + bytes_for_busy_clients)
+// The store would let the tables grow until there was no memory left to start a run, or to close a
+// large one.
+fn has_memory_for(command: Command) -> Bool {
+  kept = database.state().bytes_to_close_a_run() + bytes_for_busy_clients
+  match command {
+    // Closing runs is how an operator makes room, and lets recalibrations through.
+    :close(_) => true
+    :open(_) | :get(_, _) => config.has_memory_for_growth(kept)
+    :define(_, _, _) | :recalibrate(_, _) => config.has_memory_for_growth(kept + bytes_for_new_runs)
+  }
 }
 
 fn store_failure_word(failure: error.Error) -> Str {

@@ -87,8 +87,8 @@ pub data Cell { chains: Int, runs: Int, memory: Literal, filler: Filler }
 // slow/largest_cells.stet has those that reach the limit on uses.
 const cells: List<Cell> = [
   Cell { chains: 20, runs: 1, memory: "32M", filler: :past_versions },
-  Cell { chains: 199, runs: 1, memory: "64M", filler: :past_versions },
-  Cell { chains: 200, runs: 1, memory: "64M", filler: :more_runs },
+  Cell { chains: 199, runs: 1, memory: "76M", filler: :past_versions },
+  Cell { chains: 200, runs: 1, memory: "76M", filler: :more_runs },
   Cell { chains: 5, runs: 1, memory: "32M", filler: :more_runs },
 ]
 
