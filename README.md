@@ -68,7 +68,7 @@ A listing is `OK n` followed by n lines, 100 at most. If it's `OK 100 more`, ask
 | `full` | The disk or memory is full, the room that's left is kept for runs, or there would be over 10,000 frames, 1,000 open runs or 250,000 uses of a frame by a run. |
 | `not_saved` | The change couldn't be saved. Try again. |
 | `maybe_saved` | The change may have been saved, as when there's no reply. `GET`, `CLOSE` and `DEFINE` are safe to repeat. Check a listing before you repeat `RECALIBRATE` or `OPEN`, but a change that's still being saved won't show there yet. |
-| `unknown_command`, `line_too_long`, `busy` | It isn't a command, it's over 1,024 bytes, or there are too many connections. The server then closes the connection. |
+| `unknown_command`, `line_too_long`, `busy` | It isn't a command, it's over 16,384 bytes, or there are too many connections. The server then closes the connection. |
 
 ## What's proved
 These are proved of `commands.apply`, which makes every change, of `queries.repeated_get`, which answers a `GET` that needs none, and of the code that they call.

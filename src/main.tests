@@ -40,13 +40,21 @@ test "a bad argument leaves the connection open" {
 
 test "a line that isn't a command closes the connection, and the lines after it aren't run" {
   with_server(() => {
-    for (line, word) in [("HELLO", "unknown_command"), ("x".repeat(1_025), "line_too_long")] {
+    for (line, word) in [("HELLO", "unknown_command"), ("x".repeat(16_385), "line_too_long")] {
       reply = write_bytes(word, "{line}\nOPEN weld\n", 1s)
       expect reply.bytes() == "ERR {word}\n"
       expect reply.is_closed()
     }
 
     expect send("robot", "OPEN weld") == "OK 1"
+  })
+}
+
+test "a request may have 16,384 bytes, and no more" {
+  with_server(() => {
+    expect send("station", "DEFINE a base {at(1)}") == "OK 1"
+    expect send("station", "COMPOSE a".pad_end(16_384)) == "OK {at(1)} a@1"
+    expect send("station", "COMPOSE a".pad_end(16_385)) == "ERR line_too_long"
   })
 }
 
@@ -74,7 +82,7 @@ test "a reply isn't held back while the requests behind it wait for the disk" {
 
 test "the requests that have arrived are run, even if their client doesn't stay for the replies" {
   // None of these is run, just as if the client had stayed.
-  ending = each("", "OPEN weld", "HELLO\nOPEN weld\n", "OPEN{" ".repeat(1_017)}weld\nOPEN weld\n")
+  ending = each("", "OPEN weld", "HELLO\nOPEN weld\n", "OPEN{" ".repeat(16_377)}weld\nOPEN weld\n")
   with_server(() => {
     set_disk_fault(:slow(1s))
     _ = write_bytes("script", "OPEN weld\r\n".repeat(5) + ending, 100ms)

@@ -11,7 +11,7 @@ import ./queries
 import ./rejection { Rejection }
 import ./state { database }
 
-const max_line_size = 1_024
+const max_line_size = 16_384
 
 // A client that's waiting for the disk takes about 100 KB, so this is enough for 80 at once.
 const bytes_for_busy_clients = 8 << 20
