@@ -8,9 +8,12 @@ pub type Part = pallet | nest | pin | pin2 | tool | base
 pub type RunNumber = Int where 1 <= it <= 5
 type VersionNumber = Int where 0 <= it <= 3
 
+pub type Entry = (Part, Placement)
+
 pub type Step =
   | define(Part, parent: Part, Placement)
   | recalibrate(Part, Placement)
+  | recalibrate_set(Entry, Entry?, Entry?)
   | open
   | get(RunNumber, Part)
   | close(RunNumber)
@@ -25,6 +28,10 @@ pub fn Step.line(self) -> Text {
   match self {
     :define(part, parent, place) => "DEFINE {part.name} {parent.name} {place.pose().words()}"
     :recalibrate(part, place) => "RECALIBRATE {part.name} {place.pose().words()}"
+    :recalibrate_set(_, _, _) => {
+      words = @entries().map(((part, place)) => "{part.name} {place.pose().words()}")
+      "RECALIBRATE_SET {words.join(" ")}"
+    }
     :open => "OPEN weld"
     :get(run, part) => "GET {run} {part.name}"
     :close(run) => "CLOSE {run}"
@@ -37,6 +44,11 @@ pub fn Step.line(self) -> Text {
   }
 }
 
+fn Step.entries(self) -> List<Entry> {
+  :recalibrate_set(first, second, third) = self else return []
+  [some(first), second, third].filter_map(entry => entry)
+}
+
 fn optional_name(part: Part?) -> Text { part.map(given => " {given.name}") else "" }
 
 fn optional_number(number: Int?) -> Text { number.map(given => " {given}") else "" }
@@ -45,7 +57,11 @@ fn optional_number(number: Int?) -> Text { number.map(given => " {given}") else 
 data History { parent: Part, applied: List<ExactPose>, queued: List<ExactPose> = [] }
 data ModelRun { is_open: Bool = true, versions: Map<Part, Int> = Map() }
 
-pub type Model { frames: Map<Part, History> = Map(), runs: List<ModelRun> = [] }
+pub type Model {
+  frames: Map<Part, History> = Map(),
+  runs: List<ModelRun> = [],
+  waiting_sets: List<List<Part>> = [],
+}
 
 pub fn Model.new() -> Model { Model {} }
 
@@ -62,7 +78,16 @@ pub fn Model.reply(edit self, step: Step) -> Text {
       @frames[part].queued.push(place.pose())
       @apply_queues()
       if @frames[part].queued.is_empty() { return "OK {@version(part)} current" }
-      "OK {@newest_version(part)} queued {@users(part).join(" ")}"
+      "OK {@newest_version(part)} queued {@awaited_runs(part).join(" ")}"
+    }
+    :recalibrate_set((first, _), _, _) => {
+      for (part, place) in step.entries() { @frames[part].queued.push(place.pose()) }
+      parts = step.entries().map(((part, _)) => part)
+      @waiting_sets.push(parts)
+      @apply_queues()
+      stamps = parts.map(part => "{part.name}@{@newest_version(part)}").join(" ")
+      if @frames[first].queued.is_empty() { return "OK {stamps} current" }
+      "OK {stamps} queued {@awaited_runs(first).join(" ")}"
     }
     :open => {
       @runs.push(ModelRun {})
@@ -92,7 +117,7 @@ pub fn Model.reply(edit self, step: Step) -> Text {
 // Returns whether a step is a query, or asks for frames that its run has been given already.
 pub fn Model.only_reads(self, step: Step) -> Bool {
   match step {
-    :define(_, _, _) | :recalibrate(_, _) | :open | :close(_) => false
+    :define(_, _, _) | :recalibrate(_, _) | :recalibrate_set(_, _, _) | :open | :close(_) => false
     :get(run, part) =>
       @error(step) is none and @lineage(part).all(link => @runs[run - 1].versions.has(link))
     :compose(_, _) | :frames(_) | :versions(_, _) | :pending(_) | :runs(_) | :uses(_, _) => true
@@ -106,10 +131,21 @@ fn Model.error(self, step: Step) -> Text? {
     :recalibrate(:base, _) | :versions(:base, _) => "base_is_fixed"
     :define(_, part, _) | :recalibrate(part, _) | :get(_, part) | :versions(part, _)
       if not @knows(part) => "no_such_frame"
+    :recalibrate_set(_, _, _) => @set_error(step.entries())
     :compose(part, reference) if not (@knows(part) and @knows(reference else :base)) =>
       "no_such_frame"
     else => none
   }
+}
+
+// Any mistake's error would do, and this picks the first.
+fn Model.set_error(self, entries: [Entry]) -> Text? {
+  for index, (part, place) in entries {
+    if @error(:recalibrate(part, place)) is some(word) { return word }
+    if entries[..index].any(((earlier, _)) => earlier == part) { return "repeated_frame" }
+  }
+
+  none
 }
 
 fn Model.knows(self, part: Part) -> Bool { part is :base or @frames.has(part) }
@@ -133,13 +169,33 @@ fn Model.users(self, part: Part) -> List<Text> {
   users
 }
 
+// Returns the frame and all that a chain of waiting sets ties it to, some of them more than once.
+fn Model.tied_to(self, part: Part) -> List<Part> {
+  var tied: List<Part> = [part]
+  for _ in @waiting_sets {
+    for set in @waiting_sets {
+      if set.any(member => tied.has(member)) { tied.extend(set) }
+    }
+  }
+
+  tied
+}
+
+fn Model.awaited_runs(self, part: Part) -> List<Text> {
+  users = @tied_to(part).flat_map(tied => @users(tied))
+  List.filled_by(@runs.size, index => "{index + 1}").filter(run => users.has(run))
+}
+
 fn Model.apply_queues(edit self) {
-  for part in @frames.keys() {
-    while not @frames[part].queued.is_empty() and @users(part).is_empty() {
+  free = @frames.keys().filter(part => @awaited_runs(part).is_empty())
+  for part in free {
+    while not @frames[part].queued.is_empty() {
       pose = @frames[part].queued.remove(0)
       @frames[part].applied.push(pose)
     }
   }
+
+  @waiting_sets.retain(set => not set.all(part => free.has(part)))
 }
 
 // ## Transforms
@@ -193,7 +249,9 @@ fn Model.version_lines(self, part: Part, after: Int) -> List<Text> {
 fn Model.pending_lines(self, after: Part?) -> List<Text> {
   @parts_after(after)
     .filter(part => not @frames[part].queued.is_empty())
-    .map(part => "{part.name} {@version(part)} {@newest_version(part)} {@users(part).join(" ")}")
+    .map(
+      part => "{part.name} {@version(part)} {@newest_version(part)} {@awaited_runs(part).join(" ")}"
+    )
 }
 
 fn Model.run_lines(self, after: Int) -> List<Text> {

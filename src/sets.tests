@@ -1,6 +1,8 @@
 // Frames that are recalibrated as a set, and the ties that make them take effect together.
+import ./exact_poses { Placement }
 import ./helpers { at, send, state_after }
-import ./state { State }
+import ./model { Model, Part, RunNumber, Step }
+import ./state { Stamp, State }
 
 fn cell() -> State {
   state_after([
@@ -23,4 +25,88 @@ test "a nest that's measured with its pallet waits for a run that uses only the 
   expect send(edit state, "GET 1 nest") == "OK {at(520)} nest@1 pallet@1"
   expect send(edit state, "CLOSE 1") == "OK"
   expect send(edit state, "COMPOSE nest") == "OK {at(520)} nest@2 pallet@2"
+}
+
+// ## Generated sets
+
+const parts = [Part.pallet, :nest, :pin, :pin2, :tool]
+type PartNumber = Int where 0 <= it <= 4
+type Gap = Int where 1 <= it <= 2
+
+// Unlike a step, a move is seldom rejected, so ties form, join and end many times in one test. A
+// set names a frame, and one or two others that are further on in `parts`, which wraps around.
+type Move =
+  | get(RunNumber, PartNumber)
+  | close(RunNumber)
+  | recalibrate(PartNumber, Placement)
+  | recalibrate_set(PartNumber, Gap, Gap?, [Placement; 3])
+
+fn part_at(number: Int) -> Part { parts[number % parts.size] }
+
+fn Move.step(self) -> Step {
+  match self {
+    :get(run, number) => :get(run, parts[number])
+    :close(run) => :close(run)
+    :recalibrate(number, place) => :recalibrate(parts[number], place)
+    :recalibrate_set(number, gap, next_gap, places) => :recalibrate_set(
+      (parts[number], places[0]),
+      (part_at(number + gap), places[1]),
+      next_gap.map(more => (part_at(number + gap + more), places[2])),
+    )
+  }
+}
+
+// The nest is on the pallet, and the rest are on the base. Five runs open first, and close last.
+fn steps_around(moves: [Move]) -> List<Step> {
+  runs: List<RunNumber> = [1, 2, 3, 4, 5]
+  parts.map(part => Step.define(part, if part is :nest { :pallet } else { :base }, Placement {}))
+    + runs.map(_ => Step.open)
+    + moves.map(move => move.step())
+    + runs.map(run => Step.close(run))
+}
+
+test "every reply agrees with the model, as ties form, join and end" (moves: List<Move>) {
+  var state = state_after([]), plain = Model.new()
+  for next in steps_around(moves) {
+    for step in [next, :pending(none), :frames(none)] {
+      expect send(edit state, step.line()) == plain.reply(step)
+    }
+  }
+}
+
+fn stamps_in(reply: Str) -> List<Stamp> {
+  reply.words().filter_map(word => {
+    (frame, version) = word.cut('@')
+    Stamp { frame, version: try version?.to_int() }
+  })
+}
+
+// Returns whether some of the `given` versions are from before a set, and others from after it.
+fn splits(given: [Stamp], set: [Stamp]) -> Bool {
+  is_after = given.flat_map(got => {
+    set.filter(new => new.frame == got.frame).map(new => got.version >= new.version)
+  })
+
+  is_after.has(true) and is_after.has(false)
+}
+
+// This goes by the stamps in the replies, and knows nothing of ties or the model.
+test "nobody is given part of a set" (moves: List<Move>) {
+  var state = state_after([]), sets = List<List<Stamp>>(), given = Map<Int, List<Stamp>>()
+  for step in steps_around(moves) {
+    reply = send(edit state, step.line())
+    if step is :get(run, _) { given.get_or_insert(run, []).extend(stamps_in(reply)) }
+    if step is :recalibrate_set(_, _, _) {
+      expect reply.starts_with("OK")
+      sets.push(stamps_in(reply))
+    }
+
+    current = parts.flat_map(part => stamps_in(send(edit state, "COMPOSE {part.name}")))
+    for set in sets {
+      expect not splits(current, set)
+      for _, stamps in given { expect not splits(stamps, set) }
+    }
+  }
+
+  expect send(edit state, "PENDING") == "OK 0"
 }
