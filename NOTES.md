@@ -1,23 +1,21 @@
 # Notes
 
 ## Open questions
-- **Should frames that were measured together take effect together?** Here each frame's queue waits
-  by itself. Say a run uses a pallet at x = 500, with a nest at 20 on it that the run hasn't asked
-  for. A station measures them at 505 and 15, so the nest is still at 520. The pallet's recalibration
-  is queued, the nest's is current at once, and the run is then told that the nest is at 515. Only the
-  stamps show it. The other choice is a command that recalibrates several frames as one.
+None.
 
 ## Rules that must always hold
 1. A frame never moves under my running program. For as long as my run is open, it gets the same
    version of the frame, and of every frame that it's mounted on.
 2. A recalibration becomes current only when no open run uses the old version.
-3. My recalibration isn't lost or left waiting. It becomes current as soon as the last such run
-   closes, and until then I can see which runs it's waiting for.
+3. My recalibration isn't lost or left waiting. It waits only while an open run uses its frame or one
+   that's tied to it, and I can see which runs those are.
 4. A frame's version rises by one with each recalibration that takes effect, and a version number
    always means the same rotation and offset.
 5. A frame's parent chain never forms a cycle, and always ends at the robot base.
 6. What the server has confirmed is still true after a crash or a power failure.
-7. Stored versions never use up the room that's kept for runs.
+7. A set takes effect whole. Nobody is ever given some of its frames from before it and others from
+   after it, even across a crash.
+8. Stored versions never use up the room that's kept for runs.
 
 ## Other rules
 - There's no sign-in, so anyone who can reach the port may recalibrate any frame and close any run.
@@ -26,7 +24,7 @@
 - A run that first asks for a frame while a recalibration is queued gets the current version, and is
   waited for. So runs that always overlap can hold a recalibration back for ever.
 - A `CLOSE` that can't be saved, as on a full disk, is refused, and the run stays open.
-- Repeating an unanswered `RECALIBRATE` or `OPEN` may do it twice.
+- Repeating an unanswered `RECALIBRATE`, `RECALIBRATE_SET` or `OPEN` may do it twice.
 - A frame can't be removed, or moved to another parent.
 - All past versions are kept, in memory, at about 200 bytes each.
 - A run uses a frame from the first time that it asks for it or for a frame mounted on it, and not
@@ -34,6 +32,9 @@
 - Several recalibrations may be queued for a frame. They take effect together, in order, so the
   version rises by their number and runs only ever get the last. There's no way to withdraw one, but
   a correction that's submitted while it's still queued keeps it from being served.
+- A set is whole for a run's whole life, and within any one reply. It can take effect between two
+  `COMPOSE`s, or two pages of a listing, since those hold nothing back.
+- A set ties only the frames that it names, and not their parents or children.
 - A recalibration gets a new version even if its pose is the same as before.
 - Recalibrating a parent moves its children relative to the base, but leaves their versions alone.
   The parent's stamp shows the change.

@@ -43,10 +43,13 @@ A request is one line of words, and the reply is `OK …` or `ERR word`.
 |-|-|-|
 | `DEFINE frame parent pose` | `OK 1` | Adds a frame, whose pose is relative to its parent. |
 | `RECALIBRATE frame pose` | `OK version current` or `OK version queued run…` | Submits a new pose, relative to the parent. If it's queued, these are the runs that it's waiting for. |
+| `RECALIBRATE_SET frame pose frame pose …` | `OK stamp… current` or `OK stamp… queued run…` | Submits 1 to 64 frames that were measured together, and have to take effect together. The stamps are their new versions, in the order given. A set is accepted whole, or changes nothing. |
 | `OPEN program` | `OK run` | Opens a run. It stays open, on any connection, until it's closed. |
 | `GET run frame` | `OK pose stamp…` | Gives the frame's pose relative to the base. From now on the run uses this frame, and every frame in its parent chain. |
 | `CLOSE run` | `OK` | Closes a run. Recalibrations that were waiting only for it become current. |
 | `COMPOSE frame [reference]` | `OK pose stamp…` | Gives the frame's current pose relative to any other frame, or to the base. It holds nothing back, so a robot should use `GET`. |
+
+**A set ties its frames together** until it takes effect, even across a restart. If two waiting sets share a frame, all of their frames are tied. Everything that's queued for tied frames, by a set or by `RECALIBRATE`, becomes current in one step as soon as no open run uses any of them, and the ties then end. Until then, `queued` replies and `PENDING` name every run that uses any of them, oldest first.
 
 A listing is `OK n` followed by n lines, 100 at most. If it's `OK 100 more`, ask again with the last line's first word as `after`.
 
@@ -60,14 +63,15 @@ A listing is `OK n` followed by n lines, 100 at most. If it's `OK 100 more`, ask
 
 | Error | Meaning |
 |-|-|
-| `wrong_argument_count`, `bad_name`, `bad_number` | The request is malformed. |
+| `wrong_argument_count`, `bad_name`, `bad_number` | The request is malformed, or is a set of no frames or over 64. |
 | `bad_offset`, `bad_rotation` | A coordinate is beyond ±1e9, or the quaternion's length isn't within 0.001 of 1. |
 | `no_such_run`, `no_such_frame`, `frame_exists` | A closed run counts as no run. |
+| `repeated_frame` | A set names a frame twice. |
 | `base_is_fixed` | The base has no versions, and can't be recalibrated. |
 | `too_deep` | A parent chain has 64 frames at most. |
 | `full` | The disk or memory is full, the room that's left is kept for runs, or there would be over 10,000 frames, 1,000 open runs or 250,000 uses of a frame by a run. |
 | `not_saved` | The change couldn't be saved. Try again. |
-| `maybe_saved` | The change may have been saved, as when there's no reply. `GET`, `CLOSE` and `DEFINE` are safe to repeat. Check a listing before you repeat `RECALIBRATE` or `OPEN`, but a change that's still being saved won't show there yet. |
+| `maybe_saved` | The change may have been saved, as when there's no reply. `GET`, `CLOSE` and `DEFINE` are safe to repeat. Check a listing before you repeat `RECALIBRATE`, `RECALIBRATE_SET` or `OPEN`, but a change that's still being saved won't show there yet. |
 | `unknown_command`, `line_too_long`, `busy` | It isn't a command, it's over 16,384 bytes, or there are too many connections. The server then closes the connection. |
 
 ## What's proved

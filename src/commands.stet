@@ -15,6 +15,9 @@ pub spec fn is_valid(state: State, command: Command) -> Bool {
       and state.is_known(parent)
       and lineage(state.frames, parent).size < 64
     :recalibrate(frame, _) => frame != base and state.is_known(frame)
+    :recalibrate_set(entries) => every entry in entries {
+      entry.frame != base and state.is_known(entry.frame)
+    }
     :open(_) => true
     :get(run, frame) => state.runs.row(run) is not none and state.is_known(frame)
     :close(run) => state.runs.row(run) is not none
@@ -129,6 +132,12 @@ pub fn apply(edit state: State, command: Command) -> Text {
       version = state.recalibrate(frame, pose)
       if state.frame(frame).current == version { return "OK {version} current" }
       "OK {version} queued {queries.awaited_runs(state, frame)}"
+    }
+    :recalibrate_set(entries) => {
+      stamps = state.recalibrate_set(entries)
+      (first, accepted) = (stamps[0], "OK{transforms.format_stamps(stamps)}")
+      if state.frame(first.frame).current == first.version { return "{accepted} current" }
+      "{accepted} queued {queries.awaited_runs(state, first.frame)}"
     }
     :open(program) => "OK {state.open_run(program)}"
     :get(run, frame) => {

@@ -138,14 +138,10 @@ fn Model.error(self, step: Step) -> Text? {
   }
 }
 
-// Any mistake's error would do, and this picks the first.
+// Any mistake's error would do, and this looks for them in the order that the server does.
 fn Model.set_error(self, entries: [Entry]) -> Text? {
-  for index, (part, place) in entries {
-    if @error(:recalibrate(part, place)) is some(word) { return word }
-    if entries[..index].any(((earlier, _)) => earlier == part) { return "repeated_frame" }
-  }
-
-  none
+  if Set.of(entries.map(((part, _)) => part)).size < entries.size { return "repeated_frame" }
+  entries.filter_map(((part, place)) => @error(:recalibrate(part, place))).first()
 }
 
 fn Model.knows(self, part: Part) -> Bool { part is :base or @frames.has(part) }

@@ -2,12 +2,17 @@
 import ./names { base, Name, RunId }
 import ./poses { Pose }
 import ./rejection { Rejection }
+import ./sets { Entries, Entry }
+
+// A frame, and the seven numbers of its pose.
+const words_per_entry = 8
 
 pub type Request = command(Command) | query(Query)
 
 pub type Command =
   | define(frame: Name, parent: Name, pose: Pose)
   | recalibrate(frame: Name, pose: Pose)
+  | recalibrate_set(entries: Entries)
   | open(program: Name)
   | get(run: RunId, frame: Name)
   | close(run: RunId)
@@ -28,6 +33,7 @@ pub fn parse(line: [u8]) -> Request {
     ["DEFINE", frame, parent, ..] =>
       :command(:define(parse_name(frame), parse_name(parent), poses.parse(words[3..])))
     ["RECALIBRATE", frame, ..] => :command(:recalibrate(parse_name(frame), poses.parse(words[2..])))
+    ["RECALIBRATE_SET", ..] => :command(:recalibrate_set(parse_entries(words[1..])))
     ["OPEN", program] => :command(:open(parse_name(program)))
     ["GET", run, frame] => :command(:get(parse_run(run), parse_name(frame)))
     ["CLOSE", run] => :command(:close(parse_run(run)))
@@ -49,8 +55,20 @@ pub fn parse(line: [u8]) -> Request {
 }
 
 fn is_command(word: Str) -> Bool {
-  word is "DEFINE" | "RECALIBRATE" | "OPEN" | "GET" | "CLOSE" | "COMPOSE" | "FRAMES" | "VERSIONS"
-    | "PENDING" | "RUNS" | "USES"
+  word is "DEFINE" | "RECALIBRATE" | "RECALIBRATE_SET" | "OPEN" | "GET" | "CLOSE" | "COMPOSE"
+    | "FRAMES" | "VERSIONS" | "PENDING" | "RUNS" | "USES"
+}
+
+fn parse_entries(words: [Str]) -> Entries {
+  if words.size % words_per_entry != 0 or not 1 <= words.size / words_per_entry <= sets.max_size {
+    fail Rejection.wrong_argument_count
+  }
+
+  entries = words.chunks(words_per_entry).map(entry => {
+    Entry { frame: parse_name(entry[0]), pose: poses.parse(entry[1..]) }
+  })
+
+  Entries.of(entries) else fail Rejection.repeated_frame
 }
 
 fn parse_name(word: Str) -> Name { Name.of(word) else fail Rejection.bad_name }

@@ -66,11 +66,14 @@ fn versions(state: State, name: Name, after: Int?) -> List<Text> {
 }
 
 fn pending(state: State, after: Name?) -> List<Text> {
-  var lines = List<Text>()
+  // Tied frames all wait for the same runs, which can take a while to find.
+  var lines = List<Text>(), runs_by_leader = Map<Name, Text>()
   for row in state.frames.all().after(after) {
     (name, frame) = (row.key(), row.value())
     if frame.current == frame.latest { continue }
-    lines.push("{name} {frame.current} {frame.latest} {awaited_runs(state, name)}")
+    awaited =
+      runs_by_leader.get_or_insert_by(state.leader_of(name), () => awaited_runs(state, name))
+    lines.push("{name} {frame.current} {frame.latest} {awaited}")
     if lines.size == lines_to_read { break }
   }
 
@@ -79,7 +82,7 @@ fn pending(state: State, after: Name?) -> List<Text> {
 
 // Lists the runs that a recalibration of this frame has to wait for.
 pub fn awaited_runs(state: State, frame: Name) -> Text {
-  state.runs_holding(frame).map(run => "{run}").join(" ")
+  state.runs_blocking(frame).map(run => "{run}").join(" ")
 }
 
 fn runs(state: State, after: RunId?) -> List<Text> {

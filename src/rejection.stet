@@ -9,5 +9,6 @@ pub type Rejection =
   | no_such_run   // It was never opened, or it's closed.
   | no_such_frame
   | frame_exists
-  | base_is_fixed  // The base has no versions, and can't be recalibrated.
-  | too_deep       // The frame's parent chain would be too long.
+  | repeated_frame  // A set names a frame twice.
+  | base_is_fixed   // The base has no versions, and can't be recalibrated.
+  | too_deep        // The frame's parent chain would be too long.

@@ -27,6 +27,52 @@ test "a nest that's measured with its pallet waits for a run that uses only the 
   expect send(edit state, "COMPOSE nest") == "OK {at(520)} nest@2 pallet@2"
 }
 
+test "a set that no run uses is current at once, and leaves no tie" {
+  var state = cell()
+  expect send(edit state, "OPEN weld") == "OK 1"
+  expect send(edit state, "RECALIBRATE_SET b {at(20)} a {at(10)}") == "OK b@2 a@2 current"
+  expect send(edit state, "GET 1 a") == "OK {at(10)} a@2"
+  expect send(edit state, "RECALIBRATE b {at(21)}") == "OK 3 current"
+  expect send(edit state, "RECALIBRATE_SET a {at(11)}") == "OK a@3 queued 1"
+}
+
+test "a recalibration that was already queued joins the tie" {
+  var state = cell()
+  expect send(edit state, "OPEN weld") == "OK 1"
+  expect send(edit state, "OPEN glue") == "OK 2"
+  expect send(edit state, "GET 1 a") == "OK {at(1)} a@1"
+  expect send(edit state, "GET 2 nest") == "OK {at(520)} nest@1 pallet@1"
+  expect send(edit state, "RECALIBRATE a {at(10)}") == "OK 2 queued 1"
+  expect send(edit state, "RECALIBRATE_SET pallet {at(505)} a {at(11)}")
+    == "OK pallet@2 a@3 queued 1 2"
+  expect send(edit state, "CLOSE 1") == "OK"
+  expect send(edit state, "PENDING") == "OK 2\na 1 3 2\npallet 1 2 2"
+  expect send(edit state, "FRAMES")
+    == "OK 5\na base 1 3 0\nb base 1 1 0\nc base 1 1 0\nnest pallet 1 1 1\npallet base 1 2 1"
+  expect send(edit state, "CLOSE 2") == "OK"
+  expect send(edit state, "COMPOSE a") == "OK {at(11)} a@3"
+}
+
+test "a bad set is told why, and changes nothing" {
+  var state = cell()
+  expect send(edit state, "RECALIBRATE_SET") == "ERR wrong_argument_count"
+  for (rest, rejection) in [
+    ("b", "wrong_argument_count"),
+    ("b 20 0 0", "wrong_argument_count"),
+    ("b {at(20)} a {at(10)}", "repeated_frame"),
+    ("gone {at(20)}", "no_such_frame"),
+    ("base {at(20)}", "base_is_fixed"),
+    ("b 20 0 0 0 0 0 2", "bad_rotation"),
+    ("b 2e9 0 0 0 0 0 1", "bad_offset"),
+    ("b x 0 0 0 0 0 1", "bad_number"),
+    ("b@1 {at(20)}", "bad_name"),
+  ] {
+    expect send(edit state, "RECALIBRATE_SET a {at(10)} {rest}") == "ERR {rejection}"
+  }
+
+  expect send(edit state, "VERSIONS a") == "OK 1\n1 current {at(1)}"
+}
+
 // ## Generated sets
 
 const parts = [Part.pallet, :nest, :pin, :pin2, :tool]

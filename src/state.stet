@@ -4,6 +4,7 @@ import server/store
 import ./names { base, Name, RunId, Version }
 import ./poses { Pose }
 import ./rejection { Rejection }
+import ./sets { Entries }
 
 const max_frames = 10_000
 const max_open_runs = 1_000
@@ -31,6 +32,15 @@ HoldIndexes is store.Indexes<HoldKey, Hold> {
   fn add_keys(edit self, key: HoldKey, _hold: Hold) { @run.add(key.1) }
 }
 
+// Frames that are tied have one of their number as their leader, and each of the others has a row
+// that names it. A frame with no row is its own leader, whether or not any others follow it.
+data Tie { leader: Name }
+data TieIndexes { leader: store.Index<Name> }
+
+TieIndexes is store.Indexes<Name, Tie> {
+  fn add_keys(edit self, _name: Name, tie: Tie) { @leader.add(tie.leader) }
+}
+
 pub type State {
   pub readonly frames: store.Table<Name, Frame> = store.Table(max_rows: max_frames),
 
@@ -40,6 +50,7 @@ pub type State {
   pub readonly runs: store.Table<RunId, Run> = store.Table(max_rows: max_open_runs),  // open ones
   pub readonly runs_opened: Int = 0,
   holds: store.Table<HoldKey, Hold, store.InMemory, HoldIndexes> = store.Table(max_rows: max_holds),
+  ties: store.Table<Name, Tie, store.InMemory, TieIndexes> = store.Table(),
 }
 
 pub State is store.Tables
@@ -68,11 +79,11 @@ pub State is saved_state.Stored {
 
     tx.guard_rule("a frame doesn't move while a run uses it", only_unused_frames_move)
 
-    nothing_is_stalled = after.frames.all_changes(
-      before.frames,
-      (name, _, _) => not after.is_stalled(name),
-    ) and after.holds.all_changes(before.holds, (key, _, _) => not after.is_stalled(key.0))
-    tx.guard_rule("a recalibration waits only while a run uses the frame", nothing_is_stalled)
+    nothing_is_stalled = leaders_to_check(before, after).all(name => not after.is_stalled(name))
+    tx.guard_rule(
+      "a recalibration waits only while a run uses the frame or one that's tied to it",
+      nothing_is_stalled,
+    )
 
     versions_count_up = after.frames.all_changes(before.frames, (name, was, now) => {
       frame = now else return false
@@ -121,6 +132,23 @@ pub State is saved_state.Stored {
       proved require if before.is_sound() { nothing_is_left }
     }
   }
+}
+
+// Returns the leaders of the queued frames that a change has edited or released. A rule that went
+// through a large group once for each of its frames would take minutes.
+fn leaders_to_check(before: State, after: State) -> Set<Name> {
+  var leaders = Set<Name>()
+  _ = after.frames.all_changes(before.frames, (name, _, _) => {
+    if after.is_queued(name) { leaders.add(after.leader_of(name)) }
+    true
+  })
+
+  _ = after.holds.all_changes(before.holds, ((name, _), _, now) => {
+    if now is none and after.is_queued(name) { leaders.add(after.leader_of(name)) }
+    true
+  })
+
+  leaders
 }
 
 // ## What every command is proved to keep
@@ -236,11 +264,14 @@ pub spec fn closed_runs_stay_closed(before: State, after: State) -> Bool {
   }
 }
 
-// Returns whether the frame has a recalibration queued, with no run to wait for.
+fn State.is_queued(self, name: Name) -> Bool {
+  @frames.get(name) is some(frame) and frame.current < frame.latest
+}
+
+// Returns whether the frame or one that's tied to it is queued, with no run to wait for.
 fn State.is_stalled(self, name: Name) -> Bool {
-  @frames.get(name) is some(frame)
-    and frame.current < frame.latest
-    and @holds.count_under(name) == 0
+  tied = @tied_frames(name)
+  tied.any(each => @is_queued(each)) and tied.all(each => @holds.count_under(each) == 0)
 }
 
 // ## Frames
@@ -356,8 +387,8 @@ pub fn State.pose(self, stamp: Stamp) -> Pose {
 
 // ## Recalibrations
 
-// Queues a new pose for a frame, and returns its version. If no run uses the frame, that version is
-// current at once.
+// Queues a new pose for a frame, and returns its version. If no run uses the frame or one that's
+// tied to it, that version is current at once.
 pub fn State.recalibrate(edit self, name: Name, pose: Pose) -> Version {
   claim succeeds == (name != base and old @frames.row(name) is not none)
   claim if succeeds {
@@ -368,6 +399,29 @@ pub fn State.recalibrate(edit self, name: Name, pose: Pose) -> Version {
       and identical(@calibrations.row((name, result)), some(pose))
   }
 
+  version = @queue(name, pose)
+  @apply_queues_if_unused(name)
+  version
+}
+
+// Queues a new pose for each frame, ties the frames, and returns their new versions in order. If no
+// run uses any frame that's then tied to them, those versions are current at once.
+pub fn State.recalibrate_set(edit self, entries: Entries) -> List<Stamp> {
+  for entry in entries { _ = @frame(entry.frame) }  // A bad set fails before it changes anything.
+
+  var stamps = List<Stamp>()
+  for entry in entries {
+    stamps.push(Stamp { frame: entry.frame, version: @queue(entry.frame, entry.pose) })
+  }
+
+  first = entries[0].frame
+  for entry in entries { @tie(first, entry.frame) }
+  @apply_queues_if_unused(first)
+  stamps
+}
+
+// Saves the pose as the frame's newest version, and returns that.
+fn State.queue(edit self, name: Name, pose: Pose) -> Version {
   frame = @frame(name)
   version = frame.latest + 1
 
@@ -375,16 +429,50 @@ pub fn State.recalibrate(edit self, name: Name, pose: Pose) -> Version {
   prove if @has_every_pose() { @calibrations.row((name, version)) is none }
   @calibrations.insert((name, version), pose)
   @frames.put(name, Frame { ..frame, latest: version })
-  @apply_queue_if_unused(name)
   version
 }
 
-// All the queued versions take effect together, since no run can start to use one in between.
-fn State.apply_queue_if_unused(edit self, name: Name) {
-  frame = @frames.get(name) else panic("a frame is never removed")
-  if frame.current < frame.latest and not @is_in_use(name) {
-    @frames.put(name, Frame { ..frame, current: frame.latest })
+// If no run uses the frame or one that's tied to it, all their queued versions take effect
+// together, since no run can start to use one in between. Their ties then end.
+fn State.apply_queues_if_unused(edit self, name: Name) {
+  tied = @tied_frames(name)
+  if tied.any(each => @is_in_use(each)) { return }
+
+  for each in tied {
+    frame = @frames.get(each) else panic("a frame is never removed")
+    if frame.current < frame.latest { @frames.put(each, Frame { ..frame, current: frame.latest }) }
+    @ties.remove(each)
   }
+}
+
+// ## Ties
+
+// Two frames are tied just when they have the same leader.
+pub fn State.leader_of(self, name: Name) -> Name { @ties.get(name)?.leader else name }
+
+fn State.count_followers(self, leader: Name) -> Int { @ties.count_by(it => it.leader, leader) }
+
+// Returns the frame, and all that are tied to it.
+fn State.tied_frames(self, name: Name) -> List<Name> {
+  leader = @leader_of(name)
+  [leader] + @ties.all_with_key(it => it.leader, leader).keys()
+}
+
+// Ties two frames, along with all that are tied to either.
+fn State.tie(edit self, one: Name, other: Name) {
+  var leader = @leader_of(one), follower = @leader_of(other)
+  if leader == follower { return }
+
+  // The smaller group joins the larger, so that fewer rows are rewritten.
+  if @count_followers(leader) < @count_followers(follower) { swap(edit leader, edit follower) }
+  for name in @tied_frames(follower) { @ties.put(name, Tie { leader }) }
+}
+
+// Returns the runs that hold the frame or one that's tied to it, once each and oldest first.
+pub fn State.runs_blocking(self, name: Name) -> List<RunId> {
+  var runs = Set<RunId>()
+  for each in @tied_frames(name) { runs.extend(@runs_holding(each)) }
+  runs.keys().sorted()
 }
 
 // ## Runs
@@ -467,16 +555,17 @@ pub fn State.close_run(edit self, run: RunId) {
     if @has_hold(run, name) { keys.has((name, run)) }
   }
 
+  var leaders = Set<Name>()
   for key in keys {
     invariant every name: Name, other: RunId {
       if other != run { @has_hold(other, name) == (old self).has_hold(other, name) }
     }
 
-    // So `apply_queue_if_unused` can't panic.
-    prove if (old self).held_frames_exist() { @frames.row(key.0) is not none }
     @holds.remove(key)
-    @apply_queue_if_unused(key.0)
+    if @is_queued(key.0) { leaders.add(@leader_of(key.0)) }
   }
+
+  for leader in leaders { @apply_queues_if_unused(leader) }
 }
 
 // ## Holds
@@ -500,7 +589,7 @@ pub fn State.count_frames_held_by(self, run: RunId) -> Int {
 }
 
 // Returns the runs that hold a frame, oldest first.
-pub fn State.runs_holding(self, frame: Name) -> List<RunId> {
+fn State.runs_holding(self, frame: Name) -> List<RunId> {
   claim every run: RunId { result.has(run) == @has_hold(run, frame) }
 
   @holds.all().under(frame).keys().map(key => key.1)

@@ -58,7 +58,7 @@ test "a recalibration can't take effect early, or be left waiting" {
   expect rule_broken_by(state => set_versions(edit state, "nest", 2, 2))
     == "a frame doesn't move while a run uses it"
 
-  rule = "a recalibration waits only while a run uses the frame"
+  rule = "a recalibration waits only while a run uses the frame or one that's tied to it"
   expect rule_broken_by(state => set_versions(edit state, "tool", 2, 3)) == rule
   expect rule_broken_by(state => state.holds.remove(("nest", RunId(1)))) == rule
 }

@@ -110,7 +110,8 @@ fn has_memory_for(command: Command) -> Bool {
     // Closing runs is how an operator makes room, and lets recalibrations through.
     :close(_) => true
     :open(_) | :get(_, _) => config.has_memory_for_growth(kept)
-    :define(_, _, _) | :recalibrate(_, _) => config.has_memory_for_growth(kept + bytes_for_new_runs)
+    :define(_, _, _) | :recalibrate(_, _) | :recalibrate_set(_) =>
+      config.has_memory_for_growth(kept + bytes_for_new_runs)
   }
 }
 

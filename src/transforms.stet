@@ -78,7 +78,12 @@ pub fn between(state: State, frame: Name, reference: Name) -> Transform {
 }
 
 pub fn format(transform: Transform) -> Text {
-  var text = poses.format(transform.pose)
-  for stamp in transform.stamps { text.add(" {stamp.frame}@{stamp.version}") }
+  poses.format(transform.pose) + format_stamps(transform.stamps)
+}
+
+// Each stamp has a space before it.
+pub fn format_stamps(stamps: [Stamp]) -> Text {
+  var text = ""
+  for stamp in stamps { text.add(" {stamp.frame}@{stamp.version}") }
   text
 }
