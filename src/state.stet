@@ -85,6 +85,19 @@ pub State is saved_state.Stored {
       nothing_is_stalled,
     )
 
+    // A frame moves only as it leaves its group, and leaves only if it and its leader have no
+    // queue.
+    ties_hold = after.frames.all_changes(before.frames, (name, was, now) => {
+      was?.current == now?.current or not (after.ties.has(name) or after.count_followers(name) > 0)
+    })
+      and after.ties.all_changes(before.ties, (name, was, _) => {
+        tie = was else return true
+        after.leader_of(name) == after.leader_of(tie.leader)
+          or not (after.is_queued(name) or after.is_queued(tie.leader))
+      })
+
+    tx.guard_rule("tied frames take effect together", ties_hold)
+
     versions_count_up = after.frames.all_changes(before.frames, (name, was, now) => {
       frame = now else return false
       latest_before = was?.latest else 0
@@ -125,6 +138,7 @@ pub State is saved_state.Stored {
       proved require if before.is_sound() { parents_come_first }
       proved require if before.is_sound() { only_unused_frames_move }
       proved require if before.is_sound() { nothing_is_stalled }
+      proved require if before.is_sound() { ties_hold }
       proved require if before.is_sound() { versions_count_up }
       proved require if before.is_sound() { versions_are_fixed }
       proved require if before.is_sound() { runs_are_new }

@@ -70,3 +70,36 @@ test "a version can't be skipped, undone, dropped from the queue or left without
     set_versions(edit state, name, current, latest)
   }) == "each calibration gets the next version, and none goes back"
 }
+
+// Returns the rule that this edit breaks. It starts from a cell where a, b and c are tied, with a
+// as their leader, and run 1 uses only c.
+fn rule_broken_in_tie(make_edit: fn(edit State)) -> Text? {
+  before = state_after([
+    "DEFINE a base {at(1)}",
+    "DEFINE b base {at(2)}",
+    "DEFINE c base {at(3)}",
+    "OPEN weld",
+    "GET 1 c",
+    "RECALIBRATE_SET a {at(10)} b {at(20)} c {at(30)}",
+  ])
+  var after = copy before
+  make_edit(edit after)
+  broken_rule(before, after)
+}
+
+test "a tied frame can't take effect alone, or leave its tie" {
+  rule = "tied frames take effect together"
+  expect rule_broken_in_tie(state => set_versions(edit state, each("a", "b"), 2, 2)) == rule
+  expect rule_broken_in_tie(state => state.ties.remove("b")) == rule
+  expect rule_broken_in_tie(state => {
+    set_versions(edit state, "b", 2, 2)
+    state.ties.remove("b")
+  }) == rule
+}
+
+test "tied frames can't be left waiting once their last run has closed" {
+  expect rule_broken_in_tie(state => {
+    state.runs.remove(RunId(1))
+    state.holds.remove(("c", RunId(1)))
+  }) == "a recalibration waits only while a run uses the frame or one that's tied to it"
+}
