@@ -2,7 +2,7 @@
 import concurrency_check
 import tasks
 import server/scenarios {
-  checkpoint, close, power_loss, send_sigterm, set_disk_fault, start, wait, write_bytes,
+  checkpoint, close, kill, power_loss, send_sigterm, set_disk_fault, start, wait, write_bytes,
 }
 import ./exact_poses { Placement }
 import ./helpers { at }
@@ -159,6 +159,47 @@ test "a power failure doesn't bring back a closed run, its number or a past vers
   })
 }
 
+test "ties chain, survive a restart, and end" {
+  with_server(() => {
+    for (name, x) in [("a", 1), ("b", 2), ("c", 3)] {
+      expect send("station", "DEFINE {name} base {at(x)}") == "OK 1"
+    }
+
+    expect send("robot", "OPEN weld") == "OK 1"
+    expect send("robot", "GET 1 a") == "OK {at(1)} a@1"
+    expect send("station", "RECALIBRATE_SET a {at(10)} b {at(20)}") == "OK a@2 b@2 queued 1"
+    expect send("station", "RECALIBRATE_SET b {at(21)} c {at(30)}") == "OK b@3 c@2 queued 1"
+    expect send("station", "RECALIBRATE c {at(31)}") == "OK 3 queued 1"
+    expect send("robot", "OPEN glue") == "OK 2"
+    expect send("robot", "GET 2 c") == "OK {at(3)} c@1"
+
+    kill()
+    start([])
+    expect send("again", "PENDING") == "OK 3\na 1 2 1 2\nb 1 3 1 2\nc 1 3 1 2"
+    expect send("again", "CLOSE 1") == "OK"
+    expect send("again", "COMPOSE a") == "OK {at(1)} a@1"
+    expect send("again", "CLOSE 2") == "OK"
+    expect send("again", "COMPOSE b") == "OK {at(21)} b@3"
+    expect send("again", "OPEN weld") == "OK 3"
+    expect send("again", "GET 3 a") == "OK {at(10)} a@2"
+    expect send("again", "RECALIBRATE c {at(32)}") == "OK 4 current"
+  })
+}
+
+test "a set may have 64 frames with the longest names, and no more" {
+  with_server(() => {
+    names = List.filled_by(65, i => i.zero_pad(64))
+    for name in names {
+      expect send("station", "DEFINE {name} base {at(1)}") == "OK 1"
+    }
+
+    entries = names.map(name => "{name} {at(2)}")
+    stamps = names[..64].map(name => "{name}@2").join(" ")
+    expect send("station", "RECALIBRATE_SET {entries[..64].join(" ")}") == "OK {stamps} current"
+    expect send("station", "RECALIBRATE_SET {entries.join(" ")}") == "ERR wrong_argument_count"
+  })
+}
+
 // It could be the start of "CLOSE 12".
 test "a line that's cut off by a dropped connection isn't run" {
   with_server(() => {
@@ -299,6 +340,7 @@ test "runs and recalibrations at the same time get the replies of some sequentia
     :recalibrate(:nest, places[1]),
     :pending(none),
     :recalibrate(:pallet, places[2]),
+    :recalibrate_set((:nest, places[0]), (:pallet, places[1]), none),
   ]
   with_server(() => {
     plain = set_up(pallet_and_nest)
@@ -361,6 +403,16 @@ test "whatever fails as the last runs close, a confirmed request is kept" {
     [:close(1), :compose(:nest, none)],
     [:get(2, :nest), :close(2)],
     [:recalibrate(:nest, turned), :pending(none), :recalibrate(:pallet, flipped)],
+  ])
+}
+
+test "whatever fails as sets join and take effect, each is kept whole or not at all" {
+  set_time_limit(120s)
+  one_run = pallet_and_nest + [:define(:tool, :base, shifted), :open, :get(1, :pallet)]
+  expect_to_survive_faults(one_run, [
+    [:recalibrate_set((:pallet, turned), (:nest, flipped), none), :pending(none)],
+    [:recalibrate_set((:tool, turned), (:nest, shifted), none), :compose(:nest, :tool)],
+    [:get(1, :nest), :close(1)],
   ])
 }
 
