@@ -6,6 +6,8 @@ import ../test/room_for_runs { check_room_for_runs, Flood }
 const floods: List<Flood> = [
   Flood { memory: "128M", filler: :recalibrations },
   Flood { memory: "128M", filler: :recalibrations, stations: 400, earlier_runs: 950 },
+  Flood { memory: "128M", filler: :sets, stations: 400, earlier_runs: 950 },
+  Flood { memory: "1G", filler: :sets },
 ]
 
 fn main() {

@@ -13,7 +13,7 @@ const run_count = 50
 const frame_count = 100
 
 // What the stations keep sending.
-pub type Filler = recalibrations | definitions
+pub type Filler = recalibrations | sets | definitions
 
 // Each of the `earlier_runs` uses every frame throughout, so recalibrations are queued if it's 1 or
 // more.
@@ -23,6 +23,8 @@ pub data Flood { memory: Literal, filler: Filler, stations: Int = 50, earlier_ru
 const floods: List<Flood> = [
   Flood { memory: "32M", filler: :recalibrations },
   Flood { memory: "32M", filler: :recalibrations, stations: 400, earlier_runs: 10 },
+  Flood { memory: "32M", filler: :sets },
+  Flood { memory: "32M", filler: :sets, stations: 400, earlier_runs: 10 },
   Flood { memory: "32M", filler: :definitions },
 ]
 
@@ -34,6 +36,10 @@ fn frame(number: Int) -> Text { long_name("{number}") }
 fn next_requests(filler: Filler) -> List<Text> {
   match filler {
     :recalibrations => List.filled_by(frame_count, i => "RECALIBRATE {frame(i)} {still}")
+    :sets => List.filled_by(10, set => {
+      entries = List.filled_by(64, i => "{frame((10 * set + i) % frame_count)} {still}")
+      "RECALIBRATE_SET {entries.join(" ")}"
+    })
     :definitions => List.filled_by(frame_count, _ => {
       "DEFINE {long_name("new{Random.below(1 << 60)}")} base {still}"
     })

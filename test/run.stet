@@ -10,6 +10,7 @@ const frame_count = 10_000
 const run_count = 1_000
 const hold_count = 250_000
 const depth = 64
+const set_size = 64
 const client_count = 50
 
 const still = "0 0 0 0 0 0 1"
@@ -78,6 +79,19 @@ fn fill(port: net.Port) {
   load(port, frame_count, i => "RECALIBRATE {frame(i)} {still}")
 }
 
+// Every run uses this frame, and only run 1 uses the last.
+const first_tied = 200
+
+// Ties every frame from `first_tied` on, by the largest sets. Each shares a frame with the next.
+fn tie_frames(port: net.Port) {
+  long_pose = "0.{"0".repeat(22)} ".repeat(6) + "1.{"0".repeat(22)}"
+  load(port, (frame_count - 1 - first_tied).ceil_div(set_size - 1), set => {
+    first = first_tied + set * (set_size - 1)
+    size = min(set_size, frame_count - first)
+    "RECALIBRATE_SET {List.filled_by(size, i => "{frame(first + i)} {long_pose}").join(" ")}"
+  })
+}
+
 fn check_full_cell(port: net.Port) {
   stamps = List.filled_by(depth, i => "{frame(depth - 1 - i)}@1").join(" ")
   check(port, "GET 1 {frame(depth - 1)}", "OK 64000000000 0 0 0 0 0 1 {stamps}")
@@ -91,6 +105,11 @@ fn check_full_cell(port: net.Port) {
   every_run = List.filled_by(run_count, i => "{i + 1}").join(" ")
   if pending.size != 101 or pending[100] != "{frame(99)} 1 2 {every_run}" {
     panic("PENDING didn't list every run")
+  }
+
+  last_page = send_each(port, ["PENDING {frame(frame_count - 101)}"])
+  if last_page.last() != "{frame(frame_count - 1)} 1 3 {every_run}" {
+    panic("PENDING didn't list every run that uses a tied frame")
   }
 }
 
@@ -108,6 +127,7 @@ fn main() {
 
   first_server = start_server(program, port)
   fill(port)
+  tie_frames(port)
   check_full_cell(port)
   _ = exec.stop(first_server, :kill, 10s)
 

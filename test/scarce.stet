@@ -81,13 +81,15 @@ const depth = 50
 // What takes up the memory that a cell has left.
 pub type Filler = past_versions | more_runs
 
-// Every run uses every frame, and every frame has a recalibration queued.
-pub data Cell { chains: Int, runs: Int, memory: Literal, filler: Filler }
+// Every run uses every frame, and every frame has a recalibration queued. If `is_tied`, sets tie
+// them all together, so that the last CLOSE has to end every tie too.
+pub data Cell { chains: Int, runs: Int, memory: Literal, filler: Filler, is_tied: Bool = false }
 
 // slow/largest_cells.stet has those that reach the limit on uses.
 const cells: List<Cell> = [
   Cell { chains: 20, runs: 1, memory: "32M", filler: :past_versions },
   Cell { chains: 199, runs: 1, memory: "76M", filler: :past_versions },
+  Cell { chains: 199, runs: 1, memory: "96M", filler: :past_versions, is_tied: true },
   Cell { chains: 200, runs: 1, memory: "76M", filler: :more_runs },
   Cell { chains: 5, runs: 1, memory: "32M", filler: :more_runs },
 ]
@@ -99,6 +101,13 @@ fn link(chain: Int, level: Int) -> Text {
 
 fn ask_for_every_frame(cell: Cell, run: Int) -> List<Text> {
   List.filled_by(cell.chains, chain => "GET {run} {link(chain, depth - 1)}")
+}
+
+// Ties a chain's frames to each other, and to the chain before it.
+fn set_for(chain: Int) -> Text {
+  var frames = List.filled_by(depth, level => link(chain, level))
+  if chain > 0 { frames.push(link(chain - 1, 0)) }
+  "RECALIBRATE_SET {frames.map(name => "{name} {moved}").join(" ")}"
 }
 
 // Sends the requests in turn. Returns false if one of them finds the server full.
@@ -130,6 +139,8 @@ fn fill(port: net.Port, cell: Cell) -> Int {
   load(port, cell.chains, chain => {
     List.filled_by(depth, level => "RECALIBRATE {link(chain, level)} {moved}")
   })
+
+  if cell.is_tied { load(port, cell.chains, chain => [set_for(chain)]) }
 
   var runs = cell.runs
   match cell.filler {
