@@ -7,6 +7,7 @@ const floods: List<Flood> = [
   Flood { memory: "128M", filler: :recalibrations },
   Flood { memory: "128M", filler: :recalibrations, stations: 400, earlier_runs: 950 },
   Flood { memory: "128M", filler: :sets, stations: 400, earlier_runs: 950 },
+  Flood { memory: "128M", filler: :sets, stations: 1_000 },
   Flood { memory: "1G", filler: :sets },
 ]
 

@@ -23,7 +23,7 @@ pub data Flood { memory: Literal, filler: Filler, stations: Int = 50, earlier_ru
 const floods: List<Flood> = [
   Flood { memory: "32M", filler: :recalibrations },
   Flood { memory: "32M", filler: :recalibrations, stations: 400, earlier_runs: 10 },
-  Flood { memory: "32M", filler: :sets },
+  Flood { memory: "64M", filler: :sets, stations: 400 },
   Flood { memory: "32M", filler: :sets, stations: 400, earlier_runs: 10 },
   Flood { memory: "32M", filler: :definitions },
 ]
