@@ -48,6 +48,8 @@ None.
 - A client may send several requests at once. They're run in order, and each reply is sent as soon as
   it's ready. If the client hangs up without reading the replies, only the first few KB of a long
   batch may be run.
+- Up to 128 `DEFINE`s and recalibrations are saved at once, and the rest wait their turn. A robot's
+  requests don't wait in that line.
 - While the disk is slow, full or failing, a run still gets the frames that it holds at once, and
   `COMPOSE` and the listings still work.
 - When memory is full, a run still gets the frames that it holds, and can close. To leave room for

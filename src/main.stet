@@ -3,6 +3,7 @@
 // Owns a robot cell's frame table. README.md describes the protocol.
 import cli
 import net
+import semaphore
 import system
 import tasks
 import server/listener
@@ -34,6 +35,8 @@ fn main() {
   options = cli.read<Options>("broker")
   folder: Path = options.data?.path() else "data"
   with saved_state.Store = database.open_in(folder, saved_state.Options {}) {
-    database.upkeep().run(() => run_listener(options.listen))
+    with talk.StationTurns = semaphore.Semaphore.new(talk.max_station_changes) {
+      database.upkeep().run(() => run_listener(options.listen))
+    }
   }
 }

@@ -2,6 +2,8 @@
 // query sees only what's on disk.
 import error
 import net
+import semaphore
+import tasks
 import server/config
 import server/listener
 import server/rules
@@ -19,6 +21,11 @@ const bytes_for_busy_clients = 8 << 20
 // Stations are refused this much sooner than robots are. Fifty runs that use 100 frames each were
 // measured at up to 4.3 MB, and the rest is for what stations add between being checked and saved.
 const bytes_for_new_runs = 8 << 20
+
+// A check of the memory misses the changes that are still being saved, so stations take turns. This
+// many of the largest sets add about 2 MB.
+pub const max_station_changes = 128
+pub shared port StationTurns = semaphore.Semaphore
 
 // A controller may be silent for as long as its program runs. A run outlives its connection, so a
 // full server can safely drop an idle client to make room.
@@ -39,6 +46,7 @@ pub fn handle_connection(edit connection: listener.Connection) {
         // The client may be speaking another protocol, so its later lines mustn't run as commands.
         Rejection(:unknown_command) => return connection.send("ERR unknown_command\n")
         Rejection(reason) => "ERR {reason.name}"
+        tasks.CancelReason(_) => "ERR not_saved"
         error.Error(failure) => {
           Log.line("can't save a change: {failure}")
           "ERR {store_failure_word(failure)}"
@@ -81,6 +89,8 @@ fn respond(line: [u8]) -> Text {
     // A running robot mustn't depend on the disk for the frames that it already holds.
     :command(:get(run, frame)) =>
       queries.repeated_get(database.state(), run, frame) else apply_and_save(:get(run, frame))
+    :command(command) if is_from_station(command) =>
+      semaphore.with_permit(StationTurns, () => apply_and_save(command))
     :command(command) => apply_and_save(command)
     :query(query) => queries.answer(database.state(), query)
   }
@@ -105,13 +115,18 @@ fn apply_and_save(command: Command) -> Text {
 // The store would let the tables grow until there was no memory left to start a run, or to close a
 // large one.
 fn has_memory_for(command: Command) -> Bool {
-  kept = database.state().bytes_to_close_a_run() + bytes_for_busy_clients
+  // Closing runs is how an operator makes room, and lets recalibrations through.
+  if command is :close(_) { return true }
+
+  var kept = database.state().bytes_to_close_a_run() + bytes_for_busy_clients
+  if is_from_station(command) { kept += bytes_for_new_runs }
+  config.has_memory_for_growth(kept)
+}
+
+fn is_from_station(command: Command) -> Bool {
   match command {
-    // Closing runs is how an operator makes room, and lets recalibrations through.
-    :close(_) => true
-    :open(_) | :get(_, _) => config.has_memory_for_growth(kept)
-    :define(_, _, _) | :recalibrate(_, _) | :recalibrate_set(_) =>
-      config.has_memory_for_growth(kept + bytes_for_new_runs)
+    :define(_, _, _) | :recalibrate(_, _) | :recalibrate_set(_) => true
+    :open(_) | :get(_, _) | :close(_) => false
   }
 }
 
