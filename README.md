@@ -78,13 +78,15 @@ A listing is `OK n` followed by n lines, 100 at most. If it's `OK 100 more`, ask
 These are proved of `commands.apply`, which makes every change, of `queries.repeated_get`, which answers a `GET` that needs none, and of the code that they call.
 - Once a run's `GET` has been answered, the same `GET` gets the same reply, whatever commands come in between, until that run's own `CLOSE` (src/guarantees.stet). The repeat has nothing to save.
 - A `GET` makes the run a user of the frame and its whole parent chain, and its answer is composed from just those frames' current versions, in order. Nothing else makes a run a user of a frame, and only the run's own `CLOSE` ends that.
-- No command changes the current version of a frame that an open run uses. A recalibration is queued only while an open run uses the frame, and is never dropped from the queue. Its reply gives its version, and says truly whether it's queued.
+- No command changes the current version of a frame that an open run uses. A recalibration is queued only while an open run uses its frame or one that's tied to it, and is never dropped from the queue. Its reply gives its version, or a set's stamps in order, and says truly whether it's queued.
+- A set takes effect whole: whatever commands follow it, either all of its frames have reached their new versions or none has (src/guarantees.stet). Tied frames move only in one step, which takes all of their queues and ends their ties.
+- Only a set ties frames. If it has to wait, it ties just its own frames and those that were already tied to them, and otherwise it leaves no tie.
 - A frame starts at version 1, with the parent and pose that were submitted. Each recalibration saves its pose under the next number, nothing else adds one, and the current version never goes back. Every version from 1 to the newest has a pose, which never changes.
 - A frame keeps its parent, and is one step further from the base than that is. So a parent chain has no cycle, and following it reaches the base in 64 steps at most.
 - `OPEN` answers with a number that no run has had. Nothing else opens a run, and a closed run stays closed.
-- A command is accepted just when it's valid: the frames that it names exist, apart from a new one, which mustn't; its run is open; the chain isn't too long; and it doesn't recalibrate the base. It can still be refused for lack of room, or if it can't be saved.
+- A command is accepted just when it's valid: the frames that it names exist, apart from a new one, which mustn't; its run is open; the chain isn't too long; and it doesn't recalibrate the base. That goes for every frame of a set. It can still be refused for lack of room, or if it can't be saved.
 
-Of the queries, it's proved that `COMPOSE` accepts any two frames that exist, and that its pose is made of just the versions that are stamped on it, which are all current. It's also proved that the runs which are looked up for a queued recalibration are exactly those that use the frame.
+Of the queries, it's proved that `COMPOSE` accepts any two frames that exist, and that its pose is made of just the versions that are stamped on it, which are all current. It's also proved that the runs which are looked up for a queued recalibration are exactly those that use its frame or one that's tied to it, once each and oldest first. That `PENDING` puts them on the right lines is only tested.
 
 **Where the proofs stop.**
 - They start from a parsed request and end at the text of its reply, so they don't cover the code that passes it between the connection and the store (src/talk.stet). They take the storage library's word for how a table behaves and that a failed command is discarded.
@@ -95,7 +97,7 @@ Of the queries, it's proved that `COMPOSE` accepts any two frames that exist, an
 **Checked at run time.** `State.rules` checks rules like these on every change, and nothing is saved if one is broken. It's proved that no command on sound tables breaks one. The store checks the limits on frames, runs and uses.
 
 **Only tested.**
-- Parsing, which error a rejected request gets, the arithmetic and text of the replies, which frames `COMPOSE` goes through, and the listings. Every kind of request is compared with a plain model, on generated trees with rotations and queued recalibrations.
+- Parsing, including a set's size and repeats, which error a rejected request gets, the arithmetic and text of the replies, which frames `COMPOSE` goes through, and the listings. Every kind of request is compared with a plain model, on generated trees with rotations, queued recalibrations and ties.
 - That callers at the same time get the replies of some sequential order.
 - That confirmed changes survive crashes, power failures and disk faults, and that a request which meets one happens whole or not at all.
 - That a run gets the frames that it holds whatever the disk does, and can close when memory is full.

@@ -3,8 +3,9 @@ import ./names { base, Name, RunId }
 import ./protocol { Command }
 import ./queries
 import ./state {
-  closed_runs_stay_closed, depth_is_length_of_lineage, frames_only_advance, is_in_lineage, lineage,
-  poses_are_kept, runs_keep_their_frames, State,
+  closed_runs_stay_closed, depth_is_length_of_lineage, frames_only_advance, has_newest_poses,
+  is_in_lineage, is_in_set, lineage, newest_stamps, poses_are_kept, queues_move_whole,
+  runs_keep_their_frames, State, ties_move_together, took_set,
 }
 import ./transforms
 
@@ -30,10 +31,16 @@ pub fn apply(edit state: State, command: Command) -> Text {
 
   claim runs_keep_their_frames(old state, state)
   claim frames_only_advance(old state, state)
+  claim queues_move_whole(old state, state)
   claim poses_are_kept(old state, state)
   claim closed_runs_stay_closed(old state, state)
   claim if (old state).is_rooted() { state.is_rooted() }
-  claim if (old state).waits_only_for_runs() { state.waits_only_for_runs() }
+  claim if (old state).has_sound_ties() { state.has_sound_ties() }
+  claim if (old state).has_sound_ties() { ties_move_together(old state, state) }
+  claim if (old state).has_sound_ties() and (old state).waits_only_for_runs() {
+    state.waits_only_for_runs()
+  }
+
   claim if (old state).holders_are_open() { state.holders_are_open() }
   claim if (old state).held_frames_exist() { state.held_frames_exist() }
   claim if (old state).has_every_pose() { state.has_every_pose() }
@@ -101,10 +108,10 @@ pub fn apply(edit state: State, command: Command) -> Text {
   }
 
   // RECALIBRATE saves its pose as the newest version, and says truly whether that has to wait.
-  claim if command is :recalibrate(name, pose) and succeeds {
+  claim if command is :recalibrate(name, pose) and succeeds and (old state).has_sound_ties() {
     state.frames.row(name) is some(frame)
       and identical(state.calibrations.row((name, frame.latest)), some(pose))
-      and if state.is_held(name) {
+      and if state.is_blocked(name) {
         frame.current < frame.latest
           and result == "OK {frame.latest} queued {queries.awaited_runs(state, name)}"
       } else {
@@ -112,11 +119,41 @@ pub fn apply(edit state: State, command: Command) -> Text {
       }
   }
 
+  // So does RECALIBRATE_SET, and the runs that it names are the ones that each of its frames
+  // awaits.
+  claim if command is :recalibrate_set(entries) and succeeds and (old state).has_sound_ties() {
+    first = entries[0].frame
+    stamps = transforms.format_stamps(newest_stamps(state, entries))
+    has_newest_poses(state, entries)
+      and if any entry in entries { (old state).is_blocked(entry.frame) } {
+        result == "OK{stamps} queued {queries.awaited_runs(state, first)}"
+          and every entry in entries {
+            state.has_queue(entry.frame) and state.are_tied(first, entry.frame)
+          }
+      } else {
+        result == "OK{stamps} current"
+          and every entry in entries { not state.has_queue(entry.frame) }
+      }
+  }
+
+  // Only a set ties frames, and no more than it has to, since a stray tie would keep a
+  // recalibration waiting.
+  claim if (old state).has_sound_ties() {
+    if command is :recalibrate_set(entries) and succeeds {
+      took_set(old state, state, entries)
+    } else {
+      every one: Name, other: Name {
+        if state.are_tied(one, other) { (old state).are_tied(one, other) }
+      }
+    }
+  }
+
   // Only a recalibration of a frame adds a version to it, and it adds just one.
   claim if succeeds {
     every name: Name {
       if old state.frames.row(name) is some(was) {
-        is_recalibrated = command is :recalibrate(frame, _) and frame == name
+        is_recalibrated = (command is :recalibrate(frame, _) and frame == name)
+          or (command is :recalibrate_set(entries) and is_in_set(entries, name))
         state.frames.row(name) is some(now) and now.latest == was.latest + Int(is_recalibrated)
       }
     }
@@ -135,9 +172,9 @@ pub fn apply(edit state: State, command: Command) -> Text {
     }
     :recalibrate_set(entries) => {
       stamps = state.recalibrate_set(entries)
-      (first, accepted) = (stamps[0], "OK{transforms.format_stamps(stamps)}")
-      if state.frame(first.frame).current == first.version { return "{accepted} current" }
-      "{accepted} queued {queries.awaited_runs(state, first.frame)}"
+      (first, listed) = (stamps[0], transforms.format_stamps(stamps))
+      if state.frame(first.frame).current == first.version { return "OK{listed} current" }
+      "OK{listed} queued {queries.awaited_runs(state, first.frame)}"
     }
     :open(program) => "OK {state.open_run(program)}"
     :get(run, frame) => {

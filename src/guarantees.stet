@@ -4,6 +4,7 @@ import ./commands
 import ./names { base, Name, RunId }
 import ./protocol { Command }
 import ./queries
+import ./sets { Entries }
 import ./state { lineage, Stamp, State }
 import ./transforms { composed }
 
@@ -31,6 +32,46 @@ pub fn get_is_repeatable(edit state: State, run: RunId, frame: Name, between: [C
   proof product_is_kept(start, state, lineage(start.frames, frame))
   queries.repeated_get(state, run, frame) == first
     and apply_or_discard(edit state, :get(run, frame)) == first
+}
+
+// A set takes effect whole. Whatever commands follow one that's accepted, any two of its frames
+// have both reached the versions that it gave them, or neither has.
+pub fn set_is_whole(
+  edit state: State,
+  entries: Entries,
+  one: Size,
+  other: Size,
+  later: [Command],
+) -> Bool {
+  proved require state.is_sound()
+  proved require one < entries.size and other < entries.size
+  claim result
+
+  if apply_or_discard(edit state, :recalibrate_set(entries)) is none { return true }
+  first = newest(state, entries[one].frame)
+  second = newest(state, entries[other].frame)
+  for command in later {
+    invariant state.is_sound()
+    invariant is_submitted(state, first) and is_submitted(state, second)
+    invariant has_reached(state, first) == has_reached(state, second)
+    invariant has_reached(state, first) or state.are_tied(first.frame, second.frame)
+
+    _ = apply_or_discard(edit state, command)
+  }
+
+  has_reached(state, first) == has_reached(state, second)
+}
+
+fn newest(state: State, frame: Name) -> Stamp {
+  Stamp { frame, version: state.frames.get(frame)?.latest else panic("its set was accepted") }
+}
+
+fn has_reached(state: State, stamp: Stamp) -> Bool {
+  state.frames.get(stamp.frame) is some(frame) and frame.current >= stamp.version
+}
+
+spec fn is_submitted(state: State, stamp: Stamp) -> Bool {
+  state.frames.row(stamp.frame) is some(frame) and frame.latest >= stamp.version
 }
 
 // Returns the reply. As in the store, a command that fails changes nothing.
