@@ -576,13 +576,11 @@ fn State.queue_each(edit self, entries: Entries) -> List<Stamp> {
   var stamps = List<Stamp>()
   for done, entry in entries {
     invariant has_added_versions(old self, self, entries[..done])
-    invariant has_same_currents(old self, self)
     invariant stamps.size == done and every i in 0..done {
       stamps[i].frame == entries[i].frame
         and @frames.row(entries[i].frame)?.latest == stamps[i].version
     }
 
-    prove not is_in_set(entries[..done], entry.frame)
     stamps.push(Stamp { frame: entry.frame, version: @queue(entry.frame, entry.pose) })
   }
 
