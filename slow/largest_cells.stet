@@ -6,6 +6,7 @@ import ../test/scarce { Cell, check_full_cell }
 const cells: List<Cell> = [
   Cell { chains: 199, runs: 25, memory: "172M", filler: :past_versions },
   Cell { chains: 199, runs: 25, memory: "192M", filler: :past_versions, is_tied: true },
+  Cell { chains: 200, runs: 1, memory: "88M", filler: :more_runs, is_tied: true },
   Cell { chains: 5, runs: 1_000, memory: "128M", filler: :past_versions },
 ]
 
