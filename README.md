@@ -91,7 +91,7 @@ Of the queries, it's proved that `COMPOSE` accepts any two frames that exist, an
 **Where the proofs stop.**
 - They start from a parsed request and end at the text of its reply, so they don't cover the code that passes it between the connection and the store (src/talk.stet). They take the storage library's word for how a table behaves and that a failed command is discarded.
 - Most assume sound tables (`State.is_sound`). It's proved that empty tables are sound, and that every change which the server saves keeps them so. Tables that are read back from the disk aren't checked for that.
-- They're about requests that don't panic. It's proved that sound tables have the pose or frame that each lookup in src/state.stet relies on, and that no new frame, version or run finds its key taken. Other panics, such as a count that overflows, aren't ruled out. One would fail that request, and save nothing. Nor is running out of memory ruled out.
+- They're about requests that don't panic. It's proved that sound tables have the pose or frame that each lookup in src/state.stet and src/recalibrations.stet relies on, and that no new frame, version or run finds its key taken. Other panics, such as a count that overflows, aren't ruled out. One would fail that request, and save nothing. Nor is running out of memory ruled out.
 - They say which poses are multiplied for a `GET`, but not that the multiplication is right, or how a pose, a stamp or a list of runs is written as text.
 
 **Checked at run time.** `State.rules` checks rules like these on every change, and nothing is saved if one is broken. It's proved that no command on sound tables breaks one. The store checks the limits on frames, runs and uses.
