@@ -1,7 +1,9 @@
 # Notes
 
 ## Open questions
-None.
+- **Should room for runs be kept on the disk too?** Here it's only kept in memory. If the disk fills
+  first, `OPEN` and a first `GET` get `ERR full` like any other change. The other choice is to refuse
+  stations while the disk still has some space.
 
 ## Rules that must always hold
 1. A frame never moves under my running program. For as long as my run is open, it gets the same
@@ -55,5 +57,7 @@ None.
 - When memory is full, a run still gets the frames that it holds, and can close. To leave room for
   that, memory counts as full at 70% of its limit, less 8 MB, 2 KB for each frame and 128 bytes for
   each use of a frame by a run. Stations are refused sooner still, as README.md says. A cell at every
-  limit needs about 172 MB. If memory is nearly full and busy clients take over 8 MB between them, a
-  connection may still be dropped with no reply.
+  limit needs about 172 MB, or 192 MB if all of its frames are tied.
+- If memory is nearly full and busy clients take over 8 MB between them, a connection may be dropped
+  with no reply. Thousands of connections can also take the room that's kept for runs, until they
+  close.
