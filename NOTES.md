@@ -1,9 +1,7 @@
 # Notes
 
 ## Open questions
-- **Should room for runs be kept on the disk too?** Here it's only kept in memory. If the disk fills
-  first, `OPEN` and a first `GET` get `ERR full` like any other change. The other choice is to refuse
-  stations while the disk still has some space.
+None.
 
 ## Rules that must always hold
 1. A frame never moves under my running program. For as long as my run is open, it gets the same
@@ -18,19 +16,28 @@
 7. A set takes effect whole. Nobody is ever given some of its frames from before it and others from
    after it, even across a crash.
 8. Stored versions never use up the room that's kept for runs.
+9. My run is only ever turned away to wait for older runs, so robots never wait for each other in a
+   circle.
+10. While my drain lasts, no run that's newer than those it waits for can prolong it, unless a set
+    ties in that run's frames.
 
 ## Other rules
 - There's no sign-in, so anyone who can reach the port may recalibrate any frame and close any run.
 - A run outlives its connection and a restart, because the robot may still be moving. So a controller
   that crashes holds its frames until someone closes its run.
 - A run that first asks for a frame while a recalibration is queued gets the current version, and is
-  waited for. So runs that always overlap can hold a recalibration back for ever.
+  waited for, unless a drain turns it away. So without a drain, runs that always overlap can hold a
+  recalibration back for ever.
+- A drain has no time limit. If it waits for a crashed controller's run, newer runs are turned away
+  until someone closes that run or sends `UNDRAIN`.
+- Room for runs is kept in memory only. If the disk fills first, `OPEN` and a first `GET` get
+  `ERR full` like any other change.
 - A `CLOSE` that can't be saved, as on a full disk, is refused, and the run stays open.
 - Repeating an unanswered `RECALIBRATE`, `RECALIBRATE_SET` or `OPEN` may do it twice.
 - A frame can't be removed, or moved to another parent.
 - All past versions are kept, in memory, at about 200 bytes each.
-- A run uses a frame from the first time that it asks for it or for a frame mounted on it, and not
-  from when it opens. So it may get a version that became current after it opened.
+- A run uses a frame from the first time that it names it or a frame mounted on it, in `OPEN` or
+  `GET`. So unless `OPEN` named it, the run may get a version that became current after it opened.
 - Several recalibrations may be queued for a frame. They take effect together, in order, so the
   version rises by their number and runs only ever get the last. There's no way to withdraw one, but
   a correction that's submitted while it's still queued keeps it from being served.
