@@ -19,7 +19,7 @@ pub spec fn is_valid(state: State, command: Command) -> Bool {
     :recalibrate_set(entries) => every entry in entries {
       entry.frame != base and state.is_known(entry.frame)
     }
-    :open(_) => true
+    :open(_, frames) => every frame in frames { state.is_known(frame) }
     :get(run, frame) => state.runs.row(run) is not none and state.is_known(frame)
     :close(run) => state.runs.row(run) is not none
   }
@@ -58,11 +58,10 @@ pub fn apply(edit state: State, command: Command) -> Text {
   }
 
   // OPEN answers with the next number, which no run has ever had, and nothing else opens a run.
-  claim state.runs_opened == old state.runs_opened + Int(command is :open(_))
-  claim if command is :open(program) and (old state).is_sound() {
+  claim state.runs_opened == old state.runs_opened + Int(command is :open(_, _) and succeeds)
+  claim if command is :open(program, _) and succeeds and (old state).is_sound() {
     id = RunId(state.runs_opened)
-    succeeds
-      and result == "OK {id}"
+    result == "OK {id}"
       and not (old state).has_issued(id)
       and state.has_issued(id)
       and state.runs.row(id)?.program == program
@@ -70,17 +69,20 @@ pub fn apply(edit state: State, command: Command) -> Text {
 
   claim every id: RunId {
     if old state.runs.row(id) is none and state.runs.row(id) is not none {
-      command is :open(_) and Int(id) == state.runs_opened
+      command is :open(_, _) and Int(id) == state.runs_opened
     }
   }
 
-  // A GET has the run hold the frame and all that it's mounted on. Nothing else adds a hold, since
-  // a stray one would keep a recalibration waiting, and only the run's own CLOSE removes one.
+  // A GET or an OPEN has the run hold the frames that it names, and all that they're mounted on.
+  // Nothing else adds a hold, since a stray one would keep a recalibration waiting, and only the
+  // run's own CLOSE removes one.
   claim if succeeds and (old state).is_rooted() {
     every id: RunId, name: Name {
       state.has_hold(id, name) == match command {
         :get(run, frame) if run == id =>
           (old state).has_hold(id, name) or is_in_lineage(old state, frame, name)
+        :open(_, frames) if Int(id) == state.runs_opened => (old state).has_hold(id, name)
+          or any frame in frames { is_in_lineage(old state, frame, name) }
         :close(run) if run == id => false
         else => (old state).has_hold(id, name)
       }
@@ -176,7 +178,7 @@ pub fn apply(edit state: State, command: Command) -> Text {
       if state.frame(first.frame).current == first.version { return "OK{listed} current" }
       "OK{listed} queued {queries.awaited_runs(state, first.frame)}"
     }
-    :open(program) => "OK {state.open_run(program)}"
+    :open(program, frames) => "OK {state.open_run(program, frames)}"
     :get(run, frame) => {
       chain = state.use_frame(run, frame)
       "OK {transforms.format(transforms.along(state, chain))}"

@@ -62,6 +62,28 @@ test "a run uses the frame that it asks for and all that it's mounted on, until 
   expect send(edit state, "FRAMES") == "OK 2\nnest pallet 1 1 0\npallet base 1 1 1"
 }
 
+test "a run that names frames as it opens uses them, and all that they're mounted on" {
+  var state = cell_with_two_runs()
+  expect send(edit state, "OPEN pick nest nest base") == "OK 3"
+  expect send(edit state, "USES 3") == "OK 2\nnest 1\npallet 1"
+  expect send(edit state, "RECALIBRATE pallet {at(501)}") == "OK 2 queued 3"
+  expect send(edit state, "GET 3 nest") == "OK {at(520)} nest@1 pallet@1"
+}
+
+test "a refused OPEN opens nothing, holds nothing and uses up no run number" {
+  var state = cell_with_two_runs()
+  expect send(edit state, "OPEN pick nest gone") == "ERR no_such_frame"
+  expect send(edit state, "OPEN pick nest a@1") == "ERR bad_name"
+  expect send(edit state, "FRAMES") == "OK 2\nnest pallet 1 1 0\npallet base 1 1 0"
+  expect send(edit state, "OPEN pick") == "OK 3"
+}
+
+test "OPEN may name 64 frames, and no more" {
+  var state = state_after(["DEFINE a base {at(1)}"])
+  expect send(edit state, "OPEN weld{" a".repeat(64)}") == "OK 1"
+  expect send(edit state, "OPEN weld{" a".repeat(65)}") == "ERR wrong_argument_count"
+}
+
 test "a recalibration is current at once if no run uses the frame, even if one uses its parent" {
   var state = cell_with_two_runs()
   expect send(edit state, "GET 1 pallet") == "OK {at(500)} pallet@1"

@@ -15,6 +15,7 @@ pub type Step =
   | recalibrate(Part, Placement)
   | recalibrate_set(Entry, Entry?, Entry?)
   | open
+  | open_with(Part, Part?, Part?)
   | get(RunNumber, Part)
   | close(RunNumber)
   | compose(Part, reference: Part?)
@@ -33,6 +34,7 @@ pub fn Step.line(self) -> Text {
       "RECALIBRATE_SET {words.join(" ")}"
     }
     :open => "OPEN weld"
+    :open_with(_, _, _) => "OPEN weld {@named_parts().map(part => part.name).join(" ")}"
     :get(run, part) => "GET {run} {part.name}"
     :close(run) => "CLOSE {run}"
     :compose(part, reference) => "COMPOSE {part.name}{optional_name(reference)}"
@@ -47,6 +49,11 @@ pub fn Step.line(self) -> Text {
 fn Step.entries(self) -> List<Entry> {
   :recalibrate_set(first, second, third) = self else return []
   [some(first), second, third].filter_map(entry => entry)
+}
+
+fn Step.named_parts(self) -> List<Part> {
+  :open_with(first, second, third) = self else return []
+  [some(first), second, third].filter_map(part => part)
 }
 
 fn optional_name(part: Part?) -> Text { part.map(given => " {given.name}") else "" }
@@ -89,8 +96,9 @@ pub fn Model.reply(edit self, step: Step) -> Text {
       if @frames[first].queued.is_empty() { return "OK {stamps} current" }
       "OK {stamps} queued {@awaited_runs(first).join(" ")}"
     }
-    :open => {
-      @runs.push(ModelRun {})
+    :open | :open_with(_, _, _) => {
+      links = step.named_parts().flat_map(part => @lineage(part))
+      @runs.push(ModelRun { versions: Map.of(links, link => (link, @version(link))) })
       "OK {@runs.size}"
     }
     :get(run, part) => {
@@ -117,7 +125,8 @@ pub fn Model.reply(edit self, step: Step) -> Text {
 // Returns whether a step is a query, or asks for frames that its run has been given already.
 pub fn Model.only_reads(self, step: Step) -> Bool {
   match step {
-    :define(_, _, _) | :recalibrate(_, _) | :recalibrate_set(_, _, _) | :open | :close(_) => false
+    :define(_, _, _) | :recalibrate(_, _) | :recalibrate_set(_, _, _) => false
+    :open | :open_with(_, _, _) | :close(_) => false
     :get(run, part) =>
       @error(step) is none and @lineage(part).all(link => @runs[run - 1].versions.has(link))
     :compose(_, _) | :frames(_) | :versions(_, _) | :pending(_) | :runs(_) | :uses(_, _) => true
@@ -132,6 +141,7 @@ fn Model.error(self, step: Step) -> Text? {
     :define(_, part, _) | :recalibrate(part, _) | :get(_, part) | :versions(part, _)
       if not @knows(part) => "no_such_frame"
     :recalibrate_set(_, _, _) => @set_error(step.entries())
+    :open_with(_, _, _) if not step.named_parts().all(part => @knows(part)) => "no_such_frame"
     :compose(part, reference) if not (@knows(part) and @knows(reference else :base)) =>
       "no_such_frame"
     else => none

@@ -7,13 +7,15 @@ import ./sets { Entries, Entry }
 // A frame, and the seven numbers of its pose.
 const words_per_entry = 8
 
+const max_frames_in_open = 64
+
 pub type Request = command(Command) | query(Query)
 
 pub type Command =
   | define(frame: Name, parent: Name, pose: Pose)
   | recalibrate(frame: Name, pose: Pose)
   | recalibrate_set(entries: Entries)
-  | open(program: Name)
+  | open(program: Name, frames: List<Name>)
   | get(run: RunId, frame: Name)
   | close(run: RunId)
 
@@ -34,7 +36,8 @@ pub fn parse(line: [u8]) -> Request {
       :command(:define(parse_name(frame), parse_name(parent), poses.parse(words[3..])))
     ["RECALIBRATE", frame, ..] => :command(:recalibrate(parse_name(frame), poses.parse(words[2..])))
     ["RECALIBRATE_SET", ..] => :command(:recalibrate_set(parse_entries(words[1..])))
-    ["OPEN", program] => :command(:open(parse_name(program)))
+    ["OPEN", program, ..] if words[2..].size <= max_frames_in_open =>
+      :command(:open(parse_name(program), words[2..].map(frame => parse_name(frame))))
     ["GET", run, frame] => :command(:get(parse_run(run), parse_name(frame)))
     ["CLOSE", run] => :command(:close(parse_run(run)))
     ["COMPOSE", frame] => :query(:compose(parse_name(frame), base))

@@ -455,15 +455,20 @@ pub fn State.pose(self, stamp: Stamp) -> Pose {
 
 // ## Runs
 
-pub fn State.open_run(edit self, program: Name) -> RunId {
-  claim not (old self).has_issued(result) and @runs.row(result)?.program == program
+// Opens a run that holds these frames, and all that they're mounted on.
+pub fn State.open_run(edit self, program: Name, names: [Name]) -> RunId {
+  claim if succeeds {
+    not (old self).has_issued(result) and @runs.row(result)?.program == program
+  }
 
+  stamps = names.flat_map(name => @chain(name))
   @runs_opened += 1
   run = RunId(@runs_opened)
 
   // So `insert` can't panic.
   prove if (old self).open_runs_are_counted() { @runs.row(run) is none }
   @runs.insert(run, Run { program })
+  @hold_each(run, stamps)
   run
 }
 
@@ -489,10 +494,7 @@ pub fn State.use_frame(edit self, run: RunId, name: Name) -> List<Stamp> {
 
   @check_open(run)
   chain = @chain(name)
-  for stamp in chain {
-    if not @holds.has((stamp.frame, run)) { @holds.insert((stamp.frame, run), Hold {}) }
-  }
-
+  @hold_each(run, chain)
   chain
 }
 
@@ -579,6 +581,12 @@ pub fn State.close_run(edit self, run: RunId) {
 }
 
 // ## Holds
+
+fn State.hold_each(edit self, run: RunId, stamps: [Stamp]) {
+  for stamp in stamps {
+    if not @holds.has((stamp.frame, run)) { @holds.insert((stamp.frame, run), Hold {}) }
+  }
+}
 
 fn State.is_in_use(self, name: Name) -> Bool {
   claim result == @is_held(name)
