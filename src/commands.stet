@@ -15,7 +15,8 @@ pub spec fn is_valid(state: State, command: Command) -> Bool {
     :define(frame, parent, _) => not state.is_known(frame)
       and state.is_known(parent)
       and lineage(state.frames, parent).size < 64
-    :recalibrate(frame, _) => frame != base and state.is_known(frame)
+    :recalibrate(frame, _) | :drain(frame) | :undrain(frame) =>
+      frame != base and state.is_known(frame)
     :recalibrate_set(entries) => every entry in entries {
       entry.frame != base and state.is_known(entry.frame)
     }
@@ -185,6 +186,14 @@ pub fn apply(edit state: State, command: Command) -> Text {
     }
     :close(run) => {
       state.close_run(run)
+      "OK"
+    }
+    :drain(frame) => {
+      if not state.drain(frame) { return "OK current" }
+      "OK queued {queries.awaited_runs(state, frame)}"
+    }
+    :undrain(frame) => {
+      state.undrain(frame)
       "OK"
     }
   }

@@ -35,5 +35,16 @@ pub fn state_after(lines: [Str]) -> State {
   state
 }
 
+// A nest is on a pallet, and a, b and c are on the base.
+pub fn cell() -> State {
+  state_after([
+    "DEFINE pallet base {at(500)}",
+    "DEFINE nest pallet {at(20)}",
+    "DEFINE a base {at(1)}",
+    "DEFINE b base {at(2)}",
+    "DEFINE c base {at(3)}",
+  ])
+}
+
 // Returns a pose that's offset along x, and isn't rotated.
 pub fn at(x: Int) -> Text { "{x} 0 0 0 0 0 1" }

@@ -18,10 +18,13 @@ pub type Step =
   | open_with(Part, Part?, Part?)
   | get(RunNumber, Part)
   | close(RunNumber)
+  | drain(Part)
+  | undrain(Part)
   | compose(Part, reference: Part?)
   | frames(after: Part?)
   | versions(Part, after: VersionNumber?)
   | pending(after: Part?)
+  | drains(after: Part?)
   | runs(after: RunNumber?)
   | uses(RunNumber, after: Part?)
 
@@ -37,10 +40,13 @@ pub fn Step.line(self) -> Text {
     :open_with(_, _, _) => "OPEN weld {@named_parts().map(part => part.name).join(" ")}"
     :get(run, part) => "GET {run} {part.name}"
     :close(run) => "CLOSE {run}"
+    :drain(part) => "DRAIN {part.name}"
+    :undrain(part) => "UNDRAIN {part.name}"
     :compose(part, reference) => "COMPOSE {part.name}{optional_name(reference)}"
     :frames(after) => "FRAMES{optional_name(after)}"
     :versions(part, after) => "VERSIONS {part.name}{optional_number(after)}"
     :pending(after) => "PENDING{optional_name(after)}"
+    :drains(after) => "DRAINS{optional_name(after)}"
     :runs(after) => "RUNS{optional_number(after)}"
     :uses(run, after) => "USES {run}{optional_name(after)}"
   }
@@ -68,6 +74,7 @@ pub type Model {
   frames: Map<Part, History> = Map(),
   runs: List<ModelRun> = [],
   waiting_sets: List<List<Part>> = [],
+  drained: List<Part> = [],  // the frames that were named by the drains that haven't ended
 }
 
 pub fn Model.new() -> Model { Model {} }
@@ -113,10 +120,22 @@ pub fn Model.reply(edit self, step: Step) -> Text {
       @apply_queues()
       "OK"
     }
+    :drain(part) => {
+      if @frames[part].queued.is_empty() { return "OK current" }
+      @drained.push(part)
+      "OK queued {@awaited_runs(part).join(" ")}"
+    }
+    :undrain(part) => {
+      tied = @tied_to(part)
+      @drained.retain(named => not tied.has(named))
+      "OK"
+    }
     :compose(part, reference) => @transform(part, reference else :base, link => @version(link))
     :frames(after) => listing(@parts_after(after).map(part => @frame_line(part)))
     :versions(part, after) => listing(@version_lines(part, after else 0))
-    :pending(after) => listing(@pending_lines(after))
+    :pending(after) => listing(@pending_lines(@parts_after(after)))
+    :drains(after) =>
+      listing(@pending_lines(@parts_after(after).filter(part => @is_draining(part))))
     :runs(after) => listing(@run_lines(after else 0))
     :uses(run, after) => listing(@use_lines(run, after))
   }
@@ -126,10 +145,11 @@ pub fn Model.reply(edit self, step: Step) -> Text {
 pub fn Model.only_reads(self, step: Step) -> Bool {
   match step {
     :define(_, _, _) | :recalibrate(_, _) | :recalibrate_set(_, _, _) => false
-    :open | :open_with(_, _, _) | :close(_) => false
+    :open | :open_with(_, _, _) | :close(_) | :drain(_) | :undrain(_) => false
     :get(run, part) =>
       @error(step) is none and @lineage(part).all(link => @runs[run - 1].versions.has(link))
-    :compose(_, _) | :frames(_) | :versions(_, _) | :pending(_) | :runs(_) | :uses(_, _) => true
+    :compose(_, _) | :frames(_) | :versions(_, _) | :runs(_) | :uses(_, _) => true
+    :pending(_) | :drains(_) => true
   }
 }
 
@@ -140,6 +160,7 @@ fn Model.error(self, step: Step) -> Text? {
     :recalibrate(:base, _) | :versions(:base, _) => "base_is_fixed"
     :define(_, part, _) | :recalibrate(part, _) | :get(_, part) | :versions(part, _)
       if not @knows(part) => "no_such_frame"
+    :drain(part) | :undrain(part) => @error(:recalibrate(part, Placement {}))
     :recalibrate_set(_, _, _) => @set_error(step.entries())
     :open_with(_, _, _) if not step.named_parts().all(part => @knows(part)) => "no_such_frame"
     :compose(part, reference) if not (@knows(part) and @knows(reference else :base)) =>
@@ -192,6 +213,8 @@ fn Model.awaited_runs(self, part: Part) -> List<Text> {
   List.filled_by(@runs.size, index => "{index + 1}").filter(run => users.has(run))
 }
 
+fn Model.is_draining(self, part: Part) -> Bool { @tied_to(part).any(tied => @drained.has(tied)) }
+
 fn Model.apply_queues(edit self) {
   free = @frames.keys().filter(part => @awaited_runs(part).is_empty())
   for part in free {
@@ -202,6 +225,7 @@ fn Model.apply_queues(edit self) {
   }
 
   @waiting_sets.retain(set => not set.all(part => free.has(part)))
+  @drained.retain(part => not free.has(part))
 }
 
 // ## Transforms
@@ -252,8 +276,8 @@ fn Model.version_lines(self, part: Part, after: Int) -> List<Text> {
   lines
 }
 
-fn Model.pending_lines(self, after: Part?) -> List<Text> {
-  @parts_after(after)
+fn Model.pending_lines(self, parts: [Part]) -> List<Text> {
+  parts
     .filter(part => not @frames[part].queued.is_empty())
     .map(
       part => "{part.name} {@version(part)} {@newest_version(part)} {@awaited_runs(part).join(" ")}"

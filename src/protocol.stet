@@ -18,6 +18,8 @@ pub type Command =
   | open(program: Name, frames: List<Name>)
   | get(run: RunId, frame: Name)
   | close(run: RunId)
+  | drain(frame: Name)
+  | undrain(frame: Name)
 
 // A listing starts after the item that `after` names, or else at the beginning.
 pub type Query =
@@ -25,6 +27,7 @@ pub type Query =
   | frames(after: Name?)
   | versions(frame: Name, after: Int?)
   | pending(after: Name?)
+  | drains(after: Name?)
   | runs(after: RunId?)
   | uses(run: RunId, after: Name?)
 
@@ -40,6 +43,8 @@ pub fn parse(line: [u8]) -> Request {
       :command(:open(parse_name(program), words[2..].map(frame => parse_name(frame))))
     ["GET", run, frame] => :command(:get(parse_run(run), parse_name(frame)))
     ["CLOSE", run] => :command(:close(parse_run(run)))
+    ["DRAIN", frame] => :command(:drain(parse_name(frame)))
+    ["UNDRAIN", frame] => :command(:undrain(parse_name(frame)))
     ["COMPOSE", frame] => :query(:compose(parse_name(frame), base))
     ["COMPOSE", frame, reference] => :query(:compose(parse_name(frame), parse_name(reference)))
     ["FRAMES"] => :query(:frames(none))
@@ -48,6 +53,8 @@ pub fn parse(line: [u8]) -> Request {
     ["VERSIONS", frame, after] => :query(:versions(parse_name(frame), parse_number(after)))
     ["PENDING"] => :query(:pending(none))
     ["PENDING", after] => :query(:pending(parse_name(after)))
+    ["DRAINS"] => :query(:drains(none))
+    ["DRAINS", after] => :query(:drains(parse_name(after)))
     ["RUNS"] => :query(:runs(none))
     ["RUNS", after] => :query(:runs(parse_run(after)))
     ["USES", run] => :query(:uses(parse_run(run), none))
@@ -58,8 +65,8 @@ pub fn parse(line: [u8]) -> Request {
 }
 
 fn is_command(word: Str) -> Bool {
-  word is "DEFINE" | "RECALIBRATE" | "RECALIBRATE_SET" | "OPEN" | "GET" | "CLOSE" | "COMPOSE"
-    | "FRAMES" | "VERSIONS" | "PENDING" | "RUNS" | "USES"
+  word is "DEFINE" | "RECALIBRATE" | "RECALIBRATE_SET" | "OPEN" | "GET" | "CLOSE" | "DRAIN"
+    | "UNDRAIN" | "COMPOSE" | "FRAMES" | "VERSIONS" | "PENDING" | "DRAINS" | "RUNS" | "USES"
 }
 
 fn parse_entries(words: [Str]) -> Entries {

@@ -17,7 +17,8 @@ pub fn answer(state: State, query: Query) -> Text {
       "OK {transforms.format(transforms.between(state, frame, reference))}"
     :frames(after) => listing(frames(state, after))
     :versions(frame, after) => listing(versions(state, frame, after))
-    :pending(after) => listing(pending(state, after))
+    :pending(after) => listing(pending(state, after, _ => true))
+    :drains(after) => listing(pending(state, after, name => state.is_draining(name)))
     :runs(after) => listing(runs(state, after))
     :uses(run, after) => listing(frames_used(state, run, after))
   }
@@ -65,12 +66,12 @@ fn versions(state: State, name: Name, after: Int?) -> List<Text> {
   })
 }
 
-fn pending(state: State, after: Name?) -> List<Text> {
+fn pending(state: State, after: Name?, is_listed: fn(Name) -> Bool) -> List<Text> {
   // Tied frames all wait for the same runs, which can take a while to find.
   var lines = List<Text>(), runs_by_leader = Map<Name, Text>()
   for row in state.frames.all().after(after) {
     (name, frame) = (row.key(), row.value())
-    if frame.current == frame.latest { continue }
+    if frame.current == frame.latest or not is_listed(name) { continue }
     awaited =
       runs_by_leader.get_or_insert_by(state.leader_of(name), () => awaited_runs(state, name))
     lines.push("{name} {frame.current} {frame.latest} {awaited}")

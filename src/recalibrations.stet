@@ -36,6 +36,7 @@ pub fn State.recalibrate_set(edit self, entries: Entries) -> List<Stamp> {
     frames: @frames,
     calibrations: @calibrations,
     ties: @ties,
+    drains: @drains,
   })
 
   claim if succeeds { result == newest_stamps(self, entries) }
@@ -164,7 +165,7 @@ spec fn has_same_currents(before: State, after: State) -> Bool {
 }
 
 fn State.tie_each(edit self, entries: Entries) {
-  claim identical(self, State { ..old self, ties: @ties })
+  claim identical(self, State { ..old self, ties: @ties, drains: @drains })
   claim if (old self).has_sound_ties() and (every entry in entries { @has_queue(entry.frame) }) {
     @has_sound_ties() and has_tied(old self, self, entries)
   }
@@ -202,9 +203,9 @@ fn State.queue(edit self, name: Name, pose: Pose) -> Version {
 }
 
 // If no run uses the frame or one that's tied to it, all their queued versions take effect
-// together, since no run can start to use one in between. Their ties then end.
+// together, since no run can start to use one in between. Their ties and any drain then end.
 fn State.apply_queues_if_unused(edit self, name: Name) {
-  claim identical(self, State { ..old self, frames: @frames, ties: @ties })
+  claim identical(self, State { ..old self, frames: @frames, ties: @ties, drains: @drains })
   claim every each: Name {
     identical(@frames.row(each), old @frames.row(each))
       or (old @frames.row(each) is some(was)
@@ -227,6 +228,7 @@ fn State.apply_queues_if_unused(edit self, name: Name) {
   tied = @tied_frames(name)
   if tied.any(each => @is_in_use(each)) { return }
 
+  @drains.remove(@leader_of(name))
   for each in tied {
     // So the lookup below can't panic.
     prove if (old self).has_sound_ties() and old @frames.row(name) is not none {
@@ -263,9 +265,9 @@ fn State.tied_frames(self, name: Name) -> List<Name> {
   [leader] + @ties.all_with_key(it => it.leader, leader).keys()
 }
 
-// Ties two frames, along with all that are tied to either.
+// Ties two frames, along with all that are tied to either. A drain of either then covers them all.
 fn State.tie(edit self, one: Name, other: Name) {
-  claim identical(self, State { ..old self, ties: @ties })
+  claim identical(self, State { ..old self, ties: @ties, drains: @drains })
   claim if (old self).has_sound_ties() and @has_queue(one) and @has_queue(other) {
     @has_sound_ties()
   }
@@ -291,6 +293,11 @@ fn State.tie(edit self, one: Name, other: Name) {
     }
 
     @ties.put(name, Tie { leader })
+  }
+
+  if @drains.has(follower) {
+    @drains.remove(follower)
+    @drains.put(leader, Drain {})
   }
 }
 

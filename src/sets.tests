@@ -1,18 +1,8 @@
 // Frames that are recalibrated as a set, and the ties that make them take effect together.
 import ./exact_poses { Placement }
-import ./helpers { at, send, state_after }
+import ./helpers { at, cell, send, state_after }
 import ./model { Model, Part, RunNumber, Step }
-import ./state { Stamp, State }
-
-fn cell() -> State {
-  state_after([
-    "DEFINE pallet base {at(500)}",
-    "DEFINE nest pallet {at(20)}",
-    "DEFINE a base {at(1)}",
-    "DEFINE b base {at(2)}",
-    "DEFINE c base {at(3)}",
-  ])
-}
+import ./state { Stamp }
 
 test "a nest that's measured with its pallet waits for a run that uses only the pallet" {
   var state = cell()

@@ -1,5 +1,5 @@
 // The stored tables, and the only functions that change them.
-part recalibrations
+part drains, recalibrations
 
 import server/saved_state
 import server/store
@@ -43,6 +43,9 @@ TieIndexes is store.Indexes<Name, Tie> {
   fn add_keys(edit self, _name: Name, tie: Tie) { @leader.add(tie.leader) }
 }
 
+// A drain is kept under the name of a leader, and covers all that follow it.
+data Drain {}
+
 pub type State {
   pub readonly frames: store.Table<Name, Frame> = store.Table(max_rows: max_frames),
 
@@ -53,6 +56,7 @@ pub type State {
   pub readonly runs_opened: Int = 0,
   holds: store.Table<HoldKey, Hold, store.InMemory, HoldIndexes> = store.Table(max_rows: max_holds),
   ties: store.Table<Name, Tie, store.InMemory, TieIndexes> = store.Table(),
+  drains: store.Table<Name, Drain> = store.Table(),
 }
 
 pub State is store.Tables

@@ -100,7 +100,7 @@ fn respond(line: [u8]) -> Text {
 fn apply_and_save(command: Command) -> Text {
   has_room = has_memory_for(command)
   database.change(rules.no_caller(), (state, tx) => {
-    if command is :close(_) { tx.allow_when_full() }
+    if command is :close(_) | :undrain(_) { tx.allow_when_full() }
 
     // This comes first, so that an invalid command is told why even when there's no room.
     reply = commands.apply(edit state, command)
@@ -115,8 +115,9 @@ fn apply_and_save(command: Command) -> Text {
 // The store would let the tables grow until there was no memory left to start a run, or to close a
 // large one.
 fn has_memory_for(command: Command) -> Bool {
-  // Closing runs is how an operator makes room, and lets recalibrations through.
-  if command is :close(_) { return true }
+  // Closing runs is how an operator makes room, and lets recalibrations through. A drain adds
+  // one small row for a frame at most, and the room for closing a run covers that.
+  if command is :close(_) | :drain(_) | :undrain(_) { return true }
 
   var kept = database.state().bytes_to_close_a_run() + bytes_for_busy_clients
   if is_from_station(command) { kept += bytes_for_new_runs }
@@ -126,7 +127,7 @@ fn has_memory_for(command: Command) -> Bool {
 fn is_from_station(command: Command) -> Bool {
   match command {
     :define(_, _, _) | :recalibrate(_, _) | :recalibrate_set(_) => true
-    :open(_, _) | :get(_, _) | :close(_) => false
+    :open(_, _) | :get(_, _) | :close(_) | :drain(_) | :undrain(_) => false
   }
 }
 
