@@ -3,6 +3,7 @@ import server/saved_state { fake_tx, run_rules }
 import ./commands
 import ./protocol
 import ./queries
+import ./rejection { Draining, Rejection }
 import ./state { State }
 
 // Returns the name of the first of the store's rules that this change breaks.
@@ -15,7 +16,13 @@ pub fn broken_rule(before: State, after: State) -> Text? {
 // Returns the reply. As in the store, a rejected request's draft is discarded.
 pub fn send(edit state: State, line: Str) -> Text {
   var draft = copy state
-  reply = respond(edit draft, line) catch e { return "ERR {e.name}" }
+  reply = respond(edit draft, line) catch e {
+    return match e {
+      Rejection(reason) => "ERR {reason.name}"
+      Draining(drain) => "ERR draining {drain.frame}"
+    }
+  }
+
   expect broken_rule(state, draft) is none
   state = draft
   reply

@@ -186,6 +186,37 @@ test "ties chain, survive a restart, and end" {
   })
 }
 
+test "a drain lets the recalibration through, survives a restart, and ends" {
+  with_server(() => {
+    expect send("station", "DEFINE pallet base {at(500)}") == "OK 1"
+    expect send("station", "DEFINE nest pallet {at(20)}") == "OK 1"
+    expect send("station", "DEFINE a base {at(1)}") == "OK 1"
+    expect send("robot", "OPEN weld") == "OK 1"
+    expect send("robot", "GET 1 pallet") == "OK {at(500)} pallet@1"
+    expect send("station", "RECALIBRATE pallet {at(505)}") == "OK 2 queued 1"
+    expect send("operator", "DRAINS") == "OK 0"
+    expect send("operator", "DRAIN pallet") == "OK queued 1"
+    expect send("newcomer", "OPEN glue") == "OK 2"
+    expect send("newcomer", "GET 2 a") == "OK {at(1)} a@1"
+    expect send("newcomer", "GET 2 nest") == "ERR draining pallet"
+    expect send("newcomer", "USES 2") == "OK 1\na 1"
+    expect send("robot", "GET 1 nest") == "OK {at(520)} nest@1 pallet@1"
+    expect send("operator", "COMPOSE nest") == "OK {at(520)} nest@1 pallet@1"
+    expect send("station", "RECALIBRATE pallet {at(506)}") == "OK 3 queued 1"
+
+    kill()
+    start([])
+    expect send("again", "DRAINS") == "OK 1\npallet 1 3 1"
+    expect send("again", "GET 2 pallet") == "ERR draining pallet"
+    expect send("again", "CLOSE 1") == "OK"
+    expect send("again", "DRAINS") == "OK 0"
+    expect send("again", "GET 2 nest") == "OK {at(526)} nest@1 pallet@3"
+    expect send("again", "RECALIBRATE pallet {at(507)}") == "OK 4 queued 2"
+    expect send("again", "OPEN weld") == "OK 3"
+    expect send("again", "GET 3 pallet") == "OK {at(506)} pallet@3"
+  })
+}
+
 test "a set may have 64 frames with the longest names, and no more" {
   with_server(() => {
     names = List.filled_by(65, i => i.zero_pad(64))

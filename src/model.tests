@@ -82,6 +82,7 @@ pub fn Model.new() -> Model { Model {} }
 // Takes a step, and returns the reply that the server should give.
 pub fn Model.reply(edit self, step: Step) -> Text {
   if @error(step) is some(word) { return "ERR {word}" }
+  if @turned_away_by(step) is some(part) { return "ERR draining {part.name}" }
 
   match step {
     :define(part, parent, place) => {
@@ -173,6 +174,18 @@ fn Model.error(self, step: Step) -> Text? {
 fn Model.set_error(self, entries: [Entry]) -> Text? {
   if Set.of(entries.map(((part, _)) => part)).size < entries.size { return "repeated_frame" }
   entries.filter_map(((part, place)) => @error(:recalibrate(part, place))).first()
+}
+
+// Returns the first frame that turns away a step which has no other error.
+fn Model.turned_away_by(self, step: Step) -> Part? {
+  (run, parts) = match step {
+    :get(number, part) => (Int(number), copy [part][..])
+    else => (@runs.size + 1, step.named_parts())
+  }
+
+  parts.flat_map(part => @lineage(part)).first_where(link => {
+    @is_draining(link) and @awaited_runs(link).all(other => other.to_int() is some(n) and n < run)
+  })
 }
 
 fn Model.knows(self, part: Part) -> Bool { part is :base or @frames.has(part) }

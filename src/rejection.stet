@@ -1,3 +1,5 @@
+import ./names { Name }
+
 // Why a request was rejected. The client gets "ERR" and the case's name.
 pub type Rejection =
   | unknown_command
@@ -12,3 +14,6 @@ pub type Rejection =
   | repeated_frame  // A set names a frame twice.
   | base_is_fixed   // The base has no versions, and can't be recalibrated.
   | too_deep        // The frame's parent chain would be too long.
+
+// A drain of this frame has turned a run away. The client gets "ERR draining" and the frame.
+pub data Draining { frame: Name }

@@ -5,7 +5,7 @@ import server/saved_state
 import server/store
 import ./names { base, Name, RunId, Version }
 import ./poses { Pose }
-import ./rejection { Rejection }
+import ./rejection { Draining, Rejection }
 import ./sets { Entries, Entry }
 
 const max_frames = 10_000
@@ -465,7 +465,7 @@ pub fn State.open_run(edit self, program: Name, names: [Name]) -> RunId {
     not (old self).has_issued(result) and @runs.row(result)?.program == program
   }
 
-  stamps = names.flat_map(name => @chain(name))
+  stamps = @chains_for_new_run(names)
   @runs_opened += 1
   run = RunId(@runs_opened)
 
@@ -496,8 +496,7 @@ pub fn State.use_frame(edit self, run: RunId, name: Name) -> List<Stamp> {
     }
   }
 
-  @check_open(run)
-  chain = @chain(name)
+  chain = @chain_for_run(run, name)
   @hold_each(run, chain)
   chain
 }

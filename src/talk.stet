@@ -10,7 +10,7 @@ import server/rules
 import ./commands
 import ./protocol { Command }
 import ./queries
-import ./rejection { Rejection }
+import ./rejection { Draining, Rejection }
 import ./state { database }
 
 const max_line_size = 16_384
@@ -46,6 +46,7 @@ pub fn handle_connection(edit connection: listener.Connection) {
         // The client may be speaking another protocol, so its later lines mustn't run as commands.
         Rejection(:unknown_command) => return connection.send("ERR unknown_command\n")
         Rejection(reason) => "ERR {reason.name}"
+        Draining(drain) => "ERR draining {drain.frame}"
         tasks.CancelReason(_) => "ERR not_saved"
         error.Error(failure) => {
           Log.line("can't save a change: {failure}")
