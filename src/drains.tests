@@ -1,5 +1,8 @@
 // Draining frames, and the runs that they turn away.
+import ./exact_poses { Placement }
 import ./helpers { at, cell, send, state_after }
+import ./model { Model, Part, RunNumber, Step }
+import ./state { State }
 
 test "a drain lasts until its queue takes effect, and a later recalibration queues as before" {
   var state = cell()
@@ -155,4 +158,101 @@ test "DRAINS' pages pass over the queued frames that aren't draining" {
   first_page = send(edit state, "DRAINS")
   expect first_page.starts_with("OK 100 more\n100 1 2 1\n") and first_page.ends_with("\n298 1 2 1")
   expect send(edit state, "DRAINS 298") == "OK 2\n300 1 2 1\n302 1 2 1"
+}
+
+// ## Generated drains
+
+const parts = [Part.pallet, :nest, :pin, :pin2, :tool]
+const parents = [Part.base, :pallet, :nest, :base, :base]
+type PartNumber = Int where 0 <= it <= 4
+
+// Unlike a step, a move is seldom rejected, and a drain usually has something queued.
+type Move =
+  | open(PartNumber, PartNumber)
+  | get(RunNumber, PartNumber)
+  | close(RunNumber)
+  | recalibrate_and_drain(PartNumber)
+  | tie(PartNumber, PartNumber)
+  | undrain(PartNumber)
+
+fn Move.steps(self) -> List<Step> {
+  match self {
+    :open(one, other) => [:open_with(parts[one], parts[other], none)]
+    :get(run, number) => [:get(run, parts[number])]
+    :close(run) => [:close(run)]
+    :recalibrate_and_drain(number) => [
+      :recalibrate(parts[number], Placement {}),
+      :drain(parts[number]),
+    ]
+    :tie(one, other) => [
+      :recalibrate_set((parts[one], Placement {}), (parts[other], Placement {}), none),
+    ]
+    :undrain(number) => [:undrain(parts[number])]
+  }
+}
+
+// Five runs open first, and may each name a frame. Then two frames are drained.
+data Busy { used: [PartNumber?; 5], drained: [PartNumber; 2], moves: List<Move> }
+
+fn Busy.steps(self) -> List<Step> {
+  List.filled_by(parts.size, i => Step.define(parts[i], parents[i], Placement {}))
+    + @used.map(used => if used is some(i) { Step.open_with(parts[i], none, none) } else { :open })
+    + @drained.flat_map(number => Move.recalibrate_and_drain(number).steps())
+    + @moves.flat_map(move => move.steps())
+}
+
+test "every reply agrees with the model, as drains start, widen and end" (busy: Busy) {
+  var state = state_after([]), plain = Model.new()
+  for next in busy.steps() {
+    for step in [next, :drains(none), :pending(none), :frames(none), :runs(none)] {
+      expect send(edit state, step.line()) == plain.reply(step)
+    }
+  }
+}
+
+// Returns the runs that each draining frame is waiting for, as an operator would see them.
+fn awaited_by_drains(edit state: State) -> Map<Text, List<Int>> {
+  listing = send(edit state, "DRAINS")
+  Map.of(listing.lines()[1..], line => {
+    words = line.words().list()
+    ("{words[0]}", words[3..].filter_map(word => word.to_int()))
+  })
+}
+
+// This goes by the replies, and knows nothing of the model.
+test "a run only waits for older runs, and no newer run prolongs a drain" (busy: Busy) {
+  var state = state_after([])
+  for step in busy.steps() {
+    before = awaited_by_drains(edit state)
+    reply = send(edit state, step.line())
+    if step is :get(run, _) and reply.strip_prefix("ERR draining ") is some(frame) {
+      expect before[frame].max() is some(newest) and newest < run
+    }
+
+    if step is :recalibrate_set(_, _, _) { continue }
+    for frame, runs in awaited_by_drains(edit state) {
+      if before.get(frame)?.max() is some(newest) { expect runs.all(run => run <= newest) }
+    }
+  }
+}
+
+test "robots that keep asking for their frames all finish, and every drain then ends" (
+  busy: Busy,
+  wanted: [[PartNumber; 2]; 5],
+) {
+  var state = state_after([])
+  for step in busy.steps() { _ = send(edit state, step.line()) }
+
+  // Each round, a robot closes its run if it has been given all that it wants.
+  while state.runs.size() > 0 {
+    open_runs = state.runs.all().keys()
+    for run in reverse open_runs {
+      asked = wanted[Int(run) % 5].map(number => send(edit state, "GET {run} {parts[number].name}"))
+      if asked.all(reply => reply.starts_with("OK")) { _ = send(edit state, "CLOSE {run}") }
+    }
+
+    expect state.runs.size() < open_runs.size
+  }
+
+  expect send(edit state, "DRAINS") == "OK 0"
 }

@@ -296,6 +296,13 @@ const pallet_and_nest: List<Step> = [
   :define(:nest, :pallet, shifted),
 ]
 
+// Only run 1 uses the pallet.
+const two_runs_and_a_queue: List<Step> = [
+  :open_with(:pallet, none, none),
+  :open,
+  :recalibrate(:pallet, turned),
+]
+
 fn send_steps(connection: Str, steps: [Step]) -> Text {
   send(connection, steps.map(step => step.line()).join("\n"))
 }
@@ -336,6 +343,7 @@ fn expect_a_sequential_order(plain: Model, calls: List<List<Call>>, may_refuse: 
     :frames(none),
     :runs(none),
     :pending(none),
+    :drains(none),
     :uses(1, none),
     :uses(2, none),
     :versions(:pallet, none),
@@ -396,6 +404,24 @@ test "any requests at the same time get the replies of some sequential order" (
   })
 }
 
+test "drains and newcomers at the same time get the replies of some sequential order" (
+  asked_for: [Part; 2],
+  ending: Step,
+) {
+  callers: List<List<Step>> = [
+    [:drain(:pallet), :drains(none), :undrain(:pallet), :drain(:pallet)],
+    [:get(2, :nest), :get(2, asked_for[0]), :close(2)],
+    [:open_with(asked_for[1], :nest, none), :recalibrate(:pallet, flipped), ending],
+    [:get(1, :nest), :close(1)],
+  ]
+  with_server(() => {
+    plain = set_up(pallet_and_nest + two_runs_and_a_queue)
+    calls = simulate(only: [], () => run_callers(callers))
+    expect calls.all(own => own.all(made => made.result is not none))
+    expect_a_sequential_order(plain, calls)
+  })
+}
+
 // ## Crashes and disk faults
 
 // Each run has a different crash, power loss or disk fault. Each request has to happen whole or not
@@ -444,6 +470,15 @@ test "whatever fails as sets join and take effect, each is kept whole or not at 
     [:recalibrate_set((:pallet, turned), (:nest, flipped), none), :pending(none)],
     [:recalibrate_set((:tool, turned), (:nest, shifted), none), :compose(:nest, :tool)],
     [:get(1, :nest), :close(1)],
+  ])
+}
+
+test "whatever fails as a drain starts, widens and ends, a confirmed request is kept" {
+  set_time_limit(120s)
+  expect_to_survive_faults(pallet_and_nest + two_runs_and_a_queue, [
+    [:drain(:pallet), :recalibrate_set((:nest, turned), (:pallet, flipped), none)],
+    [:get(2, :nest), :open_with(:nest, none, none)],
+    [:undrain(:pallet), :close(1)],
   ])
 }
 
