@@ -482,6 +482,17 @@ test "whatever fails as a drain starts, widens and ends, a confirmed request is 
   ])
 }
 
+test "whatever has gone wrong with the disk, a drain turns a run away at once" {
+  fault = each(scenarios.DiskFault.full, :error, :slow(1m))
+  with_server(() => {
+    _ = set_up(pallet_and_nest + two_runs_and_a_queue + [:drain(:pallet)])
+    set_disk_fault(fault)
+    _ = write_bytes("station", "RECALIBRATE nest {at(1)}\n", 1s)
+    expect send("robot", "GET 2 nest\nOPEN glue nest") == "ERR draining pallet\nERR draining pallet"
+    set_disk_fault(:ok)
+  })
+}
+
 test "whatever has gone wrong with the disk, a request that only reads is answered at once" (
   asked_for: [Part; 2],
   steps: [Step; 6],

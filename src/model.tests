@@ -142,8 +142,11 @@ pub fn Model.reply(edit self, step: Step) -> Text {
   }
 }
 
-// Returns whether a step is a query, or asks for frames that its run has been given already.
+// Returns whether a step is a query, is turned away, or asks for frames that its run has been given
+// already.
 pub fn Model.only_reads(self, step: Step) -> Bool {
+  if @error(step) is none and @turned_away_by(step) is not none { return true }
+
   match step {
     :define(_, _, _) | :recalibrate(_, _) | :recalibrate_set(_, _, _) => false
     :open | :open_with(_, _, _) | :close(_) | :drain(_) | :undrain(_) => false

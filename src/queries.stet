@@ -1,7 +1,8 @@
 // The requests that only read.
 import ./names { Name, RunId }
 import ./poses
-import ./protocol { Query }
+import ./protocol { Command, Query }
+import ./rejection { Rejection }
 import ./state { State }
 import ./transforms
 
@@ -33,6 +34,15 @@ pub fn repeated_get(state: State, run: RunId, frame: Name) -> Text? {
 
   chain = try state.held_chain(run, frame)
   "OK {transforms.format(transforms.along(state, chain))}"
+}
+
+// Fails if a drain would turn the command away. Any other fault is left for the command to report.
+pub fn check_drains(state: State, command: Command) {
+  match command {
+    :get(run, frame) => _ = state.chain_for_run(run, frame) catch Rejection(_) {}
+    :open(_, frames) => _ = state.chains_for_new_run(frames) catch Rejection(_) {}
+    else => {}
+  }
 }
 
 fn listing(lines: [Text]) -> Text {

@@ -99,6 +99,9 @@ fn respond(line: [u8]) -> Text {
 
 // The store makes one change at a time, and discards a change that fails.
 fn apply_and_save(command: Command) -> Text {
+  // A run that's turned away is told at once, whatever the disk is doing.
+  queries.check_drains(database.state(), command)
+
   has_room = has_memory_for(command)
   database.change(rules.no_caller(), (state, tx) => {
     if command is :close(_) | :undrain(_) { tx.allow_when_full() }
