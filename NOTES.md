@@ -58,9 +58,10 @@ None.
   it's ready. If the client hangs up without reading the replies, only the first few KB of a long
   batch may be run.
 - Up to 128 `DEFINE`s and recalibrations are saved at once, and the rest wait their turn. A robot's
-  requests don't wait in that line.
-- While the disk is slow, full or failing, a run still gets the frames that it holds at once, and
-  `COMPOSE` and the listings still work.
+  requests don't wait in that line. `OPEN`s that name several frames have a line of their own, and
+  are saved four at a time.
+- While the disk is slow, full or failing, a run still gets the frames that it holds at once, a
+  drain still turns runs away at once, and `COMPOSE` and the listings still work.
 - When memory is full, a run still gets the frames that it holds, and can close. To leave room for
   that, memory counts as full at 70% of its limit, less 8 MB, 2 KB for each frame and 128 bytes for
   each use of a frame by a run. Stations are refused sooner still, as README.md says. A cell at every

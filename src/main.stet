@@ -36,7 +36,9 @@ fn main() {
   folder: Path = options.data?.path() else "data"
   with saved_state.Store = database.open_in(folder, saved_state.Options {}) {
     with talk.StationTurns = semaphore.Semaphore.new(talk.max_station_changes) {
-      database.upkeep().run(() => run_listener(options.listen))
+      with talk.OpenTurns = semaphore.Semaphore.new(talk.max_large_opens) {
+        database.upkeep().run(() => run_listener(options.listen))
+      }
     }
   }
 }

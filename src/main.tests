@@ -488,7 +488,14 @@ test "whatever has gone wrong with the disk, a drain turns a run away at once" {
     _ = set_up(pallet_and_nest + two_runs_and_a_queue + [:drain(:pallet)])
     set_disk_fault(fault)
     _ = write_bytes("station", "RECALIBRATE nest {at(1)}\n", 1s)
-    expect send("robot", "GET 2 nest\nOPEN glue nest") == "ERR draining pallet\nERR draining pallet"
+    for robot in 0..10 {
+      _ = write_bytes("robot-{robot}", "OPEN weld base base\n", 10ms)
+    }
+
+    for request in ["GET 2 nest", "OPEN glue nest", "OPEN glue base nest"] {
+      expect send("newcomer", request) == "ERR draining pallet"
+    }
+
     set_disk_fault(:ok)
   })
 }

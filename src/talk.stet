@@ -27,6 +27,10 @@ const bytes_for_new_runs = 8 << 20
 pub const max_station_changes = 128
 pub shared port StationTurns = semaphore.Semaphore
 
+// So do the OPENs that name several frames, since one can add as many holds as 64 GETs.
+pub const max_large_opens = 4
+pub shared port OpenTurns = semaphore.Semaphore
+
 // A controller may be silent for as long as its program runs. A run outlives its connection, so a
 // full server can safely drop an idle client to make room.
 pub const options: listener.Options = listener.Options {
@@ -89,19 +93,27 @@ fn respond(line: [u8]) -> Text {
   match protocol.parse(line) {
     // A running robot mustn't depend on the disk for the frames that it already holds.
     :command(:get(run, frame)) =>
-      queries.repeated_get(database.state(), run, frame) else apply_and_save(:get(run, frame))
-    :command(command) if is_from_station(command) =>
-      semaphore.with_permit(StationTurns, () => apply_and_save(command))
-    :command(command) => apply_and_save(command)
+      queries.repeated_get(database.state(), run, frame) else apply_in_turn(:get(run, frame))
+    :command(command) => apply_in_turn(command)
     :query(query) => queries.answer(database.state(), query)
+  }
+}
+
+fn apply_in_turn(command: Command) -> Text {
+  // A run that's turned away is told at once, whatever the disk is doing.
+  queries.check_drains(database.state(), command)
+
+  if is_from_station(command) {
+    semaphore.with_permit(StationTurns, () => apply_and_save(command))
+  } else if command is :open(_, frames) and frames.size > 1 {
+    semaphore.with_permit(OpenTurns, () => apply_and_save(command))
+  } else {
+    apply_and_save(command)
   }
 }
 
 // The store makes one change at a time, and discards a change that fails.
 fn apply_and_save(command: Command) -> Text {
-  // A run that's turned away is told at once, whatever the disk is doing.
-  queries.check_drains(database.state(), command)
-
   has_room = has_memory_for(command)
   database.change(rules.no_caller(), (state, tx) => {
     if command is :close(_) | :undrain(_) { tx.allow_when_full() }

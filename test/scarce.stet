@@ -77,9 +77,10 @@ fn check_full_memory(program: Str, port: net.Port) {
 // ## Large runs in a full memory
 
 const depth = 50
+const robot_count = 200
 
 // What takes up the memory that a cell has left.
-pub type Filler = past_versions | more_runs
+pub type Filler = past_versions | more_runs | opens_at_once
 
 // Every run uses every frame, and every frame has a recalibration queued. If `is_tied`, sets tie
 // them all together, so that the last CLOSE has to end every tie too.
@@ -92,6 +93,8 @@ const cells: List<Cell> = [
   Cell { chains: 199, runs: 1, memory: "96M", filler: :past_versions, is_tied: true },
   Cell { chains: 200, runs: 1, memory: "76M", filler: :more_runs },
   Cell { chains: 5, runs: 1, memory: "32M", filler: :more_runs },
+  Cell { chains: 20, runs: 1, memory: "32M", filler: :opens_at_once },
+  Cell { chains: 64, runs: 1, memory: "40M", filler: :opens_at_once },
 ]
 
 // Level 0 is mounted on the base.
@@ -128,6 +131,29 @@ fn load(port: net.Port, batches: Int, requests: concurrent fn(Int) -> List<Text>
   if fits.has(false) { panic("the cell didn't fit") }
 }
 
+fn fill_with_versions(port: net.Port) {
+  check(port, "DEFINE {frame} base {still}", "OK 1")  // Its replies have no runs to list.
+  burst = List.filled_by(1_000, _ => "RECALIBRATE {frame} {moved}")
+  _ = tasks.map_index(station_count, _ => {
+    while has_room_for(port, burst) {}
+  })
+}
+
+// Has many robots connect, and then each send an OPEN of every frame. Returns how many had room.
+fn open_at_once(port: net.Port, cell: Cell) -> Int {
+  tips = List.filled_by(cell.chains, chain => link(chain, depth - 1))
+  sockets = List.filled_by(robot_count, _ => net.connect("127.0.0.1", port))
+  _ = tasks.sleep(500ms)  // so that the server has accepted them all
+  tasks
+    .map_index(robot_count, i => {
+      var connection = listener.wrap_outgoing(sockets[i].id(), 60s)
+      reply = ask(edit connection, "OPEN weld {tips.join(" ")}")
+      if reply != "ERR full" and not reply.starts_with("OK") { panic("OPEN got {reply}") }
+      Int(reply.starts_with("OK"))
+    })
+    .sum()
+}
+
 // Returns the number of open runs.
 fn fill(port: net.Port, cell: Cell) -> Int {
   load(port, cell.chains, chain => {
@@ -144,16 +170,14 @@ fn fill(port: net.Port, cell: Cell) -> Int {
 
   var runs = cell.runs
   match cell.filler {
-    :past_versions => {
-      check(port, "DEFINE {frame} base {still}", "OK 1")  // Its replies have no runs to list.
-      burst = List.filled_by(1_000, _ => "RECALIBRATE {frame} {moved}")
-      _ = tasks.map_index(station_count, _ => {
-        while has_room_for(port, burst) {}
-      })
-    }
+    :past_versions => fill_with_versions(port)
     :more_runs => while has_room_for(port, ["OPEN weld"]) {
       runs += 1
       if not has_room_for(port, ask_for_every_frame(cell, runs)) { break }
+    }
+    :opens_at_once => {
+      fill_with_versions(port)
+      runs += open_at_once(port, cell)
     }
   }
 
