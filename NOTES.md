@@ -66,6 +66,7 @@ None.
   that, memory counts as full at 70% of its limit, less 8 MB, 2 KB for each frame and 128 bytes for
   each use of a frame by a run. Stations are refused sooner still, as README.md says. A cell at every
   limit needs about 172 MB, or 192 MB if all of its frames are tied.
+- `DRAIN` works when memory is full, as `UNDRAIN` does. Either is refused if it can't be saved.
 - If memory is nearly full and busy clients take over 8 MB between them, a connection may be dropped
   with no reply. Thousands of connections can also take the room that's kept for runs, until they
   close.

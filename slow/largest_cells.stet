@@ -8,6 +8,8 @@ const cells: List<Cell> = [
   Cell { chains: 199, runs: 25, memory: "192M", filler: :past_versions, is_tied: true },
   Cell { chains: 200, runs: 1, memory: "88M", filler: :more_runs, is_tied: true },
   Cell { chains: 5, runs: 1_000, memory: "128M", filler: :past_versions },
+  Cell { chains: 199, runs: 25, memory: "172M", filler: :past_versions, is_drained: true },
+  Cell { chains: 200, runs: 1, memory: "88M", filler: :more_runs, is_tied: true, is_drained: true },
 ]
 
 fn main() {

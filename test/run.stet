@@ -40,7 +40,10 @@ fn send_each(port: net.Port, requests: [Text]) -> List<Text> {
 }
 
 fn listed_count(request: Str, reply: Str) -> Int {
-  if request.cut(' ').0 is not "FRAMES" | "VERSIONS" | "PENDING" | "RUNS" | "USES" { return 0 }
+  if request.cut(' ').0 is not "FRAMES" | "VERSIONS" | "PENDING" | "DRAINS" | "RUNS" | "USES" {
+    return 0
+  }
+
   reply.words().get(1)?.to_int() else panic("{request} got {reply}")
 }
 
@@ -111,10 +114,37 @@ fn check_full_cell(port: net.Port) {
   if last_page.last() != "{frame(frame_count - 1)} 1 3 {every_run}" {
     panic("PENDING didn't list every run that uses a tied frame")
   }
+
+  // Every frame is draining.
+  if send_each(port, ["DRAINS"]) != pending
+      or send_each(port, ["DRAINS {frame(frame_count - 101)}"]) != last_page {
+    panic("DRAINS didn't match PENDING")
+  }
+
+  last = frame(frame_count - 1)
+  check(port, "OPEN weld {last}", "ERR draining {last}")
 }
 
-fn start_server(program: Str, port: net.Port) -> exec.Child {
-  command = exec.any_program(program, ["--listen", "127.0.0.1:{port}"])
+// The largest OPENs leave room for just one more use.
+fn check_limit_on_uses(port: net.Port) {
+  load(port, 64 * depth, i => "DEFINE {frame(i)} {parent(i)} {step}")
+  for definition in ["pallet base", "nest pallet", "a base"] {
+    check(port, "DEFINE {definition} {still}", "OK 1")
+  }
+
+  tips = List.filled_by(64, chain => frame((chain + 1) * depth - 1))
+  load(port, 61, _ => "OPEN {frame(0)} {tips.join(" ")}")
+  check(port, "OPEN weld {tips[0]} {tips[1]} {frame(2 * depth + 14)}", "OK 62")
+  uses = send_each(port, ["RUNS"])[1..].sum(line => line.cut_last(' ').1?.to_int() else 0)
+  if uses != hold_count - 1 { panic("the runs have {uses} uses") }
+
+  check(port, "OPEN weld nest", "ERR full")
+  check(port, "RUNS 62", "OK 0")
+  check(port, "OPEN weld a", "OK 63")
+}
+
+fn start_server(program: Str, port: net.Port, data: Str = "data") -> exec.Child {
+  command = exec.any_program(program, ["--listen", "127.0.0.1:{port}", "--data", data])
   :started(server) = exec.start(command, exec.Start { output: :pipe, error: :inherit })
     else panic("the server didn't start")
   if Exec.stream(server, :output)?.next() is none { panic("the server didn't start") }
@@ -125,9 +155,14 @@ fn main() {
   program = Env.get("PROGRAM") else panic("PROGRAM isn't set")
   port = settings.port("PORT") else panic("PORT isn't set")
 
+  opens_server = start_server(program, port, "largest-opens")
+  check_limit_on_uses(port)
+  _ = exec.stop(opens_server, :kill, 10s)
+
   first_server = start_server(program, port)
   fill(port)
   tie_frames(port)
+  load(port, first_tied + 1, i => "DRAIN {frame(i)}")
   check_full_cell(port)
   _ = exec.stop(first_server, :kill, 10s)
 
@@ -135,6 +170,7 @@ fn main() {
   check_full_cell(port)
   load(port, run_count, i => "CLOSE {i + 1}")
   check(port, "PENDING", "OK 0")
+  check(port, "OPEN weld {frame(0)} {frame(frame_count - 1)}", "OK {run_count + 1}")
   check(port, "COMPOSE {frame(0)}", "OK {still} {frame(0)}@2")
 
   // On Windows, :term is a kill.

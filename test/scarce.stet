@@ -84,7 +84,15 @@ pub type Filler = past_versions | more_runs | opens_at_once
 
 // Every run uses every frame, and every frame has a recalibration queued. If `is_tied`, sets tie
 // them all together, so that the last CLOSE has to end every tie too.
-pub data Cell { chains: Int, runs: Int, memory: Literal, filler: Filler, is_tied: Bool = false }
+// If `is_drained`, they're all drained once the memory is full.
+pub data Cell {
+  chains: Int,
+  runs: Int,
+  memory: Literal,
+  filler: Filler,
+  is_tied: Bool = false,
+  is_drained: Bool = false,
+}
 
 // slow/largest_cells.stet has those that reach the limit on uses.
 const cells: List<Cell> = [
@@ -94,7 +102,8 @@ const cells: List<Cell> = [
   Cell { chains: 200, runs: 1, memory: "76M", filler: :more_runs },
   Cell { chains: 5, runs: 1, memory: "32M", filler: :more_runs },
   Cell { chains: 20, runs: 1, memory: "32M", filler: :opens_at_once },
-  Cell { chains: 64, runs: 1, memory: "40M", filler: :opens_at_once },
+  Cell { chains: 64, runs: 1, memory: "40M", filler: :opens_at_once, is_drained: true },
+  Cell { chains: 200, runs: 1, memory: "76M", filler: :more_runs, is_drained: true },
 ]
 
 // Level 0 is mounted on the base.
@@ -189,13 +198,31 @@ fn check_reads(port: net.Port, cell: Cell) {
   for listing in ["FRAMES", "PENDING", "RUNS", "USES 1"] { load(port, 1, _ => [listing]) }
 }
 
-// However large the runs are and whatever has filled the memory, a request that adds no data still
-// works, so every run can close and every recalibration takes effect.
+// Leaves every frame draining.
+fn check_drains(port: net.Port, cell: Cell) {
+  (first, last) = (link(0, 0), link(cell.chains - 1, depth - 1))
+  load(port, 1, _ => ["DRAIN {first}"])
+  check(port, "OPEN weld {first}", "ERR draining {first}")
+  check(port, "UNDRAIN {first}", "OK")
+  check(port, "DRAINS", "OK 0")
+
+  if cell.is_tied {
+    load(port, 1, _ => ["DRAIN {first}"])
+  } else {
+    load(port, cell.chains, chain => List.filled_by(depth, level => "DRAIN {link(chain, level)}"))
+  }
+
+  check(port, "OPEN weld {last}", "ERR draining {last}")
+}
+
+// However large the runs are and whatever has filled the memory, drains and the requests that add
+// no data still work, so every run can close and every recalibration takes effect.
 pub fn check_full_cell(program: Str, port: net.Port, data: Str, cell: Cell) {
   limit = exec.EnvVar { name: "STET_MEMORY", value: "{cell.memory}" }
   start = exec.Start { settings: [limit] }
   first_server = start_server(program, port, data, start)
   runs = fill(port, cell)
+  if cell.is_drained { check_drains(port, cell) }
   check_reads(port, cell)
   check(port, "CLOSE {runs}", "OK")
   _ = exec.stop(first_server, :kill, 10s)
