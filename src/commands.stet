@@ -3,9 +3,10 @@ import ./names { base, Name, RunId }
 import ./protocol { Command }
 import ./queries
 import ./state {
-  closed_runs_stay_closed, depth_is_length_of_lineage, frames_only_advance, has_newest_poses,
-  is_in_lineage, is_in_set, lineage, newest_stamps, poses_are_kept, queues_move_whole,
-  runs_keep_their_frames, State, ties_move_together, took_set,
+  closed_runs_stay_closed, depth_is_length_of_lineage, drains_follow_queues, only_drains_differ,
+  set_widens_drains, frames_only_advance, has_newest_poses, is_in_lineage, is_in_set, lineage,
+  newest_stamps, poses_are_kept, queues_move_whole, runs_keep_their_frames, State,
+  ties_move_together, took_set,
 }
 import ./transforms
 
@@ -20,15 +21,20 @@ pub spec fn is_valid(state: State, command: Command) -> Bool {
     :recalibrate_set(entries) => every entry in entries {
       entry.frame != base and state.is_known(entry.frame)
     }
-    :open(_, frames) => every frame in frames { state.is_known(frame) }
-    :get(run, frame) => state.runs.row(run) is not none and state.is_known(frame)
+    :open(_, frames) => every frame in frames {
+      state.is_known(frame) and state.admits_new_runs(frame)
+    }
+    :get(run, frame) =>
+      state.runs.row(run) is not none and state.is_known(frame) and state.admits(run, frame)
     :close(run) => state.runs.row(run) is not none
   }
 }
 
 // Returns the reply.
 pub fn apply(edit state: State, command: Command) -> Text {
-  claim if (old state).is_rooted() { succeeds == is_valid(old state, command) }
+  claim if (old state).is_rooted() and (old state).has_sound_ties() {
+    succeeds == is_valid(old state, command)
+  }
 
   claim runs_keep_their_frames(old state, state)
   claim frames_only_advance(old state, state)
@@ -40,6 +46,10 @@ pub fn apply(edit state: State, command: Command) -> Text {
   claim if (old state).has_sound_ties() { ties_move_together(old state, state) }
   claim if (old state).has_sound_ties() and (old state).waits_only_for_runs() {
     state.waits_only_for_runs()
+  }
+
+  claim if (old state).has_sound_ties() and (old state).has_sound_drains() {
+    state.has_sound_drains()
   }
 
   claim if (old state).holders_are_open() { state.holders_are_open() }
@@ -162,6 +172,35 @@ pub fn apply(edit state: State, command: Command) -> Text {
     }
   }
 
+  // Only DRAIN starts a drain, and only a set widens one. It lasts until UNDRAIN, or until its
+  // queue takes effect.
+  claim if succeeds and (old state).is_sound() {
+    match command {
+      :drain(frame) => every name: Name {
+        state.has_drain(name)
+          == ((old state).has_drain(name)
+            or (state.has_queue(frame) and state.are_tied(frame, name)))
+      }
+      :undrain(frame) => every name: Name {
+        state.has_drain(name) == ((old state).has_drain(name) and not state.are_tied(frame, name))
+      }
+      :recalibrate_set(entries) => set_widens_drains(old state, state, entries)
+      else => drains_follow_queues(old state, state)
+    }
+  }
+
+  // DRAIN and UNDRAIN leave the queues and ties alone, and DRAIN says truly whether there's a
+  // queue.
+  claim if command is :drain(_) | :undrain(_) { only_drains_differ(old state, state) }
+  claim if command is :undrain(_) and succeeds { result == "OK" }
+  claim if command is :drain(name) and succeeds {
+    if state.has_queue(name) {
+      result == "OK queued {queries.awaited_runs(state, name)}"
+    } else {
+      result == "OK current"
+    }
+  }
+
   match command {
     :define(frame, parent, pose) => {
       proof if state.is_rooted() { depth_is_length_of_lineage(state, parent) }
@@ -174,6 +213,7 @@ pub fn apply(edit state: State, command: Command) -> Text {
       "OK {version} queued {queries.awaited_runs(state, frame)}"
     }
     :recalibrate_set(entries) => {
+      prove every entry in entries { state.joins_set(entries, entry.frame) }
       stamps = state.recalibrate_set(entries)
       (first, listed) = (stamps[0], transforms.format_stamps(stamps))
       if state.frame(first.frame).current == first.version { return "OK{listed} current" }

@@ -5,7 +5,7 @@ import ./names { base, Name, RunId }
 import ./protocol { Command }
 import ./queries
 import ./sets { Entries }
-import ./state { lineage, Stamp, State }
+import ./state { is_in_lineage, lineage, Stamp, State }
 import ./transforms { composed }
 
 // A frame never moves under a running program. Once a GET has been answered, it gets the same reply
@@ -60,6 +60,72 @@ pub fn set_is_whole(
   }
 
   has_reached(state, first) == has_reached(state, second)
+}
+
+// A run is only turned away to wait for older runs. If its GET is refused, a frame in that chain
+// has a queue that's waiting for some run, and all that it's waiting for are open and older.
+pub fn waits_only_for_older_runs(edit state: State, run: RunId, frame: Name) -> Text? {
+  proved require state.is_sound()
+  proved require state.runs.row(run) is not none and state.is_known(frame)
+  claim if result is none {
+    any link: Name {
+      is_in_lineage(state, frame, link)
+        and state.has_queue(link)
+        and state.is_blocked(link)
+        and every other: RunId {
+          if state.blocks(other, link) {
+            state.runs.row(other) is not none and Int(other) < Int(run)
+          }
+        }
+    }
+  }
+
+  apply_or_discard(edit state, :get(run, frame))
+}
+
+// So robots never wait for each other in a circle, since the oldest run can always go on.
+pub fn oldest_run_is_served(edit state: State, run: RunId, frame: Name) -> Bool {
+  proved require state.is_sound()
+  proved require state.runs.row(run) is not none and state.is_known(frame)
+  proved require every other: RunId {
+    if state.runs.row(other) is not none { Int(run) <= Int(other) }
+  }
+
+  claim result
+
+  waits_only_for_older_runs(edit state, run, frame) is not none
+}
+
+// No newcomer prolongs a drain. After any command, each run that it waits for is no newer than one
+// that it was already waiting for, unless the command was a set that tied in that run's frames.
+pub fn drain_is_not_prolonged(edit state: State, frame: Name, command: Command) {
+  proved require state.is_sound() and state.has_drain(frame)
+  claim every run: RunId {
+    if state.blocks(run, frame) {
+      (any awaited: RunId {
+        (old state).blocks(awaited, frame) and Int(run) <= Int(awaited)
+      })
+        or (command is :recalibrate_set(entries)
+          and (old state).joins_set(entries, frame)
+          and any entry in entries { (old state).blocks(run, entry.frame) })
+    }
+  }
+
+  spec before = state
+  if apply_or_discard(edit state, command) is none { return }
+
+  // A GET or an OPEN only gains a draining frame if that doesn't turn its run away.
+  prove every run: RunId, name: Name {
+    if state.has_hold(run, name) and not before.has_hold(run, name) {
+      not before.turns_away(run, name)
+    }
+  }
+
+  prove every run: RunId, name: Name {
+    if before.are_tied(frame, name) and state.has_hold(run, name) {
+      any awaited: RunId { before.blocks(awaited, frame) and Int(run) <= Int(awaited) }
+    }
+  }
 }
 
 fn newest(state: State, frame: Name) -> Stamp {

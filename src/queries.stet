@@ -1,4 +1,5 @@
 // The requests that only read.
+import ./commands
 import ./names { Name, RunId }
 import ./poses
 import ./protocol { Command, Query }
@@ -38,6 +39,8 @@ pub fn repeated_get(state: State, run: RunId, frame: Name) -> Text? {
 
 // Fails if a drain would turn the command away. Any other fault is left for the command to report.
 pub fn check_drains(state: State, command: Command) {
+  claim if fails and state.is_sound() { not commands.is_valid(state, command) }
+
   match command {
     :get(run, frame) => _ = state.chain_for_run(run, frame) catch Rejection(_) {}
     :open(_, frames) => _ = state.chains_for_new_run(frames) catch Rejection(_) {}

@@ -20,6 +20,9 @@ pub fn State.recalibrate(edit self, name: Name, pose: Pose) -> Version {
     @waits_only_for_runs()
   }
 
+  claim if (old self).has_sound_ties() and (old self).has_sound_drains() { @has_sound_drains() }
+  claim if (old self).is_sound() { drains_follow_queues(old self, self) }
+
   version = @queue(name, pose)
   @apply_queues_if_unused(name)
   version
@@ -49,6 +52,9 @@ pub fn State.recalibrate_set(edit self, entries: Entries) -> List<Stamp> {
   claim if (old self).has_sound_ties() and (old self).waits_only_for_runs() {
     @waits_only_for_runs()
   }
+
+  claim if (old self).has_sound_ties() and (old self).has_sound_drains() { @has_sound_drains() }
+  claim if succeeds and (old self).is_sound() { set_widens_drains(old self, self, entries) }
 
   for entry in entries { _ = @frame(entry.frame) }  // A bad set fails before it changes anything.
 
@@ -170,7 +176,19 @@ fn State.tie_each(edit self, entries: Entries) {
     @has_sound_ties() and has_tied(old self, self, entries)
   }
 
+  claim if (old self).has_sound_ties()
+      and (old self).has_sound_drains()
+      and (every entry in entries { @has_queue(entry.frame) }) {
+    @has_sound_drains() and set_widens_drains(old self, self, entries)
+  }
+
   for done, entry in entries {
+    invariant if (old self).has_sound_ties()
+        and (old self).has_sound_drains()
+        and (every each in entries { @has_queue(each.frame) }) {
+      @has_sound_drains() and set_widens_drains(old self, self, entries[..done])
+    }
+
     invariant if (old self).has_sound_ties()
         and (every each in entries { @has_queue(each.frame) }) {
       @has_sound_ties() and has_tied(old self, self, entries[..done])
@@ -224,11 +242,14 @@ fn State.apply_queues_if_unused(edit self, name: Name) {
   }
 
   claim if (old self).has_sound_ties() { @has_sound_ties() }
+  claim if (old self).has_sound_ties() and (old self).has_sound_drains() {
+    @has_sound_drains() and drains_follow_queues(old self, self)
+  }
 
   tied = @tied_frames(name)
   if tied.any(each => @is_in_use(each)) { return }
 
-  @drains.remove(@leader_of(name))
+  leader = @leader_of(name)
   for each in tied {
     // So the lookup below can't panic.
     prove if (old self).has_sound_ties() and old @frames.row(name) is not none {
@@ -239,6 +260,8 @@ fn State.apply_queues_if_unused(edit self, name: Name) {
     if frame.current < frame.latest { @frames.put(each, Frame { ..frame, current: frame.latest }) }
     @ties.remove(each)
   }
+
+  @drains.remove(leader)
 }
 
 // ## Ties
@@ -277,6 +300,17 @@ fn State.tie(edit self, one: Name, other: Name) {
       joins_a = (old self).are_tied(a, one) or (old self).are_tied(a, other)
       joins_b = (old self).are_tied(b, one) or (old self).are_tied(b, other)
       @are_tied(a, b) == ((old self).are_tied(a, b) or (joins_a and joins_b))
+    }
+  }
+
+  claim if (old self).has_sound_ties()
+      and (old self).has_sound_drains()
+      and @has_queue(one)
+      and @has_queue(other) {
+    is_drained = (old self).has_drain(one) or (old self).has_drain(other)
+    @has_sound_drains() and every name: Name {
+      joins = (old self).are_tied(name, one) or (old self).are_tied(name, other)
+      @has_drain(name) == if joins { is_drained } else { (old self).has_drain(name) }
     }
   }
 

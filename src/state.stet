@@ -237,6 +237,7 @@ pub spec fn State.is_sound(self) -> Bool {
   @is_rooted()
     and @waits_only_for_runs()
     and @has_sound_ties()
+    and @has_sound_drains()
     and @holders_are_open()
     and @held_frames_exist()
     and @has_every_pose()
@@ -483,7 +484,11 @@ pub fn State.check_open(self, run: RunId) {
 // Returns the frame's chain, and has the run hold all of it, since a frame moves when its parent
 // does.
 pub fn State.use_frame(edit self, run: RunId, name: Name) -> List<Stamp> {
-  claim succeeds == (@runs.row(run) is not none and @is_known(name))
+  claim if succeeds { @runs.row(run) is not none and @is_known(name) }
+  claim if @is_rooted() and @has_sound_ties() {
+    succeeds == (@runs.row(run) is not none and @is_known(name) and (old self).admits(run, name))
+  }
+
   claim if succeeds {
     @leads_to(name, result, base) and every stamp in result { @has_hold(run, stamp.frame) }
   }
@@ -533,6 +538,10 @@ pub fn State.close_run(edit self, run: RunId) {
     @waits_only_for_runs()
   }
 
+  claim if (old self).has_sound_ties() and (old self).has_sound_drains() {
+    @has_sound_drains() and drains_follow_queues(old self, self)
+  }
+
   @check_open(run)
   @runs.remove(run)
   keys = @holds.all_with_key(it => it.run, run).keys()
@@ -577,6 +586,10 @@ pub fn State.close_run(edit self, run: RunId) {
       }
     }
 
+    invariant if released.has_sound_ties() and released.has_sound_drains() {
+      @has_sound_drains() and drains_follow_queues(released, self)
+    }
+
     // So `apply_queues_if_unused` can't panic.
     prove if released.has_sound_ties() { @frames.row(leader) is not none }
     @apply_queues_if_unused(leader)
@@ -586,6 +599,12 @@ pub fn State.close_run(edit self, run: RunId) {
 // ## Holds
 
 fn State.hold_each(edit self, run: RunId, stamps: [Stamp]) {
+  claim identical(self, State { ..old self, holds: @holds })
+  claim every other: RunId, name: Name {
+    is_asked_for = other == run and any stamp in stamps { stamp.frame == name }
+    @has_hold(other, name) == ((old self).has_hold(other, name) or is_asked_for)
+  }
+
   for stamp in stamps {
     if not @holds.has((stamp.frame, run)) { @holds.insert((stamp.frame, run), Hold {}) }
   }
