@@ -61,17 +61,18 @@ fn fill(port: net.Port, flood: Flood) {
   }
 }
 
-// Opens a run, has it get every frame, and returns its number.
-fn start_program(port: net.Port) -> Int {
-  reply = ask_once(port, "OPEN {long_name("weld")}")
+// Opens a run that names some of the frames, has it get every frame, and returns its number.
+fn start_program(port: net.Port, named_count: Int = 0) -> Int {
+  named = List.filled_by(named_count, i => " {frame(i)}").join("")
+  reply = ask_once(port, "OPEN {long_name("weld")}{named}")
   run = reply.strip_prefix("OK ")?.to_int() else panic("OPEN got {reply}")
   gets = List.filled_by(frame_count, i => "GET {run} {frame(i)}")
   if not has_room_for(port, gets) { panic("GET got ERR full") }
   run
 }
 
-fn run_programs(port: net.Port) {
-  runs = tasks.map_index(run_count, _ => start_program(port))
+fn run_programs(port: net.Port, named_count: Int = 0) {
+  runs = tasks.map_index(run_count, _ => start_program(port, named_count))
   for run in runs { check(port, "CLOSE {run}", "OK") }
 }
 
@@ -89,6 +90,7 @@ pub fn check_room_for_runs(program: Str, port: net.Port, data: Str, flood: Flood
   _ = tasks.all(() => fill(port, flood), () => run_programs(port))
   fill(port, flood)
   run_programs(port)
+  run_programs(port, named_count: 64)
   _ = exec.stop(first_server, :kill, 10s)
 
   server = start_server(program, port, data, start)
