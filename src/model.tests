@@ -212,16 +212,18 @@ fn Model.users(self, part: Part) -> List<Text> {
   users
 }
 
-// Returns the frame and all that a chain of waiting sets ties it to, some of them more than once.
+// Returns the frame and all that a chain of waiting sets ties it to.
 fn Model.tied_to(self, part: Part) -> List<Part> {
   var tied: List<Part> = [part]
-  for _ in @waiting_sets {
-    for set in @waiting_sets {
-      if set.any(member => tied.has(member)) { tied.extend(set) }
-    }
+  while @waiting_sets.first_where(set => reaches_beyond(set, tied)) is some(set) {
+    for member in set { tied.push_unique(member) }
   }
 
   tied
+}
+
+fn reaches_beyond(set: [Part], tied: [Part]) -> Bool {
+  set.any(member => tied.has(member)) and not set.all(member => tied.has(member))
 }
 
 fn Model.awaited_runs(self, part: Part) -> List<Text> {
