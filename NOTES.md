@@ -20,6 +20,9 @@ None.
    circle.
 10. While my drain lasts, no run that's newer than those it waits for can prolong it, unless a set
     ties in that run's frames.
+11. Once my removal is confirmed, nobody is given that frame unless I define it again, even after a
+    crash.
+12. Removing a frame changes no other frame, and no run.
 
 ## Other rules
 - There's no sign-in, so anyone who can reach the port may recalibrate any frame and close any run.
@@ -34,8 +37,12 @@ None.
   `ERR full` like any other change.
 - A `CLOSE` that can't be saved, as on a full disk, is refused, and the run stays open.
 - Repeating an unanswered `RECALIBRATE`, `RECALIBRATE_SET` or `OPEN` may do it twice.
-- A frame can't be removed, or moved to another parent.
-- All past versions are kept, in memory, at about 200 bytes each.
+- A frame can be removed once nothing is mounted on it, no open run uses it and nothing is queued for
+  it. It can only move to another parent by being removed and defined again.
+- A name that's defined again goes on from its last version, because of rule 4. So that `DEFINE` gets
+  `OK 3`, and not `OK 1`, if the frame was removed at version 2.
+- All past versions are kept, in memory, at about 200 bytes each. That includes a removed frame's,
+  which `VERSIONS` lists as `past` once its name is defined again.
 - A run uses a frame from the first time that it names it or a frame mounted on it, in `OPEN` or
   `GET`. So unless `OPEN` named it, the run may get a version that became current after it opened.
 - Several recalibrations may be queued for a frame. They take effect together, in order, so the
@@ -57,9 +64,9 @@ None.
 - A client may send several requests at once. They're run in order, and each reply is sent as soon as
   it's ready. If the client hangs up without reading the replies, only the first few KB of a long
   batch may be run.
-- Up to 128 `DEFINE`s and recalibrations are saved at once, and the rest wait their turn. A robot's
-  requests don't wait in that line. `OPEN`s that name several frames have a line of their own, and
-  are saved four at a time.
+- Up to 128 `DEFINE`s, `REMOVE`s and recalibrations are saved at once, and the rest wait their turn.
+  A robot's requests don't wait in that line. `OPEN`s that name several frames have a line of their
+  own, and are saved four at a time.
 - While the disk is slow, full or failing, a run still gets the frames that it holds at once, a
   drain still turns runs away at once, and `COMPOSE` and the listings still work.
 - When memory is full, a run still gets the frames that it holds, and can close. To leave room for
