@@ -16,6 +16,9 @@ pub spec fn is_valid(state: State, command: Command) -> Bool {
     :define(frame, parent, _) => not state.is_known(frame)
       and state.is_known(parent)
       and lineage(state.frames, parent).size < 64
+    :remove(frame) => frame != base
+      and state.is_known(frame)
+      and not (state.is_parent(frame) or state.is_held(frame) or state.has_queue(frame))
     :recalibrate(frame, _) | :drain(frame) | :undrain(frame) =>
       frame != base and state.is_known(frame)
     :recalibrate_set(entries) => every entry in entries {
@@ -206,6 +209,10 @@ pub fn apply(edit state: State, command: Command) -> Text {
       proof if state.is_rooted() { depth_is_length_of_lineage(state, parent) }
       state.define_frame(frame, parent, pose)
       "OK {state.frame(frame).current}"
+    }
+    :remove(frame) => {
+      state.remove_frame(frame)
+      "OK"
     }
     :recalibrate(frame, pose) => {
       version = state.recalibrate(frame, pose)

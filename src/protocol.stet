@@ -13,6 +13,7 @@ pub type Request = command(Command) | query(Query)
 
 pub type Command =
   | define(frame: Name, parent: Name, pose: Pose)
+  | remove(frame: Name)
   | recalibrate(frame: Name, pose: Pose)
   | recalibrate_set(entries: Entries)
   | open(program: Name, frames: List<Name>)
@@ -37,6 +38,7 @@ pub fn parse(line: [u8]) -> Request {
   match words[..] {
     ["DEFINE", frame, parent, ..] =>
       :command(:define(parse_name(frame), parse_name(parent), poses.parse(words[3..])))
+    ["REMOVE", frame] => :command(:remove(parse_name(frame)))
     ["RECALIBRATE", frame, ..] => :command(:recalibrate(parse_name(frame), poses.parse(words[2..])))
     ["RECALIBRATE_SET", ..] => :command(:recalibrate_set(parse_entries(words[1..])))
     ["OPEN", program, ..] if words[2..].size <= max_frames_in_open =>
@@ -65,8 +67,9 @@ pub fn parse(line: [u8]) -> Request {
 }
 
 fn is_command(word: Str) -> Bool {
-  word is "DEFINE" | "RECALIBRATE" | "RECALIBRATE_SET" | "OPEN" | "GET" | "CLOSE" | "DRAIN"
-    | "UNDRAIN" | "COMPOSE" | "FRAMES" | "VERSIONS" | "PENDING" | "DRAINS" | "RUNS" | "USES"
+  word is "DEFINE" | "REMOVE" | "RECALIBRATE" | "RECALIBRATE_SET" | "OPEN" | "GET" | "CLOSE"
+    | "DRAIN" | "UNDRAIN" | "COMPOSE" | "FRAMES" | "VERSIONS" | "PENDING" | "DRAINS" | "RUNS"
+    | "USES"
 }
 
 fn parse_entries(words: [Str]) -> Entries {

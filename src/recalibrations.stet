@@ -256,7 +256,7 @@ fn State.apply_queues_if_unused(edit self, name: Name) {
       @frames.row(each) is not none
     }
 
-    frame = @frames.get(each) else panic("a frame is never removed")
+    frame = @frames.get(each) else panic("a frame with a queue is never removed")
     if frame.current < frame.latest { @frames.put(each, Frame { ..frame, current: frame.latest }) }
     @ties.remove(each)
   }

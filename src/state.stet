@@ -49,7 +49,8 @@ data Drain {}
 pub type State {
   pub readonly frames: store.Table<Name, Frame> = store.Table(max_rows: max_frames),
 
-  // Each version of each frame, relative to the frame's parent.
+  // Each version of each frame, relative to the parent that it had then. A removed frame's versions
+  // stay, so that their numbers are never given to other poses.
   pub readonly calibrations: store.Table<(Name, Int), Pose> = store.Table(),
 
   pub readonly runs: store.Table<RunId, Run> = store.Table(max_rows: max_open_runs),  // open ones
@@ -73,7 +74,7 @@ pub State is saved_state.Stored {
         (none, some(frame)) => name != base and before.depth_of(frame.parent) == frame.depth - 1
         (some(earlier), some(frame)) =>
           frame.parent == earlier.parent and frame.depth == earlier.depth
-        (_, none) => false
+        (_, none) => not after.has_children(name)
       }
     })
 
@@ -105,9 +106,9 @@ pub State is saved_state.Stored {
     tx.guard_rule("tied frames take effect together", ties_hold)
 
     versions_count_up = after.frames.all_changes(before.frames, (name, was, now) => {
-      frame = now else return false
-      latest_before = was?.latest else 0
-      frame.current >= (was?.current else 1)
+      frame = now else return not before.is_queued(name)
+      latest_before = was?.latest else before.last_version(name)
+      frame.current >= (was?.current else (latest_before + 1))
         and 0 <= frame.latest - latest_before <= 1
         and (frame.latest == latest_before or after.calibrations.has((name, frame.latest)))
     })
@@ -363,6 +364,12 @@ pub fn State.frame(self, name: Name) -> Frame {
   @frames.get(name) else fail Rejection.no_such_frame
 }
 
+// Returns the newest version that this name has had, even if it's been removed since, or else 0.
+fn State.last_version(self, name: Name) -> Int {
+  @calibrations.all().under(name).reversed().limit(1).keys().first()?.1 else 0
+}
+
+// A name that was removed goes on from its last version, so that a stamp never has two meanings.
 pub fn State.define_frame(edit self, name: Name, parent: Name, pose: Pose) {
   claim if succeeds {
     @frames.row(name) is some(frame)
@@ -374,14 +381,33 @@ pub fn State.define_frame(edit self, name: Name, parent: Name, pose: Pose) {
   if name == base or @frames.has(name) { fail Rejection.frame_exists }
   parent_depth = @depth_of(parent) else fail Rejection.no_such_frame
   depth = Depth.of(parent_depth + 1) else fail Rejection.too_deep
+  version = @last_version(name) + 1
 
   // So neither `insert` can panic.
   prove if @has_every_pose() {
-    @frames.row(name) is none and @calibrations.row((name, 1)) is none
+    @frames.row(name) is none and @calibrations.row((name, version)) is none
   }
 
-  @frames.insert(name, Frame { parent, depth })
-  @calibrations.insert((name, 1), pose)
+  @frames.insert(name, Frame { parent, depth, current: version, latest: version })
+  @calibrations.insert((name, version), pose)
+}
+
+// Says that some frame is mounted directly on this one.
+pub spec fn State.is_parent(self, name: Name) -> Bool {
+  any child: Name { @frames.row(child)?.parent == name }
+}
+
+// Removals are rare, so this reads every frame, and the other commands have no index to keep up.
+fn State.has_children(self, name: Name) -> Bool {
+  @frames.all().any(row => row.value().parent == name)
+}
+
+// A frame with no queue has no tie or drain either, so its own row is all that has to go.
+pub fn State.remove_frame(edit self, name: Name) {
+  _ = @frame(name)
+  if @has_children(name) { fail Rejection.has_children }
+  if @is_in_use(name) or @is_queued(name) { fail Rejection.in_use }
+  @frames.remove(name)
 }
 
 // The current versions of a frame, its parent, and so on. It stops at a parent that's no nearer the

@@ -36,6 +36,25 @@ test "a parent chain can't be made into a cycle, or cut off from the base" {
   expect rule_broken_by(state => state.frames.remove("pallet")) == rule
 }
 
+test "a frame can't be removed from under a run, or with a recalibration queued" {
+  expect rule_broken_by(state => state.frames.remove("tool")) is none
+  expect rule_broken_by(state => state.frames.remove("nest"))
+    == "a frame doesn't move while a run uses it"
+  expect rule_broken_by(state => {
+    state.holds.remove(("nest", RunId(1)))
+    state.frames.remove("nest")
+  }) == "each calibration gets the next version, and none goes back"
+}
+
+test "a name that's defined again can't go back to an earlier version, or skip one" {
+  before = state_after(["DEFINE a base {at(1)}", "RECALIBRATE a {at(2)}", "REMOVE a"])
+  version = each(1, 2, 4)
+  var after = copy before
+  after.frames.put("a", Frame { parent: base, depth: 1, current: version, latest: version })
+  after.calibrations.put(("a", max(version, 3)), Pose.identity())
+  expect broken_rule(before, after) == "each calibration gets the next version, and none goes back"
+}
+
 test "a version's pose can't be changed or removed" {
   rule = "a version always means the same pose"
   expect rule_broken_by(state => state.calibrations.put(("nest", 1), Pose.identity())) == rule

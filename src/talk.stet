@@ -142,7 +142,7 @@ fn has_memory_for(command: Command) -> Bool {
 
 fn is_from_station(command: Command) -> Bool {
   match command {
-    :define(_, _, _) | :recalibrate(_, _) | :recalibrate_set(_) => true
+    :define(_, _, _) | :remove(_) | :recalibrate(_, _) | :recalibrate_set(_) => true
     :open(_, _) | :get(_, _) | :close(_) | :drain(_) | :undrain(_) => false
   }
 }
