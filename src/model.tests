@@ -12,6 +12,7 @@ pub type Entry = (Part, Placement)
 
 pub type Step =
   | define(Part, parent: Part, Placement)
+  | remove(Part)
   | recalibrate(Part, Placement)
   | recalibrate_set(Entry, Entry?, Entry?)
   | open
@@ -31,6 +32,7 @@ pub type Step =
 pub fn Step.line(self) -> Text {
   match self {
     :define(part, parent, place) => "DEFINE {part.name} {parent.name} {place.pose().words()}"
+    :remove(part) => "REMOVE {part.name}"
     :recalibrate(part, place) => "RECALIBRATE {part.name} {place.pose().words()}"
     :recalibrate_set(_, _, _) => {
       words = @entries().map(((part, place)) => "{part.name} {place.pose().words()}")
@@ -72,6 +74,7 @@ data ModelRun { is_open: Bool = true, versions: Map<Part, Int> = Map() }
 
 pub type Model {
   frames: Map<Part, History> = Map(),
+  removed: Map<Part, List<ExactPose>> = Map(),  // the poses that each removed name has had
   runs: List<ModelRun> = [],
   waiting_sets: List<List<Part>> = [],
   drained: List<Part> = [],  // the frames that were named by the drains that haven't ended
@@ -86,8 +89,15 @@ pub fn Model.reply(edit self, step: Step) -> Text {
 
   match step {
     :define(part, parent, place) => {
-      @frames[part] = History { parent, applied: [place.pose()] }
-      "OK 1"
+      var applied = @removed.swap_remove(part) else []
+      applied.push(place.pose())
+      @frames[part] = History { parent, applied }
+      "OK {@version(part)}"
+    }
+    :remove(part) => {
+      @removed[part] = @frames[part].applied
+      _ = @frames.swap_remove(part)
+      "OK"
     }
     :recalibrate(part, place) => {
       @frames[part].queued.push(place.pose())
@@ -148,7 +158,7 @@ pub fn Model.only_reads(self, step: Step) -> Bool {
   if @error(step) is none and @turned_away_by(step) is not none { return true }
 
   match step {
-    :define(_, _, _) | :recalibrate(_, _) | :recalibrate_set(_, _, _) => false
+    :define(_, _, _) | :remove(_) | :recalibrate(_, _) | :recalibrate_set(_, _, _) => false
     :open | :open_with(_, _, _) | :close(_) | :drain(_) | :undrain(_) => false
     :get(run, part) =>
       @error(step) is none and @lineage(part).all(link => @runs[run - 1].versions.has(link))
@@ -165,12 +175,18 @@ fn Model.error(self, step: Step) -> Text? {
     :define(_, part, _) | :recalibrate(part, _) | :get(_, part) | :versions(part, _)
       if not @knows(part) => "no_such_frame"
     :drain(part) | :undrain(part) => @error(:recalibrate(part, Placement {}))
+    :remove(part) => @error(:recalibrate(part, Placement {})) else @removal_error(part)
     :recalibrate_set(_, _, _) => @set_error(step.entries())
     :open_with(_, _, _) if not step.named_parts().all(part => @knows(part)) => "no_such_frame"
     :compose(part, reference) if not (@knows(part) and @knows(reference else :base)) =>
       "no_such_frame"
     else => none
   }
+}
+
+fn Model.removal_error(self, part: Part) -> Text? {
+  if @frames.values().any(other => other.parent == part) { return "has_children" }
+  if @users(part).is_empty() and @frames[part].queued.is_empty() { none } else { "in_use" }
 }
 
 // Any mistake's error would do, and this looks for them in the order that the server does.

@@ -1,5 +1,8 @@
 // Removing frames, and defining their names again.
-import ./helpers { at, cell, send }
+import ./exact_poses { Placement }
+import ./helpers { at, cell, send, state_after }
+import ./model { Model, Part, RunNumber, Step }
+import ./state { State }
 
 test "a removed frame is unknown to every request, but a listing can still start after it" {
   var state = cell()
@@ -103,4 +106,103 @@ test "a parent and its child can change places" {
   expect send(edit state, "DEFINE pallet nest {at(-20)}") == "OK 2"
   expect send(edit state, "COMPOSE pallet") == "OK {at(500)} pallet@2 nest@2"
   expect send(edit state, "REMOVE nest") == "ERR has_children"
+}
+
+// ## Generated removals
+
+const parts = [Part.pallet, :nest, :pin, :pin2]
+const parents = [Part.base, :pallet, :base, :base]
+type PartNumber = Int where 0 <= it <= 3
+
+// Unlike a step, a move is seldom rejected, so a name comes and goes many times in one test.
+type Move =
+  | remove(PartNumber)
+  | remount(PartNumber, parent: PartNumber?, Placement)
+  | recalibrate(PartNumber, Placement)
+  | tie_and_drain(PartNumber, PartNumber, Placement)
+  | get(RunNumber, PartNumber)
+  | close(RunNumber)
+
+fn Move.steps(self) -> List<Step> {
+  match self {
+    :remove(number) => [:remove(parts[number])]
+    :remount(number, parent, place) => [
+      :remove(parts[number]),
+      :define(parts[number], parent.map(i => parts[i]) else :base, place),
+    ]
+    :recalibrate(number, place) => [:recalibrate(parts[number], place)]
+    :tie_and_drain(one, other, place) => [
+      :recalibrate_set((parts[one], place), (parts[other], place), none),
+      :drain(parts[one]),
+    ]
+    :get(run, number) => [:get(run, parts[number])]
+    :close(run) => [:close(run)]
+  }
+}
+
+// The frames are defined, and five runs open first.
+fn steps_for(moves: [Move]) -> List<Step> {
+  List.filled_by(parts.size, i => Step.define(parts[i], parents[i], Placement {}))
+    + List.filled(5, Step.open)
+    + moves.flat_map(move => move.steps())
+}
+
+test "every reply agrees with the model, as frames come and go" (moves: List<Move>) {
+  var state = state_after([]), plain = Model.new()
+  listings = [Step.frames(none), :pending(none), :drains(none), :runs(none)]
+  for next in steps_for(moves) {
+    for step in [next] + listings[..] { expect send(edit state, step.line()) == plain.reply(step) }
+  }
+
+  for step in parts.flat_map(part => [Step.versions(part, none), :compose(part, none)]) {
+    expect send(edit state, step.line()) == plain.reply(step)
+  }
+}
+
+// The tests below go by the replies, and know nothing of the model.
+
+test "the same stamps always come with the same pose" (moves: List<Move>) {
+  var state = state_after([]), poses_by_stamps = Map<Text, Text>()
+  for step in steps_for(moves) {
+    _ = send(edit state, step.line())
+    for part in parts {
+      reply = send(edit state, "COMPOSE {part.name}")
+      if reply == "ERR no_such_frame" { continue }
+      words = reply.words().list()
+      pose = words[1..8].join(" ")
+      expect poses_by_stamps.get_or_insert(words[8..].join(" "), pose) == pose
+    }
+  }
+}
+
+// Returns all that a client can see of the runs, and of every frame but one.
+fn view_without(edit state: State, left_out: Part) -> List<Text> {
+  requests = [Step.pending(none), :drains(none), :runs(none)][..]
+    + [1, 2, 3, 4, 5].map(run => Step.uses(run, none))
+    + parts
+      .filter(part => part != left_out)
+      .flat_map(part => [Step.compose(part, none), :versions(part, none)])
+  frames = send(edit state, "FRAMES")
+  requests.map(request => send(edit state, request.line()))
+    + frames.lines()[1..].filter(line => line.cut(' ').0 != left_out.name).map(line => "{line}")
+}
+
+test "a removal changes no other frame and no run, and a refused one changes nothing" (
+  moves: List<Move>,
+) {
+  var state = state_after([])
+  for step in steps_for(moves) {
+    :remove(part) = step else {
+      _ = send(edit state, step.line())
+      continue
+    }
+
+    (others, everything) = (view_without(edit state, part), view_without(edit state, :base))
+    if send(edit state, step.line()) == "OK" {
+      expect view_without(edit state, part) == others
+      expect send(edit state, "COMPOSE {part.name}") == "ERR no_such_frame"
+    } else {
+      expect view_without(edit state, :base) == everything
+    }
+  }
 }
