@@ -217,6 +217,57 @@ test "a drain lets the recalibration through, survives a restart, and ends" {
   })
 }
 
+test "a removed frame stays unknown after a crash, and its versions aren't given out again" {
+  is_power_lost = each(false, true)
+  with_server(() => {
+    expect send("station", "DEFINE pallet base {at(500)}") == "OK 1"
+    expect send("station", "DEFINE nest pallet {at(20)}") == "OK 1"
+    for (name, x) in [("a", 1), ("b", 2), ("c", 3)] {
+      expect send("station", "DEFINE {name} base {at(x)}") == "OK 1"
+    }
+
+    expect send("station", "RECALIBRATE b {at(20)}") == "OK 2 current"
+    expect send("operator", "REMOVE b") == "OK"
+
+    if is_power_lost { power_loss() } else { kill() }
+    start([])
+    rest = "c base 1 1 0\nnest pallet 1 1 0\npallet base 1 1 0"
+    expect send("again", "FRAMES") == "OK 4\na base 1 1 0\n{rest}"
+    expect send("again", "FRAMES b") == "OK 3\n{rest}"
+    for request in [
+      "COMPOSE b",
+      "COMPOSE a b",
+      "VERSIONS b",
+      "RECALIBRATE b {at(21)}",
+      "RECALIBRATE_SET a {at(10)} b {at(21)}",
+      "DRAIN b",
+      "DEFINE tip b {at(5)}",
+      "OPEN weld a b",
+    ] {
+      expect send("again", request) == "ERR no_such_frame"
+    }
+
+    expect send("again", "OPEN weld a") == "OK 1"
+    expect send("again", "GET 1 b") == "ERR no_such_frame"
+    expect send("again", "GET 1 a") == "OK {at(1)} a@1"
+    expect send("again", "REMOVE b") == "ERR no_such_frame"
+    expect send("again", "DEFINE b a {at(7)}") == "OK 3"
+    expect send("again", "GET 1 b") == "OK {at(8)} b@3 a@1"
+  })
+}
+
+test "a REMOVE that can't be saved is refused, and the frame stays" {
+  with_server(() => {
+    expect send("station", "DEFINE a base {at(1)}") == "OK 1"
+    set_disk_fault(:full)
+    expect send("operator", "REMOVE a") == "ERR full"
+    expect send("operator", "COMPOSE a") == "OK {at(1)} a@1"
+
+    set_disk_fault(:ok)
+    expect send("operator", "REMOVE a") == "OK"
+  })
+}
+
 test "a set may have 64 frames with the longest names, and no more" {
   with_server(() => {
     names = List.filled_by(65, i => i.zero_pad(64))
@@ -422,6 +473,23 @@ test "drains and newcomers at the same time get the replies of some sequential o
   })
 }
 
+test "removals and a frame's users at the same time get the replies of some sequential order" (
+  ending: Step,
+) {
+  callers: List<List<Step>> = [
+    [:remove(:nest), :remove(:pallet), :remove(:nest), :define(:nest, :base, turned)],
+    [:get(1, :nest), :get(1, :nest), :close(1)],
+    [:define(:pin, :nest, shifted), :recalibrate(:nest, flipped), :remove(:pin), ending],
+    [:open_with(:pallet, none, none), :close(2), :remove(:nest)],
+  ]
+  with_server(() => {
+    plain = set_up(pallet_and_nest + [:open])
+    calls = simulate(only: [], () => run_callers(callers))
+    expect calls.all(own => own.all(made => made.result is not none))
+    expect_a_sequential_order(plain, calls)
+  })
+}
+
 // ## Crashes and disk faults
 
 // Each run has a different crash, power loss or disk fault. Each request has to happen whole or not
@@ -479,6 +547,14 @@ test "whatever fails as a drain starts, widens and ends, a confirmed request is 
     [:drain(:pallet), :recalibrate_set((:nest, turned), (:pallet, flipped), none)],
     [:get(2, :nest), :open_with(:nest, none, none)],
     [:undrain(:pallet), :close(1)],
+  ])
+}
+
+test "whatever fails as frames are removed and defined again, a confirmed request is kept" {
+  set_time_limit(120s)
+  expect_to_survive_faults(pallet_and_nest + [:open], [
+    [:remove(:nest), :compose(:nest, none), :remove(:pallet), :define(:nest, :base, turned)],
+    [:recalibrate(:nest, flipped), :get(1, :pallet), :close(1)],
   ])
 }
 
