@@ -8,6 +8,7 @@ const floods: List<Flood> = [
   Flood { memory: "128M", filler: :recalibrations, stations: 400, earlier_runs: 950 },
   Flood { memory: "128M", filler: :sets, stations: 400, earlier_runs: 950 },
   Flood { memory: "128M", filler: :sets, stations: 1_000 },
+  Flood { memory: "64M", filler: :removals },
   Flood { memory: "1G", filler: :sets },
 ]
 

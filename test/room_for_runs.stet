@@ -13,7 +13,7 @@ const run_count = 50
 const frame_count = 100
 
 // What the stations keep sending.
-pub type Filler = recalibrations | sets | definitions
+pub type Filler = recalibrations | sets | definitions | removals
 
 // Each of the `earlier_runs` uses every frame throughout, so recalibrations are queued if it's 1 or
 // more.
@@ -43,6 +43,10 @@ fn next_requests(filler: Filler) -> List<Text> {
     :definitions => List.filled_by(frame_count, _ => {
       "DEFINE {long_name("new{Random.below(1 << 60)}")} base {still}"
     })
+    // A removed frame's versions are kept, so this fills the memory too.
+    :removals => List
+      .filled_by(frame_count, _ => long_name("new{Random.below(1 << 60)}"))
+      .flat_map(name => ["DEFINE {name} base {still}", "REMOVE {name}"])
   }
 }
 

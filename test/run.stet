@@ -6,20 +6,20 @@ import tasks
 import unix
 import server/listener
 
-const frame_count = 10_000
+pub const frame_count = 10_000
 const run_count = 1_000
 const hold_count = 250_000
-const depth = 64
+pub const depth = 64
 const set_size = 64
 const client_count = 50
 
-const still = "0 0 0 0 0 0 1"
-const step = "1000000000 0 0 0 0 0 1"
+pub const still = "0 0 0 0 0 0 1"
+pub const step = "1000000000 0 0 0 0 0 1"
 
 // Frames 0 to 63 are one chain, and so are the next 64, and so on. Names are as long as can be.
-fn frame(number: Int) -> Text { number.zero_pad(64) }
+pub fn frame(number: Int) -> Text { number.zero_pad(64) }
 
-fn parent(number: Int) -> Text {
+pub fn parent(number: Int) -> Text {
   if number % depth == 0 { "base" } else { frame(number - 1) }
 }
 
@@ -47,14 +47,14 @@ fn listed_count(request: Str, reply: Str) -> Int {
   reply.words().get(1)?.to_int() else panic("{request} got {reply}")
 }
 
-fn check(port: net.Port, request: Text, expected: Str) {
+pub fn check(port: net.Port, request: Text, expected: Str) {
   reply = send_each(port, [request])[0]
   if reply != expected { panic("{request} got {reply}") }
 }
 
 // Sends requests 0 to `count` - 1 from many clients at once, and panics unless all succeed. Each
 // batch of `depth` requests goes in order, so that a parent is defined before its child.
-fn load(port: net.Port, count: Int, request: concurrent fn(Int) -> Text) {
+pub fn load(port: net.Port, count: Int, request: concurrent fn(Int) -> Text) {
   _ = tasks.map_index(count.ceil_div(depth), max_tasks: client_count, batch => {
     first = batch * depth
     requests = List.filled_by(min(depth, count - first), i => request(first + i))
@@ -123,6 +123,7 @@ fn check_full_cell(port: net.Port) {
 
   last = frame(frame_count - 1)
   check(port, "OPEN weld {last}", "ERR draining {last}")
+  check(port, "REMOVE {last}", "ERR in_use")
 }
 
 // The largest OPENs leave room for just one more use.
@@ -143,7 +144,7 @@ fn check_limit_on_uses(port: net.Port) {
   check(port, "OPEN weld a", "OK 63")
 }
 
-fn start_server(program: Str, port: net.Port, data: Str = "data") -> exec.Child {
+pub fn start_server(program: Str, port: net.Port, data: Str = "data") -> exec.Child {
   command = exec.any_program(program, ["--listen", "127.0.0.1:{port}", "--data", data])
   :started(server) = exec.start(command, exec.Start { output: :pipe, error: :inherit })
     else panic("the server didn't start")
