@@ -5,8 +5,8 @@ import ./queries
 import ./state {
   closed_runs_stay_closed, depth_is_length_of_lineage, drains_follow_queues, only_drains_differ,
   set_widens_drains, frames_only_advance, has_newest_poses, is_in_lineage, is_in_set, lineage,
-  newest_stamps, poses_are_kept, queues_move_whole, runs_keep_their_frames, State,
-  ties_move_together, took_set,
+  newest_stamps, only_frame_is_gone, poses_are_kept, queues_move_whole, runs_keep_their_frames,
+  State, ties_move_together, took_set,
 }
 import ./transforms
 
@@ -108,18 +108,38 @@ pub fn apply(edit state: State, command: Command) -> Text {
     identical(state.frames, old state.frames) and result == transforms.current_answer(state, frame)
   }
 
-  // DEFINE adds the frame that was asked for, at version 1, and nothing else adds one.
+  // DEFINE adds the frame that was asked for, and nothing else adds one. It gets the version after
+  // the last that its name has had, which is 1 for a new name.
   claim if command is :define(name, parent, pose) and succeeds {
     state.frames.row(name) is some(frame)
       and frame.parent == parent
-      and frame.latest == 1
-      and identical(state.calibrations.row((name, 1)), some(pose))
-      and result == "OK 1"
+      and frame.current == frame.latest
+      and identical(state.calibrations.row((name, frame.latest)), some(pose))
+      and result == "OK {frame.latest}"
+      and if (old state).has_every_pose() { (old state).has_versions_up_to(name, frame.latest - 1) }
   }
 
   claim every name: Name {
     if old state.frames.row(name) is none and state.frames.row(name) is not none {
       command is :define(defined, _, _) and defined == name
+    }
+  }
+
+  // REMOVE takes away its frame and changes nothing else, and nothing else takes one away.
+  claim if command is :remove(name) and succeeds {
+    only_frame_is_gone(old state, state, name) and result == "OK"
+  }
+
+  claim every name: Name {
+    if old state.frames.row(name) is not none and state.frames.row(name) is none {
+      command is :remove(removed) and removed == name
+    }
+  }
+
+  // Only a frame that's there gains a version, so a name that was never defined has had none.
+  claim every name: Name, version: Int {
+    if state.has_version(name, version) and not (old state).has_version(name, version) {
+      state.frames.row(name) is not none
     }
   }
 
@@ -167,10 +187,10 @@ pub fn apply(edit state: State, command: Command) -> Text {
   // Only a recalibration of a frame adds a version to it, and it adds just one.
   claim if succeeds {
     every name: Name {
-      if old state.frames.row(name) is some(was) {
+      if old state.frames.row(name) is some(was) and state.frames.row(name) is some(now) {
         is_recalibrated = (command is :recalibrate(frame, _) and frame == name)
           or (command is :recalibrate_set(entries) and is_in_set(entries, name))
-        state.frames.row(name) is some(now) and now.latest == was.latest + Int(is_recalibrated)
+        now.latest == was.latest + Int(is_recalibrated)
       }
     }
   }

@@ -5,7 +5,7 @@ import ./names { base, Name, RunId }
 import ./protocol { Command }
 import ./queries
 import ./sets { Entries }
-import ./state { is_in_lineage, lineage, Stamp, State }
+import ./state { is_in_lineage, lineage, poses_are_kept, Stamp, State }
 import ./transforms { composed }
 
 // A frame never moves under a running program. Once a GET has been answered, it gets the same reply
@@ -52,7 +52,7 @@ pub fn set_is_whole(
   second = newest(state, entries[other].frame)
   for command in later {
     invariant state.is_sound()
-    invariant is_submitted(state, first) and is_submitted(state, second)
+    invariant state.has_pose(first) and state.has_pose(second)
     invariant has_reached(state, first) == has_reached(state, second)
     invariant has_reached(state, first) or state.are_tied(first.frame, second.frame)
 
@@ -128,16 +128,60 @@ pub fn drain_is_not_prolonged(edit state: State, frame: Name, command: Command) 
   }
 }
 
+// Once a removal is accepted, nobody is given that frame, by its own name or as a link in another's
+// chain, whatever commands follow, unless one of them defines it again. Returns whether it was
+// accepted.
+pub fn removed_frame_stays_gone(edit state: State, frame: Name, later: [Command]) -> Bool {
+  proved require state.is_sound()
+  proved require every command in later { not (command is :define(name, _, _) and name == frame) }
+  claim if result { not state.is_known(frame) and not state.is_held(frame) }
+  claim if result {
+    every run: RunId {
+      not state.has_served(run, frame) and not commands.is_valid(state, :get(run, frame))
+    }
+  }
+
+  claim if result {
+    every other: Name { not is_in_lineage(state, other, frame) }
+  }
+
+  if apply_or_discard(edit state, :remove(frame)) is none { return false }
+  for command in later {
+    invariant state.is_sound() and not state.is_known(frame)
+
+    _ = apply_or_discard(edit state, command)
+  }
+
+  true
+}
+
+// A stamp never has two meanings. Whatever commands follow, even if they remove a frame and define
+// it again, it's either at a later version or has the same parent and pose.
+pub fn stamp_keeps_its_meaning(edit state: State, stamp: Stamp, later: [Command]) {
+  proved require state.is_sound() and state.frames.row(stamp.frame)?.current == stamp.version
+  claim if state.frames.row(stamp.frame) is some(frame) {
+    frame.current > stamp.version or is_unmoved(old state, state, stamp)
+  }
+
+  spec start = state
+  for command in later {
+    invariant state.is_sound() and poses_are_kept(start, state)
+    invariant if state.frames.row(stamp.frame) is some(frame) {
+      frame.current > stamp.version or is_unmoved(start, state, stamp)
+    }
+
+    _ = apply_or_discard(edit state, command)
+  }
+}
+
 fn newest(state: State, frame: Name) -> Stamp {
   Stamp { frame, version: state.frames.get(frame)?.latest else panic("its set was accepted") }
 }
 
+// A frame is only removed once all of its versions have taken effect.
 fn has_reached(state: State, stamp: Stamp) -> Bool {
-  state.frames.get(stamp.frame) is some(frame) and frame.current >= stamp.version
-}
-
-spec fn is_submitted(state: State, stamp: Stamp) -> Bool {
-  state.frames.row(stamp.frame) is some(frame) and frame.latest >= stamp.version
+  frame = state.frames.get(stamp.frame) else return true
+  frame.current >= stamp.version
 }
 
 // Returns the reply. As in the store, a command that fails changes nothing.

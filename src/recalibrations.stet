@@ -154,7 +154,9 @@ spec fn has_added_versions(before: State, after: State, entries: [Entry]) -> Boo
         and now.current >= was.current
         and now.latest == was.latest + Int(is_in_set(entries, name))
     } else {
-      after.frames.row(name) is none
+      after.frames.row(name) is none and every version: Int {
+        after.has_version(name, version) == before.has_version(name, version)
+      }
     }
   }
 

@@ -210,12 +210,25 @@ pub spec fn State.holders_are_open(self) -> Bool {
   }
 }
 
-// Each version of a frame, from 1 to the newest, has a pose, and nothing else has one.
+// Each version of a frame, from 1 to the newest, has a pose, and no other does. A name that has
+// been removed keeps its versions, which still count from 1 with no gaps.
 pub spec fn State.has_every_pose(self) -> Bool {
   every name: Name, version: Int {
-    (@calibrations.row((name, version)) is not none)
-      == (@frames.row(name) is some(frame) and 1 <= version <= frame.latest)
+    if @frames.row(name) is some(frame) {
+      @has_version(name, version) == (1 <= version <= frame.latest)
+    } else if @has_version(name, version) {
+      version >= 1 and every earlier in 1..version { @has_version(name, earlier) }
+    }
   }
+}
+
+pub spec fn State.has_version(self, name: Name, version: Int) -> Bool {
+  @calibrations.row((name, version)) is not none
+}
+
+// Says that the name has had versions 1 to `last`, and no others.
+pub spec fn State.has_versions_up_to(self, name: Name, last: Int) -> Bool {
+  every version: Int { @has_version(name, version) == (1 <= version <= last) }
 }
 
 // Only frames that exist are held, so a new frame starts out free.
@@ -306,17 +319,29 @@ pub spec fn runs_keep_their_frames(before: State, after: State) -> Bool {
   }
 }
 
-// No frame is removed or given another parent, and no version is undone or dropped from the queue.
+// No frame is given another parent, and no version is undone or dropped from the queue.
 pub spec fn frames_only_advance(before: State, after: State) -> Bool {
   every name: Name {
     if before.frames.row(name) is some(was) {
-      after.frames.row(name) is some(now)
-        and now.parent == was.parent
-        and now.depth == was.depth
-        and now.current >= was.current
-        and now.latest >= was.latest
+      if after.frames.row(name) is some(now) {
+        now.parent == was.parent
+          and now.depth == was.depth
+          and now.current >= was.current
+          and now.latest >= was.latest
+      } else {
+        was.current == was.latest
+      }
     }
   }
+}
+
+// The frame is gone, and every other frame, version, run, hold, tie and drain is as it was.
+pub spec fn only_frame_is_gone(before: State, after: State, name: Name) -> Bool {
+  identical(after, State { ..before, frames: after.frames })
+    and after.frames.row(name) is none
+    and every other: Name {
+      if other != name { after.frames.row(other) == before.frames.row(other) }
+    }
 }
 
 pub spec fn poses_are_kept(before: State, after: State) -> Bool {
@@ -366,7 +391,16 @@ pub fn State.frame(self, name: Name) -> Frame {
 
 // Returns the newest version that this name has had, even if it's been removed since, or else 0.
 fn State.last_version(self, name: Name) -> Int {
-  @calibrations.all().under(name).reversed().limit(1).keys().first()?.1 else 0
+  claim if @has_every_pose() { result >= 0 and @has_versions_up_to(name, result) }
+
+  newest = @calibrations.all().under(name).reversed().limit(1).keys()
+  (_, last) = newest.first() else return 0
+  prove @has_version(name, last)
+  prove every version: Int {
+    if @has_version(name, version) { version <= last }
+  }
+
+  last
 }
 
 // A name that was removed goes on from its last version, so that a stamp never has two meanings.
@@ -374,8 +408,9 @@ pub fn State.define_frame(edit self, name: Name, parent: Name, pose: Pose) {
   claim if succeeds {
     @frames.row(name) is some(frame)
       and frame.parent == parent
-      and frame.latest == 1
-      and identical(@calibrations.row((name, 1)), some(pose))
+      and frame.current == frame.latest
+      and identical(@calibrations.row((name, frame.latest)), some(pose))
+      and if (old self).has_every_pose() { (old self).has_versions_up_to(name, frame.latest - 1) }
   }
 
   if name == base or @frames.has(name) { fail Rejection.frame_exists }
@@ -399,11 +434,15 @@ pub spec fn State.is_parent(self, name: Name) -> Bool {
 
 // Removals are rare, so this reads every frame, and the other commands have no index to keep up.
 fn State.has_children(self, name: Name) -> Bool {
-  @frames.all().any(row => row.value().parent == name)
+  claim result == @is_parent(name)
+
+  @frames.all().any(row => row.read(frame => frame.parent == name))
 }
 
 // A frame with no queue has no tie or drain either, so its own row is all that has to go.
 pub fn State.remove_frame(edit self, name: Name) {
+  claim if fails { identical(self, old self) }
+
   _ = @frame(name)
   if @has_children(name) { fail Rejection.has_children }
   if @is_in_use(name) or @is_queued(name) { fail Rejection.in_use }
@@ -465,7 +504,7 @@ pub fn State.chain(self, name: Name) -> List<Stamp> {
     // So the lookup below can't panic, and the walk ends.
     prove if @is_rooted() { @frames.row(next) is not none and chain.size < max_depth }
 
-    frame = @frames.get(next) else panic("a frame's parent is never removed")
+    frame = @frames.get(next) else panic("a frame's parent outlasts it")
     chain.push(Stamp { frame: next, version: frame.current })
     next = frame.parent
   }
