@@ -8,7 +8,7 @@ Frames, open runs and drains are saved in the `--data` folder before each reply.
 
 If the folder is missing or empty, the server starts with no frames, and gives out run numbers from 1 again. So after the first start, set `DATA_THERE=1`, and it will refuse to start without its data.
 
-`STET_MEMORY=1G` sets its memory limit. **8 MB of that is kept for new runs,** which is about twice what 50 more open runs take if they use 100 frames each. Once only that much room is left, `DEFINE` and recalibrations get `ERR full` until the limit is raised, while `OPEN` and `GET` carry on. A folder that was filled by a build without this rule, or under a higher limit, may need 12 MB more to have that room.
+`STET_MEMORY=1G` sets its memory limit. **8 MB of that is kept for new runs,** which is about twice what 50 more open runs take if they use 100 frames each. Once only that much room is left, `DEFINE`, `REMOVE` and recalibrations get `ERR full` until the limit is raised, while `OPEN` and `GET` carry on. A folder that was filled by a build without this rule, or under a higher limit, may need 12 MB more to have that room.
 
 ## An example
 Connect with any line-based client, such as `nc 127.0.0.1 7400`. The lines marked `>` are the ones to send.
@@ -58,6 +58,25 @@ In a busy cell, a new run may always take a frame before the last one closes, so
 - **It turns away a run that's newer than every run that it's waiting for at that moment.** That run's `GET` of a draining frame, or of any frame mounted on it, gets `ERR draining frame` at once. The run stays open, keeps the frames that it has and gains none, and should ask again later. Any other run is served, and waited for. `COMPOSE` and the listings are never turned away.
 - **Name a program's frames in its `OPEN`,** so that the robot waits at home and not with a part in its gripper. The run's `GET`s of those frames are never turned away.
 
+## Removing a frame
+When a fixture leaves the cell, remove its frame, so that no program can be sent to where it used to be. Removing a frame and defining it again also moves it to another parent. This goes on from the example above.
+
+    > REMOVE pallet
+    ERR has_children
+    > REMOVE nest
+    ERR in_use
+    > CLOSE 3
+    OK
+    > REMOVE nest
+    OK
+    > COMPOSE nest
+    ERR no_such_frame
+    > DEFINE nest base 300 0 0 0 0 0 1
+    OK 2
+
+- **A removed frame is unknown to every request,** even after a restart, and no longer counts toward the limit of 10,000. A listing still takes its name as `after`.
+- **A name that's defined again goes on from its last version,** so that a stamp such as `nest@1` never means two poses. `VERSIONS` then lists the earlier versions as `past`, each relative to the parent that the frame had at the time. They stay in memory and on the disk, so don't count on a removal to make room there.
+
 ## The protocol
 A request is one line of words, and the reply is `OK …` or `ERR word`.
 - A *name* is 1 to 64 ASCII letters, digits, `_`, `-` or `.`. The robot base is `base`.
@@ -66,7 +85,8 @@ A request is one line of words, and the reply is `OK …` or `ERR word`.
 
 | Request | Reply | What it does |
 |-|-|-|
-| `DEFINE frame parent pose` | `OK 1` | Adds a frame, whose pose is relative to its parent. |
+| `DEFINE frame parent pose` | `OK version` | Adds a frame, whose pose is relative to its parent. The version is 1, unless the name has been removed before. |
+| `REMOVE frame` | `OK` | Removes a frame, if nothing is mounted on it, no open run uses it and nothing is queued for it. It doesn't wait for any of those, and a refusal changes nothing. |
 | `RECALIBRATE frame pose` | `OK version current` or `OK version queued run…` | Submits a new pose, relative to the parent. If it's queued, these are the runs that it's waiting for. |
 | `RECALIBRATE_SET frame pose frame pose …` | `OK stamp… current` or `OK stamp… queued run…` | Submits 1 to 64 frames that were measured together, and have to take effect together. The stamps are their new versions, in the order given. A set is accepted whole, or changes nothing. |
 | `OPEN program [frame…]` | `OK run` | Opens a run, which uses up to 64 named frames and their parent chains from the start. A name may be repeated, or be `base`. A refused `OPEN` opens nothing, and uses up no run number. The run stays open, on any connection, until it's closed. |
@@ -95,12 +115,14 @@ A listing is `OK n` followed by n lines, 100 at most. If it's `OK 100 more`, ask
 | `bad_offset`, `bad_rotation` | A coordinate is beyond ±1e9, or the quaternion's length isn't within 0.001 of 1. |
 | `no_such_run`, `no_such_frame`, `frame_exists` | A closed run counts as no run. |
 | `repeated_frame` | A set names a frame twice. |
-| `base_is_fixed` | The base has no versions, and can't be recalibrated or drained. |
+| `base_is_fixed` | The base has no versions, and can't be recalibrated, drained or removed. |
+| `has_children` | Another frame is mounted on the one to be removed, so remove that first. This is reported before `in_use`. |
+| `in_use` | An open run uses the frame to be removed, or a recalibration is queued for it, so ask again later. |
 | `draining frame` | A drain turned the run away, so ask again later. It names the first frame that did, going toward the base from the one that was asked for, and taking an `OPEN`'s frames in order. A bad or unknown name is reported first. |
 | `too_deep` | A parent chain has 64 frames at most. |
 | `full` | The disk or memory is full, the room that's left is kept for runs, or there would be over 10,000 frames, 1,000 open runs or 250,000 uses of a frame by a run. |
 | `not_saved` | The change couldn't be saved. Try again. |
-| `maybe_saved` | The change may have been saved, as when there's no reply. `GET`, `CLOSE`, `DEFINE`, `DRAIN` and `UNDRAIN` are safe to repeat. Check a listing before you repeat `RECALIBRATE`, `RECALIBRATE_SET` or `OPEN`, but a change that's still being saved won't show there yet. |
+| `maybe_saved` | The change may have been saved, as when there's no reply. `GET`, `CLOSE`, `DRAIN` and `UNDRAIN` are safe to repeat, and so are `DEFINE` and `REMOVE` unless someone has removed or defined that frame since. Check a listing before you repeat `RECALIBRATE`, `RECALIBRATE_SET` or `OPEN`, but a change that's still being saved won't show there yet. |
 | `unknown_command`, `line_too_long`, `busy` | It isn't a command, it's over 16,384 bytes, or there are too many connections. The server then closes the connection. |
 
 ## What's proved
@@ -113,10 +135,12 @@ These are proved of `commands.apply`, which makes every change, of `queries.repe
 - Only `DRAIN` starts a drain, and only of a frame with a queue and those that are tied to it. Only a set widens one, to the frames that it ties. It ends just when its queue takes effect or `UNDRAIN` names one of its frames. `DRAIN` and `UNDRAIN` change nothing else, and `DRAIN` says truly whether there's a queue.
 - A run's `GET` is only turned away by a frame in its chain whose queue is waiting for open runs that are all older. So the oldest open run is never turned away (src/guarantees.stet).
 - After any command, each run that a drain waits for is no newer than one that it was already waiting for, unless the command was a set that tied in that run's frames (src/guarantees.stet).
-- A frame starts at version 1, with the parent and pose that were submitted. Each recalibration saves its pose under the next number, nothing else adds one, and the current version never goes back. Every version from 1 to the newest has a pose, which never changes.
-- A frame keeps its parent, and is one step further from the base than that is. So a parent chain has no cycle, and following it reaches the base in 64 steps at most.
+- A frame starts with the parent and pose that were submitted, at the version after the last that its name has had, which is 1 for a new name. Each recalibration saves its pose under the next number, nothing else adds one, and the current version never goes back. Every version from 1 to the newest has a pose, which never changes.
+- Only its own `REMOVE` takes a frame away, and that changes no other frame, and no run, version, tie or drain. Whatever commands follow, the frame is unknown, no run uses it and it's in no parent chain, until a `DEFINE` names it (src/guarantees.stet).
+- Even if a frame is removed and defined again, it's either at a later version than before, or has the same parent and pose (src/guarantees.stet).
+- A frame keeps its parent until it's removed, and is one step further from the base than that is. So a parent chain has no cycle, and following it reaches the base in 64 steps at most.
 - `OPEN` answers with a number that no run has had. Nothing else opens a run, and a closed run stays closed.
-- A command is accepted just when it's valid: the frames that it names exist, apart from a new one, which mustn't; its run is open; the chain isn't too long; it doesn't recalibrate, drain or undrain the base; and no drain turns it away, by the rules above. That goes for every frame of a set or an `OPEN`. It can still be refused for lack of room, or if it can't be saved.
+- A command is accepted just when it's valid: the frames that it names exist, apart from a new one, which mustn't; its run is open; the chain isn't too long; it doesn't recalibrate, drain, undrain or remove the base; a frame that it removes has no children, no users and no queue; and no drain turns it away, by the rules above. That goes for every frame of a set or an `OPEN`. It can still be refused for lack of room, or if it can't be saved.
 
 Of the queries, it's proved that `COMPOSE` accepts any two frames that exist, and that its pose is made of just the versions that are stamped on it, which are all current. It's also proved that the runs which are looked up for a queued recalibration are exactly those that use its frame or one that's tied to it, once each and oldest first. That `PENDING` and `DRAINS` put them on the right lines is only tested.
 
@@ -136,5 +160,5 @@ The server looks for a drain before it tries to save a command (`queries.check_d
 - That confirmed changes survive crashes, power failures and disk faults, and that a request which meets one happens whole or not at all.
 - That a run gets the frames that it holds, or is turned away at once, whatever the disk does.
 - That `CLOSE`, `DRAIN` and `UNDRAIN` work when memory is full.
-- That stations leave room for 50 more runs (test/room_for_runs.stet).
-- Timeouts and limits. test/run.stet fills the built server to its limits on frames, runs and uses, and test/scarce.stet runs it short of memory and of room for connections. The scripts in slow/ fill larger memories, around the largest cells, and have to be run by hand.
+- That stations leave room for 50 more runs (test/room_for_runs.stet), even by defining and removing frames (slow/largest_floods.stet).
+- Timeouts and limits. test/run.stet fills the built server to its limits on frames, runs and uses, test/removals.stet removes frames from a full cell, and test/scarce.stet runs it short of memory and of room for connections. The scripts in slow/ fill larger memories, around the largest cells, and have to be run by hand.
