@@ -126,39 +126,59 @@ A listing is `OK n` followed by n lines, 100 at most. If it's `OK 100 more`, ask
 | `unknown_command`, `line_too_long`, `busy` | It isn't a command, it's over 16,384 bytes, or there are too many connections. The server then closes the connection. |
 
 ## What's proved
-These are proved of `commands.apply`, which makes every change, of `queries.repeated_get`, which answers a `GET` that needs none, and of the code that they call.
-- Once a run's `GET` has been answered, the same `GET` gets the same reply, whatever commands come in between, until that run's own `CLOSE` (src/guarantees.stet). The repeat has nothing to save.
-- A `GET` makes the run a user of the frame and its whole parent chain, and its answer is composed from just those frames' current versions, in order. An `OPEN` makes its run a user of the frames that it names and their parent chains. Nothing else makes a run a user of a frame, and only the run's own `CLOSE` ends that.
-- No command changes the current version of a frame that an open run uses. A recalibration is queued only while an open run uses its frame or one that's tied to it, and is never dropped from the queue. Its reply gives its version, or a set's stamps in order, and says truly whether it's queued.
-- A set takes effect whole: whatever commands follow it, either all of its frames have reached their new versions or none has (src/guarantees.stet). Tied frames move only in one step, which takes all of their queues and ends their ties.
-- Only a set ties frames. If it has to wait, it ties just its own frames and those that were already tied to them, and otherwise it leaves no tie.
-- Only `DRAIN` starts a drain, and only of a frame with a queue and those that are tied to it. Only a set widens one, to the frames that it ties. It ends just when its queue takes effect or `UNDRAIN` names one of its frames. `DRAIN` and `UNDRAIN` change nothing else, and `DRAIN` says truly whether there's a queue.
-- A run's `GET` is only turned away by a frame in its chain whose queue is waiting for open runs that are all older. So the oldest open run is never turned away (src/guarantees.stet).
-- After any command, each run that a drain waits for is no newer than one that it was already waiting for, unless the command was a set that tied in that run's frames (src/guarantees.stet).
-- A frame starts with the parent and pose that were submitted, at the version after the last that its name has had, which is 1 for a new name. Each recalibration saves its pose under the next number, nothing else adds one, and the current version never goes back. Every version from 1 to the newest has a pose, which never changes.
-- Only its own `REMOVE` takes a frame away, and that changes no other frame, and no run, version, tie or drain. Whatever commands follow, the frame is unknown, no run uses it and it's in no parent chain, until a `DEFINE` names it (src/guarantees.stet).
-- Even if a frame is removed and defined again, it's either at a later version than before, or has the same parent and pose (src/guarantees.stet).
-- A frame keeps its parent until it's removed, and is one step further from the base than that is. So a parent chain has no cycle, and following it reaches the base in 64 steps at most.
-- `OPEN` answers with a number that no run has had. Nothing else opens a run, and a closed run stays closed.
-- A command is accepted just when it's valid: the frames that it names exist, apart from a new one, which mustn't; its run is open; the chain isn't too long; it doesn't recalibrate, drain, undrain or remove the base; a frame that it removes has no children, no users and no queue; and no drain turns it away, by the rules above. That goes for every frame of a set or an `OPEN`. It can still be refused for lack of room, or if it can't be saved.
+A *command* is a request that can change something, so any but `COMPOSE` and the listings. These rules are proved for commands that run one after another. That they also hold across a crash, and for callers at the same time, is only tested. The claims are mostly in src/commands.stet and src/guarantees.stet.
 
-Of the queries, it's proved that `COMPOSE` accepts any two frames that exist, and that its pose is made of just the versions that are stamped on it, which are all current. It's also proved that the runs which are looked up for a queued recalibration are exactly those that use its frame or one that's tied to it, once each and oldest first. That `PENDING` and `DRAINS` put them on the right lines is only tested.
+**Runs**
+- Once a run's `GET` has been answered, the same `GET` gets the same reply until that run is closed, whatever commands come in between. The repeat has nothing to save.
+- A `GET`'s answer is composed from the current versions of the frame and its parent chain, in order, and from nothing else.
+- A run uses the frames that it names in `OPEN` or `GET`, and their parent chains, and no others. It uses them until it's closed.
+- `OPEN` answers with a number that no run has had. Only `OPEN` opens a run, only its own `CLOSE` ends it, and a closed run stays closed.
 
-The server looks for a drain before it tries to save a command (`queries.check_drains`). It's proved that this never refuses a valid command, and that the frame which it finds for a `GET` is the first that turns the run away. Which frame an `OPEN` is told is only tested.
+**Recalibrations and sets**
+- A frame's current version never changes while an open run uses it, and never goes back.
+- Each recalibration saves its pose under the frame's next version number, and is never dropped from the queue. It waits only while an open run uses its frame, or one that's tied to it.
+- Its reply gives its version, or a set's stamps in order, and says truly whether it's queued.
+- The runs that it's found to be waiting for are exactly those that use its frame or one that's tied to it, once each and oldest first.
+- A set takes effect whole: either all of its frames have reached their new versions, or none has. Tied frames take all of their queued versions in one step, which ends their ties.
+- Only a set that has to wait ties frames. It ties just its own, and those that were already tied to them.
+
+**Drains**
+- Only `DRAIN` starts a drain, and only if the frame has a recalibration queued. Its reply says truly whether it has.
+- A drain covers just its frame and those that are tied to it, then or later. It lasts until their queues take effect, or `UNDRAIN` names one of them.
+- `DRAIN` and `UNDRAIN` change nothing but drains.
+- A run's `GET` is only turned away to wait for older open runs, so the oldest is never turned away. The frame that's found to blame is the first that turns it away, going toward the base. For an `OPEN`, that choice is only tested.
+- A drain never starts to wait for a run that's newer than all those that it was waiting for, unless a set ties in that run's frames.
+
+**Frames**
+- A frame starts with the parent and pose that were submitted. Its version is 1, or the next after its name's last if it has been removed before. After that, only a recalibration gives it a new version.
+- Every version from 1 to the newest has a pose, which never changes. A stamp such as `nest@1` always means the same pose on the same parent, even if the frame is removed and defined again.
+- A frame keeps its parent until it's removed. A parent chain has no cycle, and reaches the base in 64 steps at most.
+- Only its own `REMOVE` takes a frame away, and that changes no other frame, and no run, version, tie or drain.
+- Until a removed frame is defined again, it's unknown, no run uses it, and it's in no parent chain.
+- `COMPOSE` accepts any two frames that exist. Its pose is made of just the versions that are stamped on it, which are all current. That those are the right frames, and that the pose goes from the frame to the reference and not the other way, is only tested.
+
+**Refusals.** A command is refused in these cases. Otherwise it's accepted, if there's room and it can be saved.
+- A frame that it names doesn't exist, or its run isn't open.
+- It defines a frame that exists, or one whose chain would be too long.
+- It recalibrates, drains, undrains or removes the base.
+- It removes a frame that has children, is used by a run or has a recalibration queued.
+- A drain turns it away, as "Draining a frame" describes.
 
 **Where the proofs stop.**
-- They start from a parsed request and end at the text of its reply, so they don't cover the code that passes it between the connection and the store (src/talk.stet). They take the storage library's word for how a table behaves and that a failed command is discarded.
-- Most assume sound tables (`State.is_sound`). It's proved that empty tables are sound, and that every change which the server saves keeps them so. Tables that are read back from the disk aren't checked for that.
-- They're about requests that don't panic. It's proved that sound tables have the pose or frame that each lookup in src/state.stet and src/recalibrations.stet relies on, and that no new frame, version or run finds its key taken. Other panics, such as a count that overflows, aren't ruled out. One would fail that request, and save nothing. Nor is running out of memory ruled out.
-- They say which poses are multiplied for a `GET`, but not that the multiplication is right, or how a pose, a stamp or a list of runs is written as text.
+- They start from a parsed request and end at the text of its reply. They don't cover the code that passes those between the connection and the store (src/talk.stet).
+- They say which poses are multiplied, but not that the multiplication is right, or how a pose, a stamp or a list of runs is written as text.
+- They take the storage library's word for how a table behaves, and that a refused command changes nothing.
+- Most assume that the tables are consistent to begin with (`State.is_sound`). It's proved that empty tables are, and that every change which the server saves keeps them so. Tables that are read back from the disk aren't checked for that.
+- They're about requests that don't panic or run out of memory. It's proved that the frames and poses which the server looks up are there, and that no new frame, version or run finds its name or number taken. Other panics, such as a count that overflows, aren't ruled out. One would fail that request, and save nothing.
 
-**Checked at run time.** `State.rules` checks rules like these on every change, apart from those on drains, and nothing is saved if one is broken. It's proved that no command on sound tables breaks one. The store checks the limits on frames, runs and uses.
+**Checked at run time.** As a backstop, `State.rules` checks the main rules on parents, versions, ties and runs after every change, and nothing is saved if one is broken. It doesn't check drains or replies. It's proved that it never refuses a command on consistent tables. The store checks the limits on frames, runs and uses.
 
 **Only tested.**
-- Parsing, including the size of a set or an `OPEN` and a set's repeats, which error a rejected request gets, the arithmetic and text of the replies, which frames `COMPOSE` goes through, and the listings. Every kind of request is compared with a plain model, on generated trees with rotations, queued recalibrations, ties and drains.
+- Reading a request, including the size of a set or an `OPEN`, and a set's repeats.
+- Which error a refused request gets, the arithmetic and text of the replies, and all of the listings. Every kind of request is compared with a plain model, on generated trees with rotations, queued recalibrations, ties and drains.
 - That callers at the same time get the replies of some sequential order.
 - That confirmed changes survive crashes, power failures and disk faults, and that a request which meets one happens whole or not at all.
-- That a run gets the frames that it holds, or is turned away at once, whatever the disk does.
+- That a run gets the frames that it holds, or is turned away, without waiting for the disk. That test uses a simulated disk. **In the built server, a slow disk can hold up those replies for seconds** (REVIEWS.md).
 - That `CLOSE`, `DRAIN` and `UNDRAIN` work when memory is full.
 - That stations leave room for 50 more runs (test/room_for_runs.stet), even by defining and removing frames (slow/largest_floods.stet).
 - Timeouts and limits. test/run.stet fills the built server to its limits on frames, runs and uses, test/removals.stet removes frames from a full cell, and test/scarce.stet runs it short of memory and of room for connections. The scripts in slow/ fill larger memories, around the largest cells, and have to be run by hand.
