@@ -1,5 +1,49 @@
 # Reviews
 
+## 2027-01-07, a second look at the same program
+Two bugs, both when memory is full. I saw no wrong pose or stamp, and no confirmed change was lost. The bug and the gaps in the review below are still open.
+
+"Fill the memory" here means sending `RECALIBRATE_SET`s of 64 frames until each station gets `ERR full`. Every pose is `0 0 0 0 0 0 1`.
+
+### Bug 1: after a restart, stored versions can take the room that's kept for runs
+**The right answer** is that robots can still start their programs. NOTES.md's rule 8 says "Stored versions never use up the room that's kept for runs", and README.md says that `OPEN` and `GET` carry on once stations are refused. The build and the limit were the same throughout.
+
+**The input.** It takes about five minutes, and **failed in only 2 of 12 tries.**
+1. Start with `STET_MEMORY=2G`. Define 9,984 frames on the base, named `f0`, `f1` and so on, padded with `x` to 64 characters. Open one run.
+2. Have 6 stations fill the memory, with sets of 64 consecutive frames that go round the table. Wait 2 s and repeat, until none is accepted. That's about 123,000 sets.
+3. Have 50 robots each send `OPEN w`, `GET` the first 100 frames, and then close. This always worked.
+4. Kill the server, start it again, and repeat step 3.
+
+**What the program did.** At step 4, 49 `OPEN`s got `ERR full`, and so did a `GET` of the one run that opened. 15 s later, with only the first run open, all 50 `OPEN`s got `ERR full`. Another restart cured it. For the second failure I only have the server's log, which shows 100 refusals after the restart, and 50 more after another.
+
+After a restart, the log says how much "main, shared values and Frozen data are using". That was 1,408 and 1,409 MB in the second failure, and 1,369 to 1,396 MB in the ten tries that passed, three of which had only 1 or 2 stations. Similar fills of 96 MB to 1 GB passed, as did one of 4 GB.
+
+### Bug 2: `DRAIN` can be refused when memory is full
+**The right answer** is `OK queued 1`. NOTES.md says "`DRAIN` works when memory is full, as `UNDRAIN` does", and the disk was working.
+
+**The input.** Start with `STET_MEMORY=128M`. Define `a`, and `f0` to `f63`, on the base. Send `OPEN w a` and a `RECALIBRATE` of `a`, and have 8 stations fill the memory with sets of `f0` to `f63`. Then do either of these, and send `DRAIN a`:
+- Stop the server, and start it with `STET_MEMORY=96M`. It fails at 80M to 96M, and works at 100M.
+- Leave the limit alone, and open 2,800 connections that each send `COMPOSE a` and then stay idle. It works with 2,600.
+
+**What the program did.** `DRAIN a` got `ERR full`, while `UNDRAIN a`, `GET 1 a` and `CLOSE 1` all worked.
+
+### More gaps for the owner to decide
+I saw them all. NOTES.md names the last two.
+1. **With too little memory for its data, the server says that it's listening, and answers nobody.** I started bug 2's folder with `STET_MEMORY=64M`. Connections were made, but `GET`, `COMPOSE` and `CLOSE` got no reply, even a minute later. It didn't exit, so a supervisor would take it for healthy. Its log does say why, and nothing was lost once the limit was raised. The data took about 75 MB, and 80M hung in one of two tries.
+2. **A looping station floods the log once memory is full.** Each `ERR full` writes a line, and one station wrote 15 MB in 10 s. If the log is kept on the data's disk, that would fill it, and then `OPEN` and `CLOSE` are refused too.
+3. **The server won't start while the disk's syncs fail.** It exits with code 1, so robots can't get the frames that they hold, as they could before the restart. It does start on a disk that's only full.
+4. **A crashed controller and a drain stop all new work on a frame.** I dropped a run's connection, and restarted the server. After 70 s, `OPEN` still got `ERR draining a`. `RUNS` shows no age or last contact, so an operator can't tell that run from a live one before closing it.
+5. **A full disk stops programs from starting.** No room is kept there for runs, so a run's first `GET` of a frame, and `OPEN`, got `ERR full`.
+
+### What I tried that held
+All of it was on the built server.
+- Data folders from three older builds (before sets, drains and `REMOVE`), after a kill and after a stop. Every listing and pose was the same, and their runs closed.
+- SIGTERM, SIGINT and SIGHUP with 300 stations in mid-change, mostly on a slow disk. Also sets from 12 stations while some writes, syncs or truncations failed, and then a kill. Every `OK` was kept, no `ERR full` or `ERR not_saved` was, and no set was split.
+- A full, failing, read-only or over-quota disk. Changes worked again as soon as the disk did.
+- A data folder with other files in it, some with names like the store's. None was removed. Odd values of `DATA_THERE` and `STET_MEMORY`, and a log that nobody reads.
+- A robot's `GET`s while 128 stations recalibrated a tie of 9,950 frames, or removed 9,999 frames, and behind 400 `PENDING`s sent at once. None waited over 0.1 s.
+- Blank lines, a byte-order mark, NULs, the largest numbers as `after`, a line cut off by a reset or a half-close, and 40 s of requests that were each split across two packets.
+
 ## 2027-01-07, of the program as it was after REMOVE was added
 One bug: a slow disk can hold up robots that need nothing saved. I saw no wrong reply or panic, and no crash lost a confirmed change.
 
