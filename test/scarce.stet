@@ -20,7 +20,7 @@ const station_count = 50
 // This leaves room for about 50 connections.
 const max_files = 128
 
-fn ask(edit connection: listener.Connection, request: Str) -> Text {
+pub fn ask(edit connection: listener.Connection, request: Str) -> Text {
   connection.send("{request}\n")
   connection.read_line(1 << 20).utf8_lossy()
 }

@@ -1,0 +1,98 @@
+// Slows the built server's disk while stations recalibrate, and times the replies that need nothing
+// saved.
+import exec
+import net
+import settings
+import tasks
+import server/listener
+import ./scarce { ask, check }
+import ./small_cell { at, start_cell, whole_set, with_disk_fault }
+
+const max_wait = 500ms
+
+pub const syncs = "fsync,fdatasync"
+
+// Each station sends `request` that many times, and each reply starts with one of `replies`.
+pub data Load {
+  calls: Text,
+  fault: Text,
+  stations: Int = 1,
+  repeats: Int = 1,
+  request: Text = "RECALIBRATE f0 {at(5)}",
+  replies: List<Text> = ["OK "],
+}
+
+// slow/long_slow_disk.stet has one that takes longer.
+const loads: List<Load> = [
+  Load { calls: "pwrite64", fault: "delay_enter=3s", replies: ["OK 2 current"] },
+  Load {
+    calls: syncs,
+    fault: "error=EIO:delay_enter=3s",
+    replies: ["ERR maybe_saved", "ERR not_saved"],
+  },
+  Load { calls: syncs, fault: "delay_enter=1s", stations: 128, repeats: 3, request: whole_set() },
+]
+
+const reads: List<(Text, Text)> = [
+  ("GET 1 a", "OK {at(1)} a@1"),
+  ("OPEN glue a", "ERR draining a"),
+  ("COMPOSE a", "OK {at(1)} a@1"),
+  ("PENDING", "OK 1\na 1 2 1"),
+]
+
+fn run_station(port: net.Port, load: Load) {
+  socket = net.connect("127.0.0.1", port)
+  var connection = listener.wrap_outgoing(socket.id(), 60s)
+  for _ in 0..load.repeats {
+    sent = Clock.monotonic()
+    reply = ask(edit connection, load.request)
+    if not load.replies.any(start => reply.starts_with(start)) { panic("a station got {reply}") }
+    if Clock.monotonic() - sent < 1s { panic("a station got {reply} without waiting for the disk") }
+  }
+}
+
+fn check_reads(edit connection: listener.Connection) {
+  for (request, expected) in reads {
+    sent = Clock.monotonic()
+    var reply = ask(edit connection, request)
+    for _ in 0..expected.count("\n") { reply.add("\n{connection.read_line(1 << 20).utf8_lossy()}") }
+    waited = Clock.monotonic() - sent
+    if reply != expected or waited > max_wait { panic("{request} got {reply} after {waited}") }
+  }
+}
+
+// Keeps asking until it's canceled, both on one connection and on new ones.
+fn run_robot(port: net.Port) {
+  socket = net.connect("127.0.0.1", port)
+  var connection = listener.wrap_outgoing(socket.id(), 60s)
+  while tasks.sleep(50ms) is :woke {
+    tasks.uncanceled(60s, () => {
+      check_reads(edit connection)
+      new_socket = net.connect("127.0.0.1", port)
+      var new_connection = listener.wrap_outgoing(new_socket.id(), 60s)
+      check_reads(edit new_connection)
+    })
+  }
+}
+
+pub fn check_slow_disk(program: Str, port: net.Port, data: Str, load: Load) {
+  server = start_cell(program, port, data, exec.Start {})
+  check(port, "DRAIN a", "OK queued 1")
+  with_disk_fault(
+    server,
+    load.calls,
+    load.fault,
+    () => tasks.cancel_when(
+      () => tasks.each_index(load.stations, _ => run_station(port, load)),
+      () => run_robot(port) catch e { panic("the robot lost its connection: {e}") },
+    ),
+  )
+
+  _ = exec.stop(server, :kill, 10s)
+}
+
+fn main() {
+  program = Env.get("PROGRAM") else panic("PROGRAM isn't set")
+  port = settings.port("PORT") else panic("PORT isn't set")
+  for index, load in loads { check_slow_disk(program, port, "slow-disk-{index}", load) }
+}
