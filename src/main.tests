@@ -388,7 +388,8 @@ fn run_callers(callers: [List<Step>]) -> List<List<Call>> {
 }
 
 // Reads what the callers left behind, and expects the model to explain all the replies. Only a
-// server that has met a fault may refuse, and only what it would have to save.
+// server that has met a fault may refuse, and only what it would have to save. That can be any
+// DRAIN or UNDRAIN, since it may have to overrule one that's in doubt.
 fn expect_a_sequential_order(plain: Model, calls: List<List<Call>>, may_refuse: Bool = false) {
   audit = call("auditor", [
     :frames(none),
@@ -405,7 +406,9 @@ fn expect_a_sequential_order(plain: Model, calls: List<List<Call>>, may_refuse: 
   history = concurrency_check.merge(calls + [[audit]])
   violation = concurrency_check.find_violation(plain, history, (so_far, made) => {
     if may_refuse and made.result is some("ERR full" | "ERR not_saved") {
-      return not made.request.all(step => so_far.only_reads(step))
+      return made.request.any(
+        step => step is :drain(_) | :undrain(_) or not so_far.only_reads(step)
+      )
     }
 
     made.result == model_replies(edit so_far, made.request)
@@ -576,20 +579,44 @@ test "whatever has gone wrong with the disk, a drain turns a run away at once" {
   })
 }
 
-test "whatever has gone wrong with the disk, a request that only reads is answered at once" (
+test "whatever has gone wrong with the disk, a request with nothing to save is answered at once" (
   asked_for: [Part; 2],
+  drained: Part,
   steps: [Step; 6],
 ) {
   fault = each(scenarios.DiskFault.full, :error, :slow(1m))
   with_server(() => {
-    gets: List<Step> = [:get(1, asked_for[0]), :get(2, asked_for[1])]
-    var plain = set_up(pallet_and_nest + [:open, :open] + gets + [:recalibrate(:pallet, turned)])
+    var plain = set_up(
+      pallet_and_nest + [
+        :open,
+        :open,
+        :get(1, asked_for[0]),
+        :get(2, asked_for[1]),
+        :recalibrate(:pallet, turned),
+        :drain(drained),
+      ]
+    )
     set_disk_fault(fault)
     _ = write_bytes("station", "RECALIBRATE nest {at(1)}\n", 1s)
 
-    asks_again = Part.all.flat_map(part => [Step.get(1, part), :get(2, part)])
-    reads = (asks_again + steps[..]).filter(step => plain.only_reads(step))
+    repeats =
+      Part.all.flat_map(part => [Step.get(1, part), :get(2, part), :drain(part), :undrain(part)])
+    reads = (repeats + steps[..]).filter(step => plain.only_reads(step))
     expect send_steps("robot", reads) == model_replies(edit plain, reads)
     set_disk_fault(:ok)
   })
+}
+
+test "a request that's over a limit is refused at once, however slow the disk is" {
+  with_server(() => {
+    open_every_run()
+    set_disk_fault(:slow(1m))
+    _ = write_bytes("station", "DEFINE a base {at(1)}\n", 1s)
+    expect send("robot", "OPEN glue") == "ERR full"
+    set_disk_fault(:ok)
+  })
+}
+
+fn open_every_run() {
+  expect send("robot", List.filled(1_000, "OPEN weld").join("\n")).ends_with("\nOK 1000")
 }

@@ -152,16 +152,17 @@ pub fn Model.reply(edit self, step: Step) -> Text {
   }
 }
 
-// Returns whether a step is a query, is turned away, or asks for frames that its run has been given
-// already.
+// Returns whether a step has nothing to save, since it's a query, is refused, or asks for what's
+// already so.
 pub fn Model.only_reads(self, step: Step) -> Bool {
-  if @error(step) is none and @turned_away_by(step) is not none { return true }
+  if @error(step) is not none or @turned_away_by(step) is not none { return true }
 
   match step {
     :define(_, _, _) | :remove(_) | :recalibrate(_, _) | :recalibrate_set(_, _, _) => false
-    :open | :open_with(_, _, _) | :close(_) | :drain(_) | :undrain(_) => false
-    :get(run, part) =>
-      @error(step) is none and @lineage(part).all(link => @runs[run - 1].versions.has(link))
+    :open | :open_with(_, _, _) | :close(_) => false
+    :drain(part) => @frames[part].queued.is_empty() or @is_draining(part)
+    :undrain(part) => not @is_draining(part)
+    :get(run, part) => @lineage(part).all(link => @runs[run - 1].versions.has(link))
     :compose(_, _) | :frames(_) | :versions(_, _) | :runs(_) | :uses(_, _) => true
     :pending(_) | :drains(_) => true
   }
