@@ -23,6 +23,7 @@ None.
 11. Once my removal is confirmed, nobody is given that frame unless I define it again, even after a
     crash.
 12. Removing a frame changes no other frame, and no run.
+13. A reply that needs nothing saved doesn't wait for the disk.
 
 ## Other rules
 - There's no sign-in, so anyone who can reach the port may recalibrate any frame and close any run.
@@ -67,8 +68,11 @@ None.
 - Up to 128 `DEFINE`s, `REMOVE`s and recalibrations are saved at once, and the rest wait their turn.
   A robot's requests don't wait in that line. `OPEN`s that name several frames have a line of their
   own, and are saved four at a time.
-- While the disk is slow, full or failing, a run still gets the frames that it holds at once, a
-  drain still turns runs away at once, and `COMPOSE` and the listings still work.
+- Rule 13 covers a `GET` of frames that the run holds, `COMPOSE`, the listings, a request that's
+  refused as it arrives, and a `DRAIN` or `UNDRAIN` that changes nothing. They go by what has been
+  saved, and not by a change that's still on its way to the disk.
+- While the latest `DRAIN` or `UNDRAIN` is unconfirmed, the next one for any frame with a queue does
+  wait for the disk, since it may have to overrule that one.
 - When memory is full, a run still gets the frames that it holds, and can close. To leave room for
   that, memory counts as full at 70% of its limit, less 8 MB, 2 KB for each frame and 128 bytes for
   each use of a frame by a run. Stations are refused sooner still, as README.md says. A cell at every

@@ -4,7 +4,7 @@ import ./commands
 import ./protocol
 import ./queries
 import ./rejection { Draining, Rejection }
-import ./state { State }
+import ./state { Growth, State }
 
 // Returns the name of the first of the store's rules that this change breaks.
 pub fn broken_rule(before: State, after: State) -> Text? {
@@ -16,16 +16,44 @@ pub fn broken_rule(before: State, after: State) -> Text? {
 // Returns the reply. As in the store, a rejected request's draft is discarded.
 pub fn send(edit state: State, line: Str) -> Text {
   var draft = copy state
-  reply = respond(edit draft, line) catch e {
-    return match e {
-      Rejection(reason) => "ERR {reason.name}"
-      Draining(drain) => "ERR draining {drain.frame}"
-    }
-  }
+  reply = reply_or_error(() => respond(edit draft, line))
+  expect_same_without_store(state, line, reply, draft)
+  if reply.starts_with("ERR") { return reply }
 
   expect broken_rule(state, draft) is none
   state = draft
   reply
+}
+
+fn reply_or_error(answer: fn() -> Text fails Rejection | Draining) -> Text {
+  answer() catch e {
+    match e {
+      Rejection(reason) => "ERR {reason.name}"
+      Draining(drain) => "ERR draining {drain.frame}"
+    }
+  }
+}
+
+// What the server works out before it goes to the store has to agree with what the command did.
+fn expect_same_without_store(before: State, line: Str, reply: Str, after: State) {
+  :command(command) = (protocol.parse(line) catch _ { return }) else return
+  expect reply == reply_or_error(() => {
+    growth = queries.check_command(before, command)
+    expect growth == Growth {
+      frames: max(after.frames.size() - before.frames.size(), 0),
+      runs: max(after.runs.size() - before.runs.size(), 0),
+      holds: max(count_holds(after) - count_holds(before), 0),
+    }
+
+    expect reply.starts_with("OK")
+    reply
+  })
+
+  if queries.reply_without_change(before, command) is some(early) { expect early == reply }
+}
+
+fn count_holds(state: State) -> Int {
+  state.runs.all().keys().sum(run => state.count_frames_held_by(run))
 }
 
 fn respond(edit state: State, line: Str) -> Text {

@@ -333,6 +333,28 @@ test "a change whose sync fails is reported as one that may have been saved" {
   })
 }
 
+test "a DRAIN or UNDRAIN that's confirmed overrules an earlier one that wasn't" {
+  (earlier, later) = each(("DRAIN", "UNDRAIN"), ("UNDRAIN", "DRAIN"))
+  fault = each(scenarios.DiskFault.error, :slow(3s))
+  with_server(() => {
+    queue_a_recalibration()
+    confirmation = send("operator", "{later} pallet")
+    drains = send("operator", "DRAINS")
+
+    set_disk_fault(fault)
+    _ = write_bytes("operator", "{earlier} pallet\n", 1s)
+    if fault is :error { expect send("again", "{later} pallet") == "ERR not_saved" }
+    set_disk_fault(:ok)
+    if fault is :error { wait(10s) }
+    expect send("again", "{later} pallet") == confirmation
+
+    wait(10s)
+    kill()
+    start([])
+    expect send("auditor", "DRAINS") == drains
+  })
+}
+
 // ## Callers at the same time
 
 // A call is one step, apart from the audit, which sends several at once.

@@ -3,8 +3,7 @@ import ./commands
 import ./names { Name, RunId }
 import ./poses
 import ./protocol { Command, Query }
-import ./rejection { Rejection }
-import ./state { State }
+import ./state { Growth, State }
 import ./transforms
 
 const page_size = 100
@@ -37,15 +36,41 @@ pub fn repeated_get(state: State, run: RunId, frame: Name) -> Text? {
   "OK {transforms.format(transforms.along(state, chain))}"
 }
 
-// Fails if a drain would turn the command away. Any other fault is left for the command to report.
-pub fn check_drains(state: State, command: Command) {
-  claim if fails and state.is_sound() { not commands.is_valid(state, command) }
+// Returns the reply to a command that asks for what's already so, or else none.
+pub fn reply_without_change(state: State, command: Command) -> Text? {
+  match command {
+    :get(run, frame) => repeated_get(state, run, frame)
+    :drain(frame) | :undrain(frame) if not state.frames.has(frame) => none
+    :drain(frame) if not state.is_queued(frame) => "OK current"
+    :drain(frame) if state.is_draining(frame) => "OK queued {awaited_runs(state, frame)}"
+    :undrain(frame) if not state.is_draining(frame) => "OK"
+    else => none
+  }
+}
+
+// Fails as the command would, and otherwise returns what it would add.
+pub fn check_command(state: State, command: Command) -> Growth {
+  claim if state.is_sound() { succeeds == commands.is_valid(state, command) }
 
   match command {
-    :get(run, frame) => _ = state.chain_for_run(run, frame) catch Rejection(_) {}
-    :open(_, frames) => _ = state.chains_for_new_run(frames) catch Rejection(_) {}
-    else => {}
+    :define(frame, parent, _) => {
+      _ = state.depth_of_new_frame(frame, parent)
+      return Growth { frames: 1 }
+    }
+    :open(_, frames) => {
+      run = RunId(state.runs_opened + 1)
+      return Growth { runs: 1, holds: state.count_new_holds(run, state.chains_for_new_run(frames)) }
+    }
+    :get(run, frame) => return Growth {
+      holds: state.count_new_holds(run, state.chain_for_run(run, frame)),
+    }
+    :remove(frame) => state.check_removable(frame)
+    :recalibrate(frame, _) | :drain(frame) | :undrain(frame) => _ = state.frame(frame)
+    :recalibrate_set(entries) => for entry in entries { _ = state.frame(entry.frame) }
+    :close(run) => state.check_open(run)
   }
+
+  Growth {}
 }
 
 fn listing(lines: [Text]) -> Text {

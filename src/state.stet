@@ -1,6 +1,7 @@
 // The stored tables, and the only functions that change them.
 part drains, recalibrations
 
+import error
 import server/saved_state
 import server/store
 import ./names { base, Name, RunId, Version }
@@ -361,7 +362,7 @@ pub spec fn closed_runs_stay_closed(before: State, after: State) -> Bool {
   }
 }
 
-fn State.is_queued(self, name: Name) -> Bool {
+pub fn State.is_queued(self, name: Name) -> Bool {
   @frames.get(name) is some(frame) and frame.current < frame.latest
 }
 
@@ -403,6 +404,13 @@ fn State.last_version(self, name: Name) -> Int {
   last
 }
 
+// Fails if the frame can't be defined.
+pub fn State.depth_of_new_frame(self, name: Name, parent: Name) -> Depth {
+  if name == base or @frames.has(name) { fail Rejection.frame_exists }
+  parent_depth = @depth_of(parent) else fail Rejection.no_such_frame
+  Depth.of(parent_depth + 1) else fail Rejection.too_deep
+}
+
 // A name that was removed goes on from its last version, so that a stamp never has two meanings.
 pub fn State.define_frame(edit self, name: Name, parent: Name, pose: Pose) {
   claim if succeeds {
@@ -413,9 +421,7 @@ pub fn State.define_frame(edit self, name: Name, parent: Name, pose: Pose) {
       and if (old self).has_every_pose() { (old self).has_versions_up_to(name, frame.latest - 1) }
   }
 
-  if name == base or @frames.has(name) { fail Rejection.frame_exists }
-  parent_depth = @depth_of(parent) else fail Rejection.no_such_frame
-  depth = Depth.of(parent_depth + 1) else fail Rejection.too_deep
+  depth = @depth_of_new_frame(name, parent)
   version = @last_version(name) + 1
 
   // So neither `insert` can panic.
@@ -439,13 +445,17 @@ fn State.has_children(self, name: Name) -> Bool {
   @frames.all().any(row => row.read(frame => frame.parent == name))
 }
 
+pub fn State.check_removable(self, name: Name) {
+  _ = @frame(name)
+  if @has_children(name) { fail Rejection.has_children }
+  if @is_in_use(name) or @is_queued(name) { fail Rejection.in_use }
+}
+
 // A frame with no queue has no tie or drain either, so its own row is all that has to go.
 pub fn State.remove_frame(edit self, name: Name) {
   claim if fails { identical(self, old self) }
 
-  _ = @frame(name)
-  if @has_children(name) { fail Rejection.has_children }
-  if @is_in_use(name) or @is_queued(name) { fail Rejection.in_use }
+  @check_removable(name)
   @frames.remove(name)
 }
 
@@ -701,6 +711,31 @@ fn State.runs_holding(self, frame: Name) -> List<RunId> {
 }
 
 pub fn State.count_runs_holding(self, frame: Name) -> Int { @holds.count_under(frame) }
+
+// ## Limits
+
+// The rows that a command adds to the tables that have a limit.
+pub data Growth { frames: Int = 0, runs: Int = 0, holds: Int = 0 }
+
+// The store enforces the same limits, but only once the disk has given the change its turn.
+pub fn State.check_limits(self, growth: Growth) {
+  if @frames.size() + growth.frames > max_frames {
+    fail error.new(507, "the table of frames is full, at {max_frames}")
+  }
+
+  if @runs.size() + growth.runs > max_open_runs {
+    fail error.new(507, "the table of open runs is full, at {max_open_runs}")
+  }
+
+  if @holds.size() + growth.holds > max_holds {
+    fail error.new(507, "the table of uses is full, at {max_holds}")
+  }
+}
+
+// Returns how many different frames among these the run doesn't hold yet.
+pub fn State.count_new_holds(self, run: RunId, stamps: [Stamp]) -> Int {
+  Set.of(stamps.map(stamp => stamp.frame)).count(name => not @holds.has((name, run)))
+}
 
 // ## Memory
 

@@ -4,23 +4,16 @@ import error
 import net
 import semaphore
 import tasks
-import server/config
 import server/listener
 import server/rules
 import ./commands
+import ./memory
 import ./protocol { Command }
 import ./queries
 import ./rejection { Draining, Rejection }
-import ./state { database }
+import ./state { database, State }
 
 const max_line_size = 16_384
-
-// A client that's waiting for the disk takes about 100 KB, so this is enough for 80 at once.
-const bytes_for_busy_clients = 8 << 20
-
-// Stations are refused this much sooner than robots are. Fifty runs that use 100 frames each were
-// measured at up to 4.3 MB, and the rest is for what stations add between being checked and saved.
-const bytes_for_new_runs = 8 << 20
 
 // A check of the memory misses the changes that are still being saved, so stations take turns. This
 // many of the largest sets add about 2 MB.
@@ -30,6 +23,21 @@ pub shared port StationTurns = semaphore.Semaphore
 // So do the OPENs that name several frames, since one can add as many holds as 64 GETs.
 pub const max_large_opens = 4
 pub shared port OpenTurns = semaphore.Semaphore
+
+// Numbers the DRAINs and UNDRAINs that go to the store, which saves them in order.
+pub locked port DrainChanges = Progress { begin, confirm, are_settled }
+default DrainChanges = Progress {}
+
+type Progress { begun: Int = 0, confirmed: Int = 0 }
+
+fn Progress.begin(edit self) -> Int {
+  @begun += 1
+  @begun
+}
+
+fn Progress.confirm(edit self, number: Int) { @confirmed = max(@confirmed, number) }
+
+fn Progress.are_settled(self) -> Bool { @confirmed == @begun }
 
 // A controller may be silent for as long as its program runs. A run outlives its connection, so a
 // full server can safely drop an idle client to make room.
@@ -91,22 +99,34 @@ pub fn send_goodbye(socket: net.Conn, reason: listener.EndReason) {
 
 fn respond(line: [u8]) -> Text {
   match protocol.parse(line) {
-    // A running robot mustn't depend on the disk for the frames that it already holds.
-    :command(:get(run, frame)) =>
-      queries.repeated_get(database.state(), run, frame) else apply_in_turn(:get(run, frame))
-    :command(command) => apply_in_turn(command)
+    :command(command) => reply_without_disk(database.state(), command) else apply_in_turn(command)
     :query(query) => queries.answer(database.state(), query)
   }
 }
 
-fn apply_in_turn(command: Command) -> Text {
-  // A run that's turned away is told at once, whatever the disk is doing.
-  queries.check_drains(database.state(), command)
+// Answers or refuses the command, unless it has something to save.
+fn reply_without_disk(state: State, command: Command) -> Text? {
+  // This has to overrule any earlier one that's still being saved, or that may have been.
+  if command is :drain(frame) | :undrain(frame) and state.is_queued(frame) {
+    if not DrainChanges.are_settled() { return none }
+  }
 
-  if is_from_station(command) {
+  if queries.reply_without_change(state, command) is some(reply) { return reply }
+  state.check_limits(queries.check_command(state, command))
+  memory.check_room(state, command)
+  none
+}
+
+fn apply_in_turn(command: Command) -> Text {
+  if command.is_from_station() {
     semaphore.with_permit(StationTurns, () => apply_and_save(command))
   } else if command is :open(_, frames) and frames.size > 1 {
     semaphore.with_permit(OpenTurns, () => apply_and_save(command))
+  } else if command is :drain(_) | :undrain(_) {
+    number = DrainChanges.begin()
+    reply = apply_and_save(command)
+    DrainChanges.confirm(number)
+    reply
   } else {
     apply_and_save(command)
   }
@@ -114,37 +134,11 @@ fn apply_in_turn(command: Command) -> Text {
 
 // The store makes one change at a time, and discards a change that fails.
 fn apply_and_save(command: Command) -> Text {
-  has_room = has_memory_for(command)
+  memory.check_room(database.state(), command)  // It may have filled while the command waited.
   database.change(rules.no_caller(), (state, tx) => {
     if command is :close(_) | :undrain(_) { tx.allow_when_full() }
-
-    // This comes first, so that an invalid command is told why even when there's no room.
-    reply = commands.apply(edit state, command)
-    if not has_room {
-      fail error.new(507, "memory is full, apart from what's kept for runs")
-    }
-
-    reply
+    commands.apply(edit state, command)
   })
-}
-
-// The store would let the tables grow until there was no memory left to start a run, or to close a
-// large one.
-fn has_memory_for(command: Command) -> Bool {
-  // Closing runs is how an operator makes room, and lets recalibrations through. A drain adds
-  // one small row for a frame at most, and the room for closing a run covers that.
-  if command is :close(_) | :drain(_) | :undrain(_) { return true }
-
-  var kept = database.state().bytes_to_close_a_run() + bytes_for_busy_clients
-  if is_from_station(command) { kept += bytes_for_new_runs }
-  config.has_memory_for_growth(kept)
-}
-
-fn is_from_station(command: Command) -> Bool {
-  match command {
-    :define(_, _, _) | :remove(_) | :recalibrate(_, _) | :recalibrate_set(_) => true
-    :open(_, _) | :get(_, _) | :close(_) | :drain(_) | :undrain(_) => false
-  }
 }
 
 fn store_failure_word(failure: error.Error) -> Str {

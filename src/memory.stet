@@ -1,0 +1,26 @@
+// Decides what there's enough memory for.
+import error
+import server/config
+import ./protocol { Command }
+import ./state { State }
+
+// A client that's waiting for the disk takes about 100 KB, so this is enough for 80 at once.
+const bytes_for_busy_clients = 8 << 20
+
+// Stations are refused this much sooner than robots are. Fifty runs that use 100 frames each were
+// measured at up to 4.3 MB, and the rest is for what stations add between being checked and saved.
+const bytes_for_new_runs = 8 << 20
+
+// The store would let the tables grow until there was no memory left to start a run, or to close a
+// large one.
+pub fn check_room(state: State, command: Command) {
+  // Closing runs is how an operator makes room, and lets recalibrations through. A drain adds
+  // one small row for a frame at most, and the room for closing a run covers that.
+  if command is :close(_) | :drain(_) | :undrain(_) { return }
+
+  var kept = state.bytes_to_close_a_run() + bytes_for_busy_clients
+  if command.is_from_station() { kept += bytes_for_new_runs }
+  if not config.has_memory_for_growth(kept) {
+    fail error.new(507, "memory is full, apart from what's kept for runs")
+  }
+}
