@@ -17,6 +17,10 @@ data Options is cli.Cli {
 }
 
 fn run_listener(address: net.Address) {
+  // A call of the store, even a read, can stop this core until the disk answers.
+  claim never uses saved_state.Store
+  claim never uses files
+
   has_listened = listener.serve(
     address.host,
     address.port,
