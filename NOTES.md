@@ -65,19 +65,19 @@ None.
 - A client may send several requests at once. They're run in order, and each reply is sent as soon as
   it's ready. If the client hangs up without reading the replies, only the first few KB of a long
   batch may be run.
-- Up to 128 `DEFINE`s, `REMOVE`s and recalibrations are saved at once, and the rest wait their turn.
-  A robot's requests don't wait in that line. `OPEN`s that name several frames have a line of their
-  own, and are saved four at a time.
+- Up to 128 `DEFINE`s, `REMOVE`s and recalibrations are saved at once, or one for each 2 MB of a
+  memory limit under 256 MB, and the rest wait their turn. A robot's requests don't wait in that
+  line. `OPEN`s that name several frames have a line of their own, and are saved four at a time.
 - Rule 13 covers a `GET` of frames that the run holds, `COMPOSE`, the listings, a request that's
   refused as it arrives, and a `DRAIN` or `UNDRAIN` that changes nothing. They go by what has been
   saved, and not by a change that's still on its way to the disk.
 - While the latest `DRAIN` or `UNDRAIN` is unconfirmed, the next one for any frame with a queue does
   wait for the disk, since it may have to overrule that one.
 - When memory is full, a run still gets the frames that it holds, and can close. To leave room for
-  that, memory counts as full at 70% of its limit, less 8 MB, 2 KB for each frame and 128 bytes for
+  that, memory counts as full at 70% of its limit, less 6 MB, 2 KB for each frame and 128 bytes for
   each use of a frame by a run. Stations are refused sooner still, as README.md says. A cell at every
   limit needs about 172 MB, or 192 MB if all of its frames are tied.
 - `DRAIN` works when memory is full, as `UNDRAIN` does. Either is refused if it can't be saved.
-- If memory is nearly full and busy clients take over 8 MB between them, a connection may be dropped
+- If memory is nearly full and busy clients take over 6 MB between them, a connection may be dropped
   with no reply. Thousands of connections can also take the room that's kept for runs, until they
   close.

@@ -2,12 +2,17 @@
 //
 // Owns a robot cell's frame table. README.md describes the protocol.
 import cli
+import cores
 import net
 import semaphore
 import system
 import tasks
+import server/config
 import server/listener
+import server/mailbox
 import server/saved_state
+import ./memory
+import ./saver
 import ./state { database }
 import ./talk
 
@@ -39,10 +44,17 @@ fn main() {
   options = cli.read<Options>("broker")
   folder: Path = options.data?.path() else "data"
   with saved_state.Store = database.open_in(folder, saved_state.Options {}) {
-    with talk.StationTurns = semaphore.Semaphore.new(talk.max_station_changes) {
-      with talk.OpenTurns = semaphore.Semaphore.new(talk.max_large_opens) {
-        database.upkeep().run(() => run_listener(options.listen))
-      }
+    with saver.Changes = mailbox.new(),
+        saver.Saved = saver.Snapshot { latest: database.state() },
+        talk.StationTurns = semaphore.Semaphore.new(memory.station_turns()),
+        talk.OpenTurns = semaphore.Semaphore.new(talk.max_large_opens) {
+      cores.each(2, _ => {
+        config.run_core_role(
+          dedicated: true,
+          owner: () => database.upkeep().run(() => config.run_until_servers_exit(saver.serve)),
+          server: () => run_listener(options.listen),
+        )
+      })
     }
   }
 }

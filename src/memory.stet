@@ -1,15 +1,27 @@
 // Decides what there's enough memory for.
 import error
+import runtime
 import server/config
 import ./protocol { Command }
 import ./state { State }
 
-// A client that's waiting for the disk takes about 100 KB, so this is enough for 80 at once.
-const bytes_for_busy_clients = 8 << 20
+// A client that's waiting for the disk takes about 100 KB, so this is enough for 60 at once.
+const bytes_for_busy_clients = 6 << 20
 
 // Stations are refused this much sooner than robots are. Fifty runs that use 100 frames each were
 // measured at up to 4.3 MB, and the rest is for what stations add between being checked and saved.
 const bytes_for_new_runs = 8 << 20
+
+// The largest set takes about 170 KB while it's being saved. With a turn for each 2 MB of the
+// limit, that comes to a twelfth of it.
+const bytes_per_station_turn = 2 << 20
+const max_station_turns = 128
+
+// Returns how many stations' changes may be saved at once.
+pub fn station_turns() -> Int {
+  limit = runtime.read(:memory_limit) else return max_station_turns
+  min(limit / bytes_per_station_turn, max_station_turns)
+}
 
 // The store would let the tables grow until there was no memory left to start a run, or to close a
 // large one.

@@ -5,24 +5,22 @@ import net
 import semaphore
 import tasks
 import server/listener
-import server/rules
 import ./commands
 import ./memory
 import ./protocol { Command }
 import ./queries
 import ./rejection { Draining, Rejection }
-import ./state { database, State }
+import ./saver { Saved }
+import ./state { State }
 
 const max_line_size = 16_384
 
-// A check of the memory misses the changes that are still being saved, so stations take turns. This
-// many of the largest sets add about 2 MB.
-pub const max_station_changes = 128
-pub shared port StationTurns = semaphore.Semaphore
+// A check of the memory misses the changes that are still being saved, so stations take turns.
+pub locked port StationTurns = semaphore.Semaphore
 
 // So do the OPENs that name several frames, since one can add as many holds as 64 GETs.
 pub const max_large_opens = 4
-pub shared port OpenTurns = semaphore.Semaphore
+pub locked port OpenTurns = semaphore.Semaphore
 
 // Numbers the DRAINs and UNDRAINs that go to the store, which saves them in order.
 pub locked port DrainChanges = Progress { begin, confirm, are_settled }
@@ -47,6 +45,7 @@ pub const options: listener.Options = listener.Options {
   request_read_timeout: 30s,
   evict_when_full: :any_idle,
   shutdown_timeout: 4s,
+  queues_new_callers: false,  // or a robot would wait behind stations that are waiting for the disk
 }
 
 pub fn handle_connection(edit connection: listener.Connection) {
@@ -99,8 +98,8 @@ pub fn send_goodbye(socket: net.Conn, reason: listener.EndReason) {
 
 fn respond(line: [u8]) -> Text {
   match protocol.parse(line) {
-    :command(command) => reply_without_disk(database.state(), command) else apply_in_turn(command)
-    :query(query) => queries.answer(database.state(), query)
+    :command(command) => reply_without_disk(Saved.state(), command) else apply_in_turn(command)
+    :query(query) => queries.answer(Saved.state(), query)
   }
 }
 
@@ -119,26 +118,17 @@ fn reply_without_disk(state: State, command: Command) -> Text? {
 
 fn apply_in_turn(command: Command) -> Text {
   if command.is_from_station() {
-    semaphore.with_permit(StationTurns, () => apply_and_save(command))
+    semaphore.with_permit(StationTurns, () => saver.submit(command))
   } else if command is :open(_, frames) and frames.size > 1 {
-    semaphore.with_permit(OpenTurns, () => apply_and_save(command))
+    semaphore.with_permit(OpenTurns, () => saver.submit(command))
   } else if command is :drain(_) | :undrain(_) {
     number = DrainChanges.begin()
-    reply = apply_and_save(command)
+    reply = saver.submit(command)
     DrainChanges.confirm(number)
     reply
   } else {
-    apply_and_save(command)
+    saver.submit(command)
   }
-}
-
-// The store makes one change at a time, and discards a change that fails.
-fn apply_and_save(command: Command) -> Text {
-  memory.check_room(database.state(), command)  // It may have filled while the command waited.
-  database.change(rules.no_caller(), (state, tx) => {
-    if command is :close(_) | :undrain(_) { tx.allow_when_full() }
-    commands.apply(edit state, command)
-  })
 }
 
 fn store_failure_word(failure: error.Error) -> Str {
