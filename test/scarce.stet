@@ -20,19 +20,20 @@ const station_count = 50
 // This leaves room for about 50 connections.
 const max_files = 128
 
-pub fn ask(edit connection: listener.Connection, request: Str) -> Text {
+// Returns that many lines of the reply.
+pub fn ask(edit connection: listener.Connection, request: Str, lines: Int = 1) -> Text {
   connection.send("{request}\n")
-  connection.read_line(1 << 20).utf8_lossy()
+  List.filled_by(lines, _ => connection.read_line(1 << 20).utf8_lossy()).join("\n")
 }
 
-pub fn ask_once(port: net.Port, request: Str) -> Text {
+pub fn ask_once(port: net.Port, request: Str, lines: Int = 1) -> Text {
   socket = net.connect("127.0.0.1", port)
   var connection = listener.wrap_outgoing(socket.id(), 60s)
-  ask(edit connection, request)
+  ask(edit connection, request, lines)
 }
 
 pub fn check(port: net.Port, request: Str, expected: Str) {
-  reply = ask_once(port, request)
+  reply = ask_once(port, request, expected.lines().size)
   if reply != expected { panic("{request} got {reply}") }
 }
 

@@ -54,8 +54,7 @@ fn run_station(port: net.Port, load: Load) {
 fn check_reads(edit connection: listener.Connection) {
   for (request, expected) in reads {
     sent = Clock.monotonic()
-    var reply = ask(edit connection, request)
-    for _ in 0..expected.count("\n") { reply.add("\n{connection.read_line(1 << 20).utf8_lossy()}") }
+    reply = ask(edit connection, request, expected.lines().size)
     waited = Clock.monotonic() - sent
     if reply != expected or waited > max_wait { panic("{request} got {reply} after {waited}") }
   }
