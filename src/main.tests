@@ -1,5 +1,6 @@
 // These tests run the real main on a simulated network, disk and clock.
 import concurrency_check
+import runtime
 import tasks
 import server/scenarios {
   checkpoint, close, kill, power_loss, send_sigterm, set_disk_fault, start, wait, write_bytes,
@@ -641,4 +642,22 @@ test "a request that's over a limit is refused at once, however slow the disk is
 
 fn open_every_run() {
   expect send("robot", List.filled(1_000, "OPEN weld").join("\n")).ends_with("\nOK 1000")
+}
+
+// ## Full memory
+
+test "a full memory only refuses a station's change, a new run or a new use of a frame" (
+  steps: [Step; 8],
+) {
+  with_server(() => {
+    var plain = set_up(pallet_and_nest + two_runs_and_a_queue)
+    runtime.simulate_memory_shortage(true)
+    for step in steps[..] + [Step.undrain(:pallet), :drain(:pallet), :close(1)] {
+      needs_room = not plain.only_reads(step) and step is not :drain(_) | :undrain(_) | :close(_)
+      expected: Text = if needs_room { "ERR full" } else { plain.reply(step) }
+      expect send("client", step.line()) == expected
+    }
+
+    runtime.simulate_memory_shortage(false)
+  })
 }
