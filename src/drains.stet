@@ -1,12 +1,16 @@
 // Drains let a queued recalibration through in a busy cell, by turning newer runs away.
 part of state
 
-pub spec fn State.has_drain(self, name: Name) -> Bool { @drains.row(@leader(name)) is not none }
+pub spec fn State.has_drain(self, name: Name) -> Bool { @has_drain_mark(@leader(name)) }
 
-// A drain is kept under a leader, and lasts only while that has a queue.
+spec fn State.has_drain_mark(self, name: Name) -> Bool {
+  (@frames.row(name) is some(frame) and frame.leads_drain) or @drains.row(name) is not none
+}
+
+// A drain is marked on a leader, and lasts only while that has a queue.
 pub spec fn State.has_sound_drains(self) -> Bool {
   every name: Name {
-    if @drains.row(name) is not none { @ties.row(name) is none and @has_queue(name) }
+    if @has_drain_mark(name) { @ties.row(name) is none and @has_queue(name) }
   }
 }
 
@@ -27,22 +31,44 @@ pub spec fn set_widens_drains(before: State, after: State, entries: [Entry]) -> 
 }
 
 pub spec fn only_drains_differ(before: State, after: State) -> Bool {
-  identical(after, State { ..before, drains: after.drains })
+  identical(after, State { ..before, frames: after.frames, drains: after.drains })
+    and only_marks_differ(before, after)
 }
 
-pub fn State.is_draining(self, name: Name) -> Bool { @drains.has(@leader_of(name)) }
+// Says that each frame is as it was, apart from whether it leads a drain.
+spec fn only_marks_differ(before: State, after: State) -> Bool {
+  every name: Name {
+    match (before.frames.row(name), after.frames.row(name)) {
+      (some(was), some(now)) => now == Frame { ..was, leads_drain: now.leads_drain }
+      (none, none) => true
+      else => false
+    }
+  }
+}
+
+pub fn State.is_draining(self, name: Name) -> Bool {
+  leader = @leader_of(name)
+  (@frames.get(leader) is some(frame) and frame.leads_drain) or @drains.has(leader)
+}
+
+fn State.mark_drain(edit self, leader: Name, leads_drain: Bool) {
+  @drains.remove(leader)
+  if @frames.get(leader) is some(frame) and frame.leads_drain != leads_drain {
+    @frames.put(leader, Frame { ..frame, leads_drain })
+  }
+}
 
 // Drains the frame and all that are tied to it. Returns false if nothing is queued for it.
 pub fn State.drain(edit self, name: Name) -> Bool {
   frame = @frame(name)
   if frame.current == frame.latest { return false }
-  if not @is_draining(name) { @drains.insert(@leader_of(name), Drain {}) }
+  @mark_drain(@leader_of(name), true)
   true
 }
 
 pub fn State.undrain(edit self, name: Name) {
   _ = @frame(name)
-  @drains.remove(@leader_of(name))
+  @mark_drain(@leader_of(name), false)
 }
 
 // ## Who is turned away

@@ -26,8 +26,7 @@ pub fn station_turns() -> Int {
 // The store would let the tables grow until there was no memory left to start a run, or to close a
 // large one.
 pub fn check_room(state: State, command: Command) {
-  // Closing runs is how an operator makes room, and lets recalibrations through. A drain adds
-  // one small row for a frame at most, and the room for closing a run covers that.
+  // These add no rows, so the store accepts them too, however full it is.
   if command is :close(_) | :drain(_) | :undrain(_) { return }
 
   var kept = state.bytes_to_close_a_run() + bytes_for_busy_clients

@@ -3,7 +3,7 @@ import ./commands
 import ./names { Name, RunId }
 import ./poses
 import ./protocol { Command, Query }
-import ./state { Growth, State }
+import ./state { depth_is_length_of_lineage, Growth, State }
 import ./transforms
 
 const page_size = 100
@@ -54,6 +54,7 @@ pub fn check_command(state: State, command: Command) -> Growth {
 
   match command {
     :define(frame, parent, _) => {
+      proof if state.is_rooted() { depth_is_length_of_lineage(state, parent) }
       _ = state.depth_of_new_frame(frame, parent)
       return Growth { frames: 1 }
     }

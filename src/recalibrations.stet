@@ -76,6 +76,10 @@ pub fn State.recalibrate_set(edit self, entries: Entries) -> List<Stamp> {
   }
 
   prove has_same_currents(old self, self)
+  prove if (old self).is_sound() {
+    @has_sound_drains() and set_widens_drains(old self, self, entries)
+  }
+
   @apply_queues_if_unused(entries[0].frame)
   stamps
 }
@@ -129,6 +133,7 @@ fn State.queue_each(edit self, entries: Entries) -> List<Stamp> {
   claim identical(self, State { ..old self, frames: @frames, calibrations: @calibrations })
   claim if succeeds { result == newest_stamps(self, entries) }
   claim has_added_versions(old self, self, entries) and has_same_currents(old self, self)
+  claim every name: Name { @has_drain_mark(name) == (old self).has_drain_mark(name) }
 
   var stamps = List<Stamp>()
   for done, entry in entries {
@@ -173,7 +178,8 @@ spec fn has_same_currents(before: State, after: State) -> Bool {
 }
 
 fn State.tie_each(edit self, entries: Entries) {
-  claim identical(self, State { ..old self, ties: @ties, drains: @drains })
+  claim identical(self, State { ..old self, frames: @frames, ties: @ties, drains: @drains })
+  claim only_marks_differ(old self, self)
   claim if (old self).has_sound_ties() and (every entry in entries { @has_queue(entry.frame) }) {
     @has_sound_ties() and has_tied(old self, self, entries)
   }
@@ -185,6 +191,7 @@ fn State.tie_each(edit self, entries: Entries) {
   }
 
   for done, entry in entries {
+    invariant only_marks_differ(old self, self)
     invariant if (old self).has_sound_ties()
         and (old self).has_sound_drains()
         and (every each in entries { @has_queue(each.frame) }) {
@@ -229,7 +236,7 @@ fn State.apply_queues_if_unused(edit self, name: Name) {
   claim every each: Name {
     identical(@frames.row(each), old @frames.row(each))
       or (old @frames.row(each) is some(was)
-        and @frames.row(each) == Frame { ..was, current: was.latest }
+        and @frames.row(each) == Frame { ..was, current: was.latest, leads_drain: false }
         and not @is_held(each))
   }
 
@@ -259,7 +266,10 @@ fn State.apply_queues_if_unused(edit self, name: Name) {
     }
 
     frame = @frames.get(each) else panic("a frame with a queue is never removed")
-    if frame.current < frame.latest { @frames.put(each, Frame { ..frame, current: frame.latest }) }
+    if frame.current < frame.latest {
+      @frames.put(each, Frame { ..frame, current: frame.latest, leads_drain: false })
+    }
+
     @ties.remove(each)
   }
 
@@ -292,7 +302,8 @@ fn State.tied_frames(self, name: Name) -> List<Name> {
 
 // Ties two frames, along with all that are tied to either. A drain of either then covers them all.
 fn State.tie(edit self, one: Name, other: Name) {
-  claim identical(self, State { ..old self, ties: @ties, drains: @drains })
+  claim identical(self, State { ..old self, frames: @frames, ties: @ties, drains: @drains })
+  claim only_marks_differ(old self, self)
   claim if (old self).has_sound_ties() and @has_queue(one) and @has_queue(other) {
     @has_sound_ties()
   }
@@ -321,6 +332,7 @@ fn State.tie(edit self, one: Name, other: Name) {
 
   // The smaller group joins the larger, so that fewer rows are rewritten.
   if @count_followers(leader) < @count_followers(follower) { swap(edit leader, edit follower) }
+  brings_drain = @is_draining(follower)
   joining = @tied_frames(follower)
   for done, name in joining {
     invariant every each: Name {
@@ -331,9 +343,9 @@ fn State.tie(edit self, one: Name, other: Name) {
     @ties.put(name, Tie { leader })
   }
 
-  if @drains.has(follower) {
-    @drains.remove(follower)
-    @drains.put(leader, Drain {})
+  if brings_drain {
+    @mark_drain(follower, false)
+    @mark_drain(leader, true)
   }
 }
 

@@ -18,8 +18,16 @@ const max_depth = 64
 type Depth = Int where 0 <= it <= max_depth
 
 // The versions after `current`, up to and including `latest`, are the queued recalibrations.
-pub data Frame { parent: Name, depth: Depth, current: Version = 1, latest: Version = 1 }
-  where current <= latest
+//
+// A drain is marked on the leader of the frames that it covers. It has no row of its own, since the
+// store refuses any change that adds one when memory is full, even after `allow_when_full`.
+pub data Frame {
+  parent: Name,
+  depth: Depth,
+  current: Version = 1,
+  latest: Version = 1,
+  leads_drain: Bool = false,
+} where current <= latest
 
 // One version of one frame.
 pub data Stamp { frame: Name, version: Version }
@@ -44,7 +52,7 @@ TieIndexes is store.Indexes<Name, Tie> {
   fn add_keys(edit self, _name: Name, tie: Tie) { @leader.add(tie.leader) }
 }
 
-// A drain is kept under the name of a leader, and covers all that follow it.
+// Earlier builds kept a drain as a row under its leader's name. Those count until they end.
 data Drain {}
 
 pub type State {

@@ -1,5 +1,5 @@
-// These tests break each of the store's rules on purpose, which the commands never do.
-import ./helpers { at, broken_rule, state_after }
+// Most of these tests break each of the store's rules on purpose, which the commands never do.
+import ./helpers { at, broken_rule, cell, send, state_after }
 
 // Returns the rule that this edit breaks. It starts from a cell where run 1 uses a pallet and its
 // nest, the nest's version 2 is queued, the tool is at version 2, and run 2 has closed.
@@ -121,4 +121,19 @@ test "tied frames can't be left waiting once their last run has closed" {
     state.runs.remove(RunId(1))
     state.holds.remove(("c", RunId(1)))
   }) == "a recalibration waits only while a run uses the frame or one that's tied to it"
+}
+
+test "a drain that an earlier build saved still turns runs away, widens and ends" {
+  ending = each("UNDRAIN a", "CLOSE 1")
+  var state = cell()
+  for line in ["OPEN weld a", "RECALIBRATE a {at(10)}"] { _ = send(edit state, line) }
+  state.drains.put("a", Drain {})
+  if each(false, true) {
+    _ = send(edit state, "RECALIBRATE_SET b {at(20)} a {at(11)}")
+    expect send(edit state, "OPEN glue b") == "ERR draining b"
+  }
+
+  expect send(edit state, "OPEN glue a") == "ERR draining a"
+  expect send(edit state, ending) == "OK"
+  expect send(edit state, "OPEN glue a b") == "OK 2"
 }

@@ -22,7 +22,7 @@ pub locked port StationTurns = semaphore.Semaphore
 pub const max_large_opens = 4
 pub locked port OpenTurns = semaphore.Semaphore
 
-// Numbers the DRAINs and UNDRAINs that go to the store, which saves them in order.
+// Numbers the DRAINs and UNDRAINs that go to the store, to tell whether the latest is confirmed.
 pub locked port DrainChanges = Progress { begin, confirm, are_settled }
 default DrainChanges = Progress {}
 
