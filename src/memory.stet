@@ -23,15 +23,40 @@ pub fn station_turns() -> Int {
   min(limit / bytes_per_station_turn, max_station_turns)
 }
 
+// Saving takes memory that's freed once stations stop. So after a refusal they need this much more
+// room, or each pause would let a few more changes in.
+const bytes_to_readmit_stations = 1 << 20
+
+pub locked port Stations = Admission { are_refused, set_refused }
+default Stations = Admission {}
+
+type Admission { is_refused: Bool = false }
+
+fn Admission.are_refused(self) -> Bool { @is_refused }
+
+fn Admission.set_refused(edit self, is_refused: Bool) { @is_refused = is_refused }
+
 // The store would let the tables grow until there was no memory left to start a run, or to close a
 // large one.
 pub fn check_room(state: State, command: Command) {
   // These add no rows, so the store accepts them too, however full it is.
   if command is :close(_) | :drain(_) | :undrain(_) { return }
 
-  var kept = state.bytes_to_close_a_run() + bytes_for_busy_clients
-  if command.is_from_station() { kept += bytes_for_new_runs }
-  if not config.has_memory_for_growth(kept) {
+  kept = state.bytes_to_close_a_run() + bytes_for_busy_clients
+  has_room = if command.is_from_station() {
+    admit_station(kept + bytes_for_new_runs)
+  } else {
+    config.has_memory_for_growth(kept)
+  }
+
+  if not has_room {
     fail error.new(507, "memory is full, apart from what's kept for runs")
   }
+}
+
+fn admit_station(kept: Int) -> Bool {
+  margin = if Stations.are_refused() { bytes_to_readmit_stations } else { 0 }
+  has_room = config.has_memory_for_growth(kept + margin)
+  Stations.set_refused(not has_room)
+  has_room
 }
