@@ -4,7 +4,7 @@ import exec
 import net
 import settings
 import server/listener
-import ../test/lowered_limit { check_limit, start_full, with_memory }
+import ../test/lowered_limit { check_limit, check_too_little, start_full, with_memory }
 import ../test/scarce { ask, check }
 import ../test/small_cell { at }
 
@@ -28,5 +28,6 @@ fn main() {
   check_drain_among_connections(port)
   _ = exec.stop(server, :kill, 10s)
 
+  check_too_little(program, port, [64, 32], enough: 128)
   for megabytes in 88..=100 by 4 { check_limit(program, port, megabytes) }
 }
