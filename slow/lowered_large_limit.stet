@@ -1,11 +1,14 @@
 // Fills a larger memory than test/lowered_limit.stet does. The gate doesn't run this, so run it
 // from an empty folder, with the built server in PROGRAM and a free port in PORT.
 import exec
+import io
 import net
 import settings
 import server/listener
-import ../test/lowered_limit { check_limit, check_too_little, start_full, with_memory }
-import ../test/scarce { ask, check }
+import ../test/lowered_limit {
+  check_lowest_limit, serves_at, check_too_little, start_full, with_memory,
+}
+import ../test/scarce { ask, ask_for_every_frame, Cell, check, fill, start_server }
 import ../test/small_cell { at }
 
 fn check_drain_among_connections(port: net.Port) {
@@ -21,6 +24,24 @@ fn check_drain_among_connections(port: net.Port) {
   check(port, "UNDRAIN a", "OK")
 }
 
+const cells: List<Cell> = [
+  Cell { chains: 1, runs: 1, memory: "128M", filler: :past_versions },
+  Cell { chains: 5, runs: 1_000, memory: "128M", filler: :past_versions },
+  Cell { chains: 199, runs: 1, memory: "128M", filler: :past_versions, is_tied: true },
+  Cell { chains: 199, runs: 25, memory: "192M", filler: :past_versions, is_tied: true },
+]
+
+fn check_large_runs(program: Str, port: net.Port, cell: Cell) {
+  io.remove_tree("full")
+  limit = exec.EnvVar { name: "STET_MEMORY", value: "{cell.memory}" }
+  server = start_server(program, port, "full", exec.Start { settings: [limit] })
+  runs = fill(port, cell)
+  _ = exec.stop(server, :kill, 10s)
+
+  closes = List.filled_by(runs, i => "CLOSE {i + 1}")
+  check_lowest_limit(program, port, 128, ask_for_every_frame(cell, 1) + closes)
+}
+
 fn main() {
   program = Env.get("PROGRAM") else panic("PROGRAM isn't set")
   port = settings.port("PORT") else panic("PORT isn't set")
@@ -29,5 +50,12 @@ fn main() {
   _ = exec.stop(server, :kill, 10s)
 
   check_too_little(program, port, [64, 32], enough: 128)
-  for megabytes in 88..=100 by 4 { check_limit(program, port, megabytes) }
+  for megabytes in 64..=100 by 4 {
+    if not serves_at(program, port, megabytes) and megabytes >= 88 {
+      panic("it doesn't listen at {megabytes}M")
+    }
+  }
+
+  check_lowest_limit(program, port, 88, ["GET 1 a", "DRAIN a", "CLOSE 1"])
+  for cell in cells { check_large_runs(program, port, cell) }
 }

@@ -4,7 +4,7 @@ import io
 import net
 import settings
 import tasks
-import ./scarce { check, has_room_for, start_server }
+import ./scarce { check, connect_until_busy, has_room_for, start_server }
 import ./small_cell { at, start_cell, whole_set }
 
 pub fn with_memory(megabytes: Int) -> exec.Start {
@@ -62,9 +62,10 @@ pub fn check_too_little(program: Str, port: net.Port, too_little: [Int], enough:
   _ = exec.stop(server, :kill, 10s)
 }
 
-pub fn check_limit(program: Str, port: net.Port, megabytes: Int) {
+// Returns false if the server doesn't listen. If it does, it has to serve and close its run.
+pub fn serves_at(program: Str, port: net.Port, megabytes: Int) -> Bool {
   copy_data()
-  server = start_server(program, port, "copy", with_memory(megabytes))
+  server = start_copy(program, port, megabytes) else return false
   check(port, "GET 1 a", "OK {at(1)} a@1")
   check(port, "DRAIN a", "OK queued 1")
   check(port, "DRAINS", "OK 1\na 1 2 1")
@@ -72,6 +73,35 @@ pub fn check_limit(program: Str, port: net.Port, megabytes: Int) {
   check(port, "CLOSE 1", "OK")
   check(port, "COMPOSE a", "OK {at(10)} a@2")
   _ = exec.stop(server, :kill, 10s)
+  true
+}
+
+// At the lowest limit where it listens, however many clients are idle there, the server has to
+// answer all of these requests with OK.
+pub fn check_lowest_limit(program: Str, port: net.Port, enough: Int, requests: [Text]) {
+  copy_data()
+  var too_little = 15, lowest = enough
+  while lowest - too_little > 1 {
+    middle = (too_little + lowest) / 2
+    if start_copy(program, port, middle) is some(server) {
+      _ = exec.stop(server, :kill, 10s)
+      lowest = middle
+    } else {
+      too_little = middle
+    }
+  }
+
+  // The same data doesn't always take quite the same memory.
+  for megabytes in lowest..=enough {
+    server = start_copy(program, port, megabytes) else continue
+    _idle_clients = connect_until_busy(port, at_most: 4_000)
+    _ = tasks.sleep(6s)  // A client counts as idle after five seconds.
+    if not has_room_for(port, requests) { panic("a request got ERR full at {megabytes}M") }
+    _ = exec.stop(server, :kill, 10s)
+    return
+  }
+
+  panic("it doesn't listen at {enough}M")
 }
 
 // slow/lowered_large_limit.stet does the same with a larger memory.
@@ -80,5 +110,6 @@ fn main() {
   port = settings.port("PORT") else panic("PORT isn't set")
   _ = exec.stop(start_full(program, port, with_memory(64)), :kill, 10s)
   check_too_little(program, port, [24, 16], enough: 64)
-  for megabytes in 40..=48 by 4 { check_limit(program, port, megabytes) }
+  if not serves_at(program, port, 44) { panic("it doesn't listen at 44M") }
+  check_lowest_limit(program, port, 44, ["GET 1 a", "DRAIN a", "CLOSE 1"])
 }

@@ -112,7 +112,7 @@ fn link(chain: Int, level: Int) -> Text {
   if level < 0 { "base" } else { "{chain}.{level}.".pad_end(64, 'f') }
 }
 
-fn ask_for_every_frame(cell: Cell, run: Int) -> List<Text> {
+pub fn ask_for_every_frame(cell: Cell, run: Int) -> List<Text> {
   List.filled_by(cell.chains, chain => "GET {run} {link(chain, depth - 1)}")
 }
 
@@ -165,7 +165,7 @@ fn open_at_once(port: net.Port, cell: Cell) -> Int {
 }
 
 // Returns the number of open runs.
-fn fill(port: net.Port, cell: Cell) -> Int {
+pub fn fill(port: net.Port, cell: Cell) -> Int {
   load(port, cell.chains, chain => {
     List.filled_by(depth, level => "DEFINE {link(chain, level)} {link(chain, level - 1)} {still}")
   })
@@ -238,14 +238,14 @@ pub fn check_full_cell(program: Str, port: net.Port, data: Str, cell: Cell) {
 // ## Connections
 
 // Returns as many connections as the server will take, which have each had a reply.
-fn connect_until_busy(port: net.Port) -> List<net.Conn> {
+pub fn connect_until_busy(port: net.Port, at_most: Int) -> List<net.Conn> {
   var sockets = List<net.Conn>()
-  while sockets.size < max_files {
+  while sockets.size < at_most {
     socket = net.connect("127.0.0.1", port)
     var connection = listener.wrap_outgoing(socket.id(), 60s)
-    reply = ask(edit connection, "PENDING")
+    reply = ask(edit connection, "COMPOSE base")
     if reply == "ERR busy" { return sockets }
-    if reply != "OK 0" { panic("PENDING got {reply}") }
+    if reply != "OK {still}" { panic("COMPOSE got {reply}") }
     sockets.push(socket)
   }
 
@@ -257,7 +257,7 @@ fn check_full_listener(program: Str, port: net.Port) {
   limit = exec.ResourceLimit { resource: :files, soft: max_files, hard: max_files }
   server = start_server(program, port, "full-listener", exec.Start { limits: [limit] })
   check(port, "OPEN weld", "OK 1")
-  _idle_clients = connect_until_busy(port)
+  _idle_clients = connect_until_busy(port, at_most: max_files)
   _ = tasks.sleep(6s)  // A client counts as idle after five seconds.
   check(port, "CLOSE 1", "OK")
   _ = exec.stop(server, :kill, 10s)
