@@ -24,6 +24,7 @@ None.
     crash.
 12. Removing a frame changes no other frame, and no run.
 13. A reply that needs nothing saved doesn't wait for the disk.
+14. If the server says that it's listening, I can get the frames that my run holds, and close it.
 
 ## Other rules
 - There's no sign-in, so anyone who can reach the port may recalibrate any frame and close any run.

@@ -39,7 +39,7 @@ fn check_large_runs(program: Str, port: net.Port, cell: Cell) {
   _ = exec.stop(server, :kill, 10s)
 
   closes = List.filled_by(runs, i => "CLOSE {i + 1}")
-  check_lowest_limit(program, port, 128, ask_for_every_frame(cell, 1) + closes)
+  check_lowest_limit(program, port, 192, ask_for_every_frame(cell, 1) + closes)
 }
 
 fn main() {

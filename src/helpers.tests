@@ -42,7 +42,7 @@ fn expect_same_without_store(before: State, line: Str, reply: Str, after: State)
     expect growth == Growth {
       frames: max(after.frames.size() - before.frames.size(), 0),
       runs: max(after.runs.size() - before.runs.size(), 0),
-      holds: max(count_holds(after) - count_holds(before), 0),
+      holds: max(after.count_holds() - before.count_holds(), 0),
     }
 
     expect reply.starts_with("OK")
@@ -50,10 +50,6 @@ fn expect_same_without_store(before: State, line: Str, reply: Str, after: State)
   })
 
   if queries.reply_without_change(before, command) is some(early) { expect early == reply }
-}
-
-fn count_holds(state: State) -> Int {
-  state.runs.all().keys().sum(run => state.count_frames_held_by(run))
 }
 
 fn respond(edit state: State, line: Str) -> Text {

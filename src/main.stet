@@ -21,7 +21,7 @@ data Options is cli.Cli {
   data: cli.File?,      // the folder that holds the frame table (data by default)
 }
 
-fn run_listener(address: net.Address) {
+fn run_listener(address: net.Address, connections_that_fit: Int) {
   // A call of the store, even a read, can stop this core until the disk answers.
   claim never uses saved_state.Store
   claim never uses files
@@ -29,7 +29,7 @@ fn run_listener(address: net.Address) {
   has_listened = listener.serve(
     address.host,
     address.port,
-    talk.options,
+    talk.options(connections_that_fit),
     port => Console.line("listening on {address.line_with_port(port)}"),
     connection => talk.handle_connection(edit connection),
     talk.send_goodbye,
@@ -44,6 +44,7 @@ fn main() {
   options = cli.read<Options>("broker")
   folder: Path = options.data?.path() else "data"
   with saved_state.Store = database.open_in(folder, saved_state.Options {}) {
+    connections_that_fit = memory.connections_that_fit(database.state())
     with saver.Changes = mailbox.new(),
         saver.Saved = saver.Snapshot { latest: database.state() },
         talk.StationTurns = semaphore.Semaphore.new(memory.station_turns()),
@@ -52,7 +53,7 @@ fn main() {
         config.run_core_role(
           dedicated: true,
           owner: () => database.upkeep().run(() => config.run_until_servers_exit(saver.serve)),
-          server: () => run_listener(options.listen),
+          server: () => run_listener(options.listen, connections_that_fit),
         )
       })
     }

@@ -1,6 +1,8 @@
 // Decides what there's enough memory for.
 import error
 import runtime
+import serving { Split }
+import tasks
 import server/config
 import ./protocol { Command }
 import ./state { State }
@@ -59,4 +61,45 @@ fn admit_station(kept: Int) -> Bool {
   has_room = config.has_memory_for_growth(kept + margin)
   Stations.set_refused(not has_room)
   has_room
+}
+
+// ## Starting
+
+// An idle connection was measured at up to 13.5 KB.
+const bytes_per_connection = 14 << 10
+
+// Serving loads more of the program's code, which counts against a small limit.
+const bytes_to_serve = 1 << 20
+
+// At their peak, the largest closes were measured at 2,400 bytes for each frame that they changed,
+// and 16 for each hold in the cell.
+const peak_bytes_per_frame = 3_072
+const peak_bytes_per_hold = 32
+
+// A close that needs no more than this stays within the 64 KB that any task may have.
+const max_small_close = 32 << 10
+
+// The data may have been saved under a higher limit. Returns how many connections fit beside it and
+// still leave room to close any open run, and fails if that's too few to serve anyone.
+pub fn connections_that_fit(state: State) -> Int {
+  limit = runtime.read(:memory_limit) else return Int.max_value()
+  _ = tasks.sleep(20ms)  // The memory in use is only sampled every 10 ms.
+  used = runtime.read(:memory) else panic("a process that has a limit counts its memory")
+
+  closing = state.max_frames_in_a_close() * peak_bytes_per_frame
+  spare = usable_bytes(limit, closing) - used - closing - state.count_holds() * peak_bytes_per_hold
+  if spare < bytes_to_serve {
+    fail config.exit_error(
+      1,
+      "STET_MEMORY has to be raised: {used >> 20} MB is in use and the limit is {limit >> 20} MB, which leaves too little to serve and close runs",
+    )
+  }
+
+  spare / bytes_per_connection
+}
+
+// Returns how much memory can be in use before the runtime stops a task that needs `task_bytes`.
+fn usable_bytes(limit: Int, task_bytes: Int) -> Int {
+  if task_bytes <= max_small_close { return Split.cut.of(limit) }
+  max(Split.large.of(limit), Split.calls.of(limit) - 8 * task_bytes)
 }

@@ -757,3 +757,11 @@ const closing_bytes_per_hold = 128
 pub fn State.bytes_to_close_a_run(self) -> Int {
   @frames.size() * closing_bytes_per_frame + @holds.size() * closing_bytes_per_hold
 }
+
+// Returns the most frames that closing one of the open runs could change.
+pub fn State.max_frames_in_a_close(self) -> Int {
+  most_held = @runs.all().map(row => @count_frames_held_by(row.key())).max() else 0
+  min(most_held + @ties.size(), @frames.size())
+}
+
+pub fn State.count_holds(self) -> Int { @holds.size() }

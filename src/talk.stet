@@ -39,13 +39,19 @@ fn Progress.are_settled(self) -> Bool { @confirmed == @begun }
 
 // A controller may be silent for as long as its program runs. A run outlives its connection, so a
 // full server can safely drop an idle client to make room.
-pub const options: listener.Options = listener.Options {
+const usual_options: listener.Options = listener.Options {
   idle_timeout: forever,
   read_timeout: 30s,
   request_read_timeout: 30s,
   evict_when_full: :any_idle,
   shutdown_timeout: 4s,
   queues_new_callers: false,  // or a robot would wait behind stations that are waiting for the disk
+}
+
+// The listener's own limit on connections takes no account of the data.
+pub fn options(connections_that_fit: Int) -> listener.Options {
+  if connections_that_fit >= usual_options.effective_max_connections() { return usual_options }
+  listener.Options { ..usual_options, max_connections: connections_that_fit }
 }
 
 pub fn handle_connection(edit connection: listener.Connection) {
