@@ -8,6 +8,7 @@ import server/listener
 import ../test/lowered_limit {
   check_lowest_limit, serves_at, check_too_little, start_full, with_memory,
 }
+import ../test/refusal_log { check_log_of_full_memory }
 import ../test/scarce { ask, ask_for_every_frame, Cell, check, fill, start_server }
 import ../test/small_cell { at }
 
@@ -45,6 +46,9 @@ fn check_large_runs(program: Str, port: net.Port, cell: Cell) {
 fn main() {
   program = Env.get("PROGRAM") else panic("PROGRAM isn't set")
   port = settings.port("PORT") else panic("PORT isn't set")
+  check_log_of_full_memory(program, port, 128)
+  io.remove_tree("full")
+
   server = start_full(program, port, with_memory(128))
   check_drain_among_connections(port)
   _ = exec.stop(server, :kill, 10s)
