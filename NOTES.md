@@ -25,6 +25,7 @@ None.
 12. Removing a frame changes no other frame, and no run.
 13. A reply that needs nothing saved doesn't wait for the disk.
 14. If the server says that it's listening, I can get the frames that my run holds, and close it.
+15. However fast requests are refused, the log grows only slowly.
 
 ## Other rules
 - There's no sign-in, so anyone who can reach the port may recalibrate any frame and close any run.

@@ -12,6 +12,7 @@ import server/listener
 import server/mailbox
 import server/saved_state
 import ./memory
+import ./quiet_log
 import ./saver
 import ./state { database }
 import ./talk
@@ -33,16 +34,12 @@ fn run_listener(address: net.Address, connections_that_fit: Int) {
     port => Console.line("listening on {address.line_with_port(port)}"),
     connection => talk.handle_connection(edit connection),
     talk.send_goodbye,
+    background: quiet_log.keep_flushing,
   )
   if not has_listened { tasks.quit(1) }
 }
 
-// The exit code is 2 for a bad option, 3 if the data is in use, 4 if it's damaged, and 1 for any
-// other failure.
-fn main() {
-  system.private_file_modes()  // so that this machine's other users can't read what it saves
-  options = cli.read<Options>("broker")
-  folder: Path = options.data?.path() else "data"
+fn run_server(address: net.Address, folder: Path) {
   with saved_state.Store = database.open_in(folder, saved_state.Options {}) {
     connections_that_fit = memory.connections_that_fit(database.state())
     with saver.Changes = mailbox.new(),
@@ -53,9 +50,20 @@ fn main() {
         config.run_core_role(
           dedicated: true,
           owner: () => database.upkeep().run(() => config.run_until_servers_exit(saver.serve)),
-          server: () => run_listener(options.listen, connections_that_fit),
+          server: () => run_listener(address, connections_that_fit),
         )
       })
     }
+  }
+}
+
+// The exit code is 2 for a bad option, 3 if the data is in use, 4 if it's damaged, and 1 for any
+// other failure.
+fn main() {
+  system.private_file_modes()  // so that this machine's other users can't read what it saves
+  options = cli.read<Options>("broker")
+  folder: Path = options.data?.path() else "data"
+  with Log = quiet_log.StoreLog { started: Clock.monotonic() } {
+    run_server(options.listen, folder)
   }
 }

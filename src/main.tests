@@ -678,7 +678,7 @@ fn set_trouble(trouble: Trouble?) {
 // Returns each line's message, and how many times it stands for.
 fn logged_since(since: scenarios.Checkpoint) -> List<(Text, Int)> {
   since.log_lines().map(line => {
-    (message, note) = line.cut_text(" (times since last logged: ")
+    (message, note) = line.cut_text(" (refusals since last logged: ")
     ("{message}", note?.cut(')').0.to_int() else 1)
   })
 }

@@ -8,7 +8,7 @@ import ./commands
 import ./memory
 import ./protocol { Command }
 import ./rejection { Draining, Rejection }
-import ./state { database, State }
+import ./state { database, Growth, State }
 
 pub type Outcome =
   | saved(reply: Text)
@@ -71,6 +71,10 @@ fn apply_and_save(command: Command) -> Text {
   memory.check_room(database.state(), command)  // It may have filled while the command waited.
   database.change(rules.no_caller(), (state, tx) => {
     if command is :close(_) | :undrain(_) { tx.allow_when_full() }
-    commands.apply(edit state, command)
+    reply = commands.apply(edit state, command)
+
+    // The store would too, but the log would take it for another cause.
+    state.check_limits(Growth {})
+    reply
   })
 }

@@ -728,16 +728,14 @@ pub data Growth { frames: Int = 0, runs: Int = 0, holds: Int = 0 }
 // The store enforces the same limits, but only once the disk has given the change its turn.
 pub fn State.check_limits(self, growth: Growth) {
   if @frames.size() + growth.frames > max_frames {
-    fail error.new(507, "the table of frames is full, at {max_frames}")
+    fail error.new(507, "the table of frames is full")
   }
 
   if @runs.size() + growth.runs > max_open_runs {
-    fail error.new(507, "the table of open runs is full, at {max_open_runs}")
+    fail error.new(507, "the table of open runs is full")
   }
 
-  if @holds.size() + growth.holds > max_holds {
-    fail error.new(507, "the table of uses is full, at {max_holds}")
-  }
+  if @holds.size() + growth.holds > max_holds { fail error.new(507, "the table of uses is full") }
 }
 
 // Returns how many different frames among these the run doesn't hold yet.

@@ -9,6 +9,7 @@ import ./commands
 import ./memory
 import ./protocol { Command }
 import ./queries
+import ./quiet_log
 import ./rejection { Draining, Rejection }
 import ./saver { Saved }
 import ./state { State }
@@ -66,7 +67,7 @@ pub fn handle_connection(edit connection: listener.Connection) {
         Draining(drain) => "ERR draining {drain.frame}"
         tasks.CancelReason(_) => "ERR not_saved"
         error.Error(failure) => {
-          Log.line("can't save a change: {failure}")
+          quiet_log.Refusals.add(failure)
           "ERR {store_failure_word(failure)}"
         }
       }
