@@ -51,6 +51,17 @@ test "a line that isn't a command closes the connection, and the lines after it 
   })
 }
 
+test "an empty line gets no reply, and leaves the connection open" {
+  with_server(() => {
+    expect send("station", "DEFINE a base {at(1)}") == "OK 1"
+    expect send("operator", "\n   \n\t\n\r\nCOMPOSE a") == "OK {at(1)} a@1"
+
+    reply = write_bytes("operator", "HELLO\n", 1s)
+    expect reply.bytes() == "ERR unknown_command\n"
+    expect reply.is_closed()
+  })
+}
+
 test "a request may have 16,384 bytes, and no more" {
   with_server(() => {
     expect send("station", "DEFINE a base {at(1)}") == "OK 1"
