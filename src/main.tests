@@ -62,6 +62,25 @@ test "an empty line gets no reply, and leaves the connection open" {
   })
 }
 
+table Filling     | byte: u8 {
+  space           | ' '
+  tab             | '\t'
+  carriage_return | '\r'
+  form_feed       | 12
+  letter          | 'x'
+}
+
+test "a line is skipped just if it has only spaces, tabs and carriage returns" (
+  line: List<Filling>,
+) {
+  is_skipped = line.all(filling => filling is :space | :tab | :carriage_return)
+  with_server(() => {
+    reply = write_bytes("operator", concat([line.map(filling => filling.byte), "\nRUNS\n"]), 1s)
+    expect reply.bytes() == if is_skipped { "OK 0\n" } else { "ERR unknown_command\n" }
+    expect reply.is_closed() != is_skipped
+  })
+}
+
 test "a request may have 16,384 bytes, and no more" {
   with_server(() => {
     expect send("station", "DEFINE a base {at(1)}") == "OK 1"
