@@ -78,7 +78,7 @@ When a fixture leaves the cell, remove its frame, so that no program can be sent
 - **A name that's defined again goes on from its last version,** so that a stamp such as `nest@1` never means two poses. `VERSIONS` then lists the earlier versions as `past`, each relative to the parent that the frame had at the time. They stay in memory and on the disk, so don't count on a removal to make room there.
 
 ## The protocol
-A request is one line of words, and the reply is `OK …` or `ERR word`.
+A request is one line of words, and the reply is `OK …` or `ERR word`. A line that's empty, or has only spaces, tabs and carriage returns, is skipped with no reply.
 - A *name* is 1 to 64 ASCII letters, digits, `_`, `-` or `.`. The robot base is `base`.
 - A *pose* is `x y z qx qy qz qw`: an offset, and a unit quaternion with its real part last. It takes a point from the frame's coordinates to the other frame's, by rotating it and then adding the offset. Use one unit of length throughout.
 - A *stamp* is `frame@version`. An answer has one for each frame that went into it, starting from the one that was asked for.

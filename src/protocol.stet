@@ -39,6 +39,9 @@ pub type Query =
   | runs(after: RunId?)
   | uses(run: RunId, after: Name?)
 
+// A line like this isn't a request, and gets no reply.
+pub fn is_blank(line: [u8]) -> Bool { line.all(byte => byte is ' ' | '\t' | '\r') }
+
 pub fn parse(line: [u8]) -> Request {
   text = line.utf8_lossy()
   words = text.words().list()

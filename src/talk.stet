@@ -59,6 +59,8 @@ pub fn handle_connection(edit connection: listener.Connection) {
   loop {
     connection.mark_idle()  // A shutdown doesn't wait for a connection that is between requests.
     line = next_line(edit connection)
+    if protocol.is_blank(line) { continue }
+
     reply = respond(line) catch e {
       match e {
         // The client may be speaking another protocol, so its later lines mustn't run as commands.
