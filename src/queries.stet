@@ -36,8 +36,30 @@ pub fn repeated_get(state: State, run: RunId, frame: Name) -> Text? {
   "OK {transforms.format(transforms.along(state, chain))}"
 }
 
+pub spec fn is_already_so(state: State, command: Command) -> Bool {
+  match command {
+    :get(run, frame) => state.has_served(run, frame)
+    :drain(frame) => state.has_drain(frame) or not state.has_queue(frame)
+    :undrain(frame) => not state.has_drain(frame)
+    else => false
+  }
+}
+
 // Returns the reply to a command that asks for what's already so, or else none.
 pub fn reply_without_change(state: State, command: Command) -> Text? {
+  claim if state.is_sound() {
+    (result is not none) == (commands.is_valid(state, command) and is_already_so(state, command))
+  }
+
+  claim if state.is_sound() and result is some(reply) {
+    match command {
+      :get(_, frame) => reply == transforms.current_answer(state, frame)
+      :drain(frame) if state.has_queue(frame) => reply == "OK queued {awaited_runs(state, frame)}"
+      :drain(_) => reply == "OK current"
+      else => reply == "OK"
+    }
+  }
+
   match command {
     :get(run, frame) => repeated_get(state, run, frame)
     :drain(frame) | :undrain(frame) if not state.frames.has(frame) => none
