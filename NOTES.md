@@ -1,7 +1,9 @@
 # Notes
 
 ## Open questions
-None.
+- Should the limit on connections fall as memory fills? It's only fitted to the data at the start. So
+  on a server that has filled since, thousands of connections could still take the memory that
+  rule 14 needs.
 
 ## Rules that must always hold
 1. A frame never moves under my running program. For as long as my run is open, it gets the same
@@ -80,6 +82,11 @@ None.
   each use of a frame by a run. Stations are refused sooner still, as README.md says. A cell at every
   limit needs about 172 MB, or 192 MB if all of its frames are tied.
 - `DRAIN` works when memory is full, as `UNDRAIN` does. Either is refused if it can't be saved.
+- Once a station has been refused for memory, stations stay refused until there's 1 MB to spare.
 - If memory is nearly full and busy clients take over 6 MB between them, a connection may be dropped
-  with no reply. Thousands of connections can also take the room that's kept for runs, until they
-  close.
+  with no reply, or a change may get `ERR maybe_saved`. Thousands of connections can also take the
+  room that's kept for runs, until they close.
+- A stop signal gives changes about 3 s to be saved. One that takes longer gets `ERR maybe_saved` or
+  no reply, and the server then exits with code 143.
+- A mistake in a request, or a drain that turns a run away, isn't logged. The store's own lines about
+  a failing disk, and about recovering from one, are logged once an hour.

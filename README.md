@@ -10,6 +10,12 @@ If the folder is missing or empty, the server starts with no frames, and gives o
 
 `STET_MEMORY=1G` sets its memory limit. **8 MB of that is kept for new runs,** which is about twice what 50 more open runs take if they use 100 frames each. Once only that much room is left, `DEFINE`, `REMOVE` and recalibrations get `ERR full` until the limit is raised, while `OPEN` and `GET` carry on. A folder that was filled by a build without this rule, or under a higher limit, may need 12 MB more to have that room.
 
+If the limit leaves too little beside the data to serve and close the open runs, the server doesn't listen. It says that `STET_MEMORY` has to be raised, and exits with code 1, and no data is lost. With only a little to spare, it starts, and takes only as many connections as fit.
+
+**A slow disk only holds up the requests that have something to save.** The store has a thread of its own, and every other reply comes from what has already been saved. There's one exception: while the latest `DRAIN` or `UNDRAIN` is unconfirmed, another for any frame with a queue waits for the disk even if it seems to change nothing, since it may have to overrule the first.
+
+The log has the first refusal for each cause at once, such as a full memory, table or disk. After that it has a line every 10 s at most for that cause, which counts the refusals since the last one.
+
 ## An example
 Connect with any line-based client, such as `nc 127.0.0.1 7400`. The lines marked `>` are the ones to send.
 
@@ -164,8 +170,13 @@ A *command* is a request that can change something, so any but `COMPOSE` and the
 - It removes a frame that has children, is used by a run or has a recalibration queued.
 - A drain turns it away, as "Draining a frame" describes.
 
+**Replies that need nothing saved**
+- The check that's made before a command goes to the store refuses it in just the cases above. Its checks of the limits and of memory are only tested.
+- The commands that are found to change nothing are just a `GET` of frames that the run holds, a `DRAIN` of a frame that's draining or has no queue, and an `UNDRAIN` of one that isn't draining. Each gets its usual reply.
+- The code that serves connections never calls the store or uses a file. That it has its own thread, and sees every confirmed change, is only tested.
+
 **Where the proofs stop.**
-- They start from a parsed request and end at the text of its reply. They don't cover the code that passes those between the connection and the store (src/talk.stet).
+- They start from a parsed request and end at the text of its reply. They don't cover the code that passes those between the connection and the store (src/talk.stet and src/saver.stet).
 - They say which poses are multiplied, but not that the multiplication is right, or how a pose, a stamp or a list of runs is written as text.
 - They take the storage library's word for how a table behaves, and that a refused command changes nothing.
 - Most assume that the tables are consistent to begin with (`State.is_sound`). It's proved that empty tables are, and that every change which the server saves keeps them so. Tables that are read back from the disk aren't checked for that.
@@ -178,7 +189,9 @@ A *command* is a request that can change something, so any but `COMPOSE` and the
 - Which error a refused request gets, the arithmetic and text of the replies, and all of the listings. Every kind of request is compared with a plain model, on generated trees with rotations, queued recalibrations, ties and drains.
 - That callers at the same time get the replies of some sequential order.
 - That confirmed changes survive crashes, power failures and disk faults, and that a request which meets one happens whole or not at all.
-- That a run gets the frames that it holds, or is turned away, without waiting for the disk. That test uses a simulated disk. **In the built server, a slow disk can hold up those replies for seconds** (REVIEWS.md).
+- That replies which need nothing saved don't wait for the disk. Every kind is tried on a simulated disk, and test/slow_disk.stet expects the main ones within half a second from the built server. It slows the disk with `strace`, and is skipped where that can't attach.
+- That a server which listens can serve and close its runs, at the lowest memory limit that it accepts and with every connection taken by an idle client (test/lowered_limit.stet). The memory that this needs is estimated from measurements, and is overestimated for runs that use thousands of frames.
+- That refusals don't flood the log (test/refusal_log.stet).
 - That `CLOSE`, `DRAIN` and `UNDRAIN` work when memory is full.
 - That stations leave room for 50 more runs (test/room_for_runs.stet), even by defining and removing frames (slow/largest_floods.stet).
-- Timeouts and limits. test/run.stet fills the built server to its limits on frames, runs and uses, test/removals.stet removes frames from a full cell, and test/scarce.stet runs it short of memory and of room for connections. The scripts in slow/ fill larger memories, around the largest cells, and have to be run by hand.
+- Timeouts and limits. test/run.stet fills the built server to its limits on frames, runs and uses, test/removals.stet removes frames from a full cell, and test/scarce.stet runs it short of memory and of room for connections. The scripts in slow/ fill larger memories, around the largest cells, or keep the disk slow for longer, and have to be run by hand.
