@@ -60,6 +60,14 @@ pub fn apply(edit state: State, command: Command) -> Text {
   claim if (old state).has_every_pose() { state.has_every_pose() }
   claim if (old state).open_runs_are_counted() { state.open_runs_are_counted() }
 
+  claim if (old state).is_sound() {
+    every name: Name {
+      if state.is_held(name) {
+        state.frames.row(name)?.current == old state.frames.row(name)?.current
+      }
+    }
+  }
+
   // Nothing but its own CLOSE ends a run, or changes it.
   claim every id: RunId {
     if old state.runs.row(id) is some(run) and state.runs.row(id) != run {
