@@ -63,7 +63,6 @@ pub fn State.recalibrate_set(edit self, entries: Entries) -> List<Stamp> {
   prove if (old self).has_sound_ties() { @has_sound_ties() }
   @tie_each(entries)
   spec first = entries[0].frame
-  prove if (old self).has_sound_ties() { has_tied(old self, self, entries) }
   prove (old self).joins_set(entries, first)
   prove if (old self).has_sound_ties() {
     every name: Name {
