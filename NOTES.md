@@ -82,7 +82,7 @@
   each use of a frame by a run. Stations are refused sooner still, as README.md says. A cell at every
   limit needs about 172 MB, or 192 MB if all of its frames are tied.
 - `DRAIN` works when memory is full, as `UNDRAIN` does. Either is refused if it can't be saved.
-- Once a station has been refused for memory, stations stay refused until there's 1 MB to spare.
+- Once a station has been refused for memory, stations stay refused until there's 2 MB to spare.
 - If memory is nearly full and busy clients take over 6 MB between them, a connection may be dropped
   with no reply, or a change may get `ERR maybe_saved`. Thousands of connections can also take the
   room that's kept for runs, until they close.

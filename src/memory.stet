@@ -27,7 +27,7 @@ pub fn station_turns() -> Int {
 
 // Saving takes memory that's freed once stations stop. So after a refusal they need this much more
 // room, or each pause would let a few more changes in.
-const bytes_to_readmit_stations = 1 << 20
+const bytes_to_readmit_stations = 2 << 20
 
 pub locked port Stations = Admission { are_refused, set_refused }
 default Stations = Admission {}
