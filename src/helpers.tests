@@ -59,7 +59,7 @@ fn respond(edit state: State, line: Str) -> Text {
   }
 }
 
-pub fn state_after(lines: [Str]) -> State {
+pub fn state_after(lines: [Text]) -> State {
   var state = State.new()
   for line in lines { expect send(edit state, line).starts_with("OK") }
 
@@ -67,15 +67,15 @@ pub fn state_after(lines: [Str]) -> State {
 }
 
 // A nest is on a pallet, and a, b and c are on the base.
-pub fn cell() -> State {
-  state_after([
-    "DEFINE pallet base {at(500)}",
-    "DEFINE nest pallet {at(20)}",
-    "DEFINE a base {at(1)}",
-    "DEFINE b base {at(2)}",
-    "DEFINE c base {at(3)}",
-  ])
-}
+pub const cell_definitions: List<Text> = [
+  "DEFINE pallet base {at(500)}",
+  "DEFINE nest pallet {at(20)}",
+  "DEFINE a base {at(1)}",
+  "DEFINE b base {at(2)}",
+  "DEFINE c base {at(3)}",
+]
+
+pub fn cell() -> State { state_after(cell_definitions) }
 
 // Returns a pose that's offset along x, and isn't rotated.
 pub fn at(x: Int) -> Text { "{x} 0 0 0 0 0 1" }

@@ -6,7 +6,7 @@ import server/scenarios {
   checkpoint, close, kill, power_loss, send_sigterm, set_disk_fault, start, wait, write_bytes,
 }
 import ./exact_poses { Placement }
-import ./helpers { at }
+import ./helpers { at, cell_definitions }
 import ./model { Model, Part, RunNumber, Step }
 
 with scenarios
@@ -19,6 +19,10 @@ fn with_server(scenario: fn()) {
 // there wasn't one.
 fn send(connection: Str, request: Str) -> Text {
   write_bytes(connection, "{request}\n", 10s).bytes().utf8_lossy().trim_end()
+}
+
+fn define_cell() {
+  for line in cell_definitions { expect send("station", line) == "OK 1" }
 }
 
 test "runs that open at once each get their own number, which a restart doesn't give out again" {
@@ -245,6 +249,28 @@ test "a drain lets the recalibration through, survives a restart, and ends" {
     expect send("again", "RECALIBRATE pallet {at(507)}") == "OK 4 queued 2"
     expect send("again", "OPEN weld") == "OK 3"
     expect send("again", "GET 3 pallet") == "OK {at(506)} pallet@3"
+  })
+}
+
+test "a drain that a set has widened survives a crash, and so does its end" {
+  with_server(() => {
+    define_cell()
+    expect send("robot", "OPEN weld a b") == "OK 1"
+    expect send("station", "RECALIBRATE a {at(10)}") == "OK 2 queued 1"
+    expect send("operator", "DRAIN a") == "OK queued 1"
+    expect send("station", "RECALIBRATE_SET b {at(20)} c {at(30)}") == "OK b@2 c@2 queued 1"
+    expect send("station", "RECALIBRATE_SET a {at(11)} c {at(31)}") == "OK a@3 c@3 queued 1"
+
+    kill()
+    start([])
+    expect send("again", "OPEN glue b") == "ERR draining b"
+    expect send("again", "UNDRAIN c") == "OK"
+
+    kill()
+    start([])
+    expect send("once-more", "DRAINS") == "OK 0"
+    expect send("once-more", "OPEN glue a") == "OK 2"
+    expect send("once-more", "PENDING") == "OK 3\na 1 3 1 2\nb 1 2 1 2\nc 1 3 1 2"
   })
 }
 

@@ -108,6 +108,21 @@ test "a parent and its child can change places" {
   expect send(edit state, "REMOVE nest") == "ERR has_children"
 }
 
+test "a frame that was tied and drained comes back with neither" {
+  var state = cell()
+  expect send(edit state, "OPEN weld a") == "OK 1"
+  expect send(edit state, "RECALIBRATE_SET a {at(10)} b {at(20)}") == "OK a@2 b@2 queued 1"
+  expect send(edit state, "DRAIN b") == "OK queued 1"
+  expect send(edit state, "CLOSE 1") == "OK"
+  expect send(edit state, "REMOVE a") == "OK"
+  expect send(edit state, "DEFINE a nest {at(7)}") == "OK 3"
+  expect send(edit state, "OPEN weld a") == "OK 2"
+  expect send(edit state, "RECALIBRATE a {at(8)}") == "OK 4 queued 2"
+  expect send(edit state, "RECALIBRATE b {at(21)}") == "OK 3 current"
+  expect send(edit state, "OPEN glue a") == "OK 3"
+  expect send(edit state, "COMPOSE a b") == "OK {at(506)} a@3 nest@1 pallet@1 b@3"
+}
+
 // ## Generated removals
 
 const parts = [Part.pallet, :nest, :pin, :pin2]
