@@ -1,13 +1,12 @@
 // Keeps the disk slow for two minutes, so that the store's upkeep meets it too. The gate doesn't
 // run this, so run it from an empty folder, with the built server in PROGRAM and a free port in
 // PORT.
-import settings
 import ../test/slow_disk { check_slow_disk, Load, syncs }
 import ../test/small_cell { whole_set }
+import ../test/support/broker
 
 fn main() {
-  program = Env.get("PROGRAM") else panic("PROGRAM isn't set")
-  port = settings.port("PORT") else panic("PORT isn't set")
+  port = broker.port()
   load = Load {
     calls: syncs,
     fault: "delay_enter=1s",
@@ -16,5 +15,5 @@ fn main() {
     request: whole_set(),
   }
 
-  check_slow_disk(program, port, "slow-disk", load)
+  check_slow_disk(port, "slow-disk", load)
 }

@@ -1,16 +1,13 @@
 // Fills a larger memory than test/lowered_limit.stet does. The gate doesn't run this, so run it
 // from an empty folder, with the built server in PROGRAM and a free port in PORT.
-import exec
 import io
 import net
-import settings
 import server/listener
-import ../test/lowered_limit {
-  check_lowest_limit, serves_at, check_too_little, start_full, with_memory,
-}
+import ../test/lowered_limit { check_lowest_limit, serves_at, check_too_little, start_full }
 import ../test/refusal_log { check_log_of_full_memory }
-import ../test/scarce { ask, ask_for_every_frame, Cell, check, fill, start_server }
+import ../test/scarce { ask, ask_for_every_frame, Cell, check, fill }
 import ../test/small_cell { at }
+import ../test/support/broker { Setup }
 
 fn check_drain_among_connections(port: net.Port) {
   _idle_clients = List.filled_by(2_800, _ => {
@@ -26,40 +23,38 @@ fn check_drain_among_connections(port: net.Port) {
 }
 
 const cells: List<Cell> = [
-  Cell { chains: 1, runs: 1, memory: "128M", filler: :past_versions },
-  Cell { chains: 5, runs: 1_000, memory: "128M", filler: :past_versions },
-  Cell { chains: 199, runs: 1, memory: "128M", filler: :past_versions, is_tied: true },
-  Cell { chains: 199, runs: 25, memory: "192M", filler: :past_versions, is_tied: true },
+  Cell { chains: 1, runs: 1, megabytes: 128, filler: :past_versions },
+  Cell { chains: 5, runs: 1_000, megabytes: 128, filler: :past_versions },
+  Cell { chains: 199, runs: 1, megabytes: 128, filler: :past_versions, is_tied: true },
+  Cell { chains: 199, runs: 25, megabytes: 192, filler: :past_versions, is_tied: true },
 ]
 
-fn check_large_runs(program: Str, port: net.Port, cell: Cell) {
+fn check_large_runs(port: net.Port, cell: Cell) {
   io.remove_tree("full")
-  limit = exec.EnvVar { name: "STET_MEMORY", value: "{cell.memory}" }
-  server = start_server(program, port, "full", exec.Start { settings: [limit] })
+  server = broker.start(Setup { folder: "full", megabytes: cell.megabytes })
   runs = fill(port, cell)
-  _ = exec.stop(server, :kill, 10s)
+  broker.kill(server)
 
   closes = List.filled_by(runs, i => "CLOSE {i + 1}")
-  check_lowest_limit(program, port, 192, ask_for_every_frame(cell, 1) + closes)
+  check_lowest_limit(port, 192, ask_for_every_frame(cell, 1) + closes)
 }
 
 fn main() {
-  program = Env.get("PROGRAM") else panic("PROGRAM isn't set")
-  port = settings.port("PORT") else panic("PORT isn't set")
-  check_log_of_full_memory(program, port, 128)
+  port = broker.port()
+  check_log_of_full_memory(port, 128)
   io.remove_tree("full")
 
-  server = start_full(program, port, with_memory(128))
+  server = start_full(port, Setup { folder: "full", megabytes: 128 })
   check_drain_among_connections(port)
-  _ = exec.stop(server, :kill, 10s)
+  broker.kill(server)
 
-  check_too_little(program, port, [64, 32], enough: 128)
+  check_too_little(port, [64, 32], enough: 128)
   for megabytes in 64..=100 by 4 {
-    if not serves_at(program, port, megabytes) and megabytes >= 88 {
+    if not serves_at(port, megabytes) and megabytes >= 88 {
       panic("it doesn't listen at {megabytes}M")
     }
   }
 
-  check_lowest_limit(program, port, 88, ["GET 1 a", "DRAIN a", "CLOSE 1"])
-  for cell in cells { check_large_runs(program, port, cell) }
+  check_lowest_limit(port, 88, ["GET 1 a", "DRAIN a", "CLOSE 1"])
+  for cell in cells { check_large_runs(port, cell) }
 }

@@ -1,8 +1,7 @@
 // Removes frames from the built server, in a cell that has as many as it may.
-import exec
 import net
-import settings
-import ./run { check, depth, frame, frame_count, load, parent, start_server, step, still }
+import ./run { check, depth, frame, frame_count, load, parent, step, still }
+import ./support/broker
 
 // A removed frame doesn't count toward the limit, and the largest cell can be emptied.
 fn check_removals(port: net.Port) {
@@ -27,9 +26,8 @@ fn check_removals(port: net.Port) {
 }
 
 fn main() {
-  program = Env.get("PROGRAM") else panic("PROGRAM isn't set")
-  port = settings.port("PORT") else panic("PORT isn't set")
-  server = start_server(program, port)
+  port = broker.port()
+  server = broker.start()
   check_removals(port)
-  _ = exec.stop(server, :kill, 10s)
+  broker.kill(server)
 }

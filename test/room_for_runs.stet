@@ -1,10 +1,9 @@
 // Has stations fill the built server's memory in every way that they can, and expects the robots to
 // carry on.
-import exec
 import net
-import settings
 import tasks
-import ./scarce { ask_once, check, has_room_for, start_server }
+import ./scarce { ask_once, check, has_room_for }
+import ./support/broker { Setup }
 
 const still = "0 0 0 0 0 0 1"
 
@@ -17,15 +16,15 @@ pub type Filler = recalibrations | sets | definitions | removals
 
 // Each of the `earlier_runs` uses every frame throughout, so recalibrations are queued if it's 1 or
 // more.
-pub data Flood { memory: Literal, filler: Filler, stations: Int = 50, earlier_runs: Int = 0 }
+pub data Flood { megabytes: Int, filler: Filler, stations: Int = 50, earlier_runs: Int = 0 }
 
 // slow/largest_floods.stet has those that take longer.
 const floods: List<Flood> = [
-  Flood { memory: "32M", filler: :recalibrations },
-  Flood { memory: "32M", filler: :recalibrations, stations: 400, earlier_runs: 10 },
-  Flood { memory: "64M", filler: :sets, stations: 400 },
-  Flood { memory: "32M", filler: :sets, stations: 400, earlier_runs: 10 },
-  Flood { memory: "32M", filler: :definitions },
+  Flood { megabytes: 32, filler: :recalibrations },
+  Flood { megabytes: 32, filler: :recalibrations, stations: 400, earlier_runs: 10 },
+  Flood { megabytes: 64, filler: :sets, stations: 400 },
+  Flood { megabytes: 32, filler: :sets, stations: 400, earlier_runs: 10 },
+  Flood { megabytes: 32, filler: :definitions },
 ]
 
 // The longest names take the most room.
@@ -82,10 +81,9 @@ fn run_programs(port: net.Port, named_count: Int = 0) {
 
 // However the stations have filled the memory, the promised runs can open, get their frames and
 // close. That's still so while the stations try again, afterward, and after a restart.
-pub fn check_room_for_runs(program: Str, port: net.Port, data: Str, flood: Flood) {
-  limit = exec.EnvVar { name: "STET_MEMORY", value: "{flood.memory}" }
-  start = exec.Start { settings: [limit] }
-  first_server = start_server(program, port, data, start)
+pub fn check_room_for_runs(port: net.Port, folder: Str, flood: Flood) {
+  setup = Setup { folder, megabytes: flood.megabytes }
+  first_server = broker.start(setup)
   for i in 0..frame_count { check(port, "DEFINE {frame(i)} base {still}", "OK 1") }
   _ = tasks.map_index(flood.earlier_runs, max_tasks: run_count, _ => start_program(port))
 
@@ -95,17 +93,16 @@ pub fn check_room_for_runs(program: Str, port: net.Port, data: Str, flood: Flood
   fill(port, flood)
   run_programs(port)
   run_programs(port, named_count: 64)
-  _ = exec.stop(first_server, :kill, 10s)
+  broker.kill(first_server)
 
-  server = start_server(program, port, data, start)
+  server = broker.start(setup)
   run_programs(port)
   fill(port, flood)
   run_programs(port)
-  _ = exec.stop(server, :kill, 10s)
+  broker.kill(server)
 }
 
 fn main() {
-  program = Env.get("PROGRAM") else panic("PROGRAM isn't set")
-  port = settings.port("PORT") else panic("PORT isn't set")
-  for index, flood in floods { check_room_for_runs(program, port, "flood-{index}", flood) }
+  port = broker.port()
+  for index, flood in floods { check_room_for_runs(port, "flood-{index}", flood) }
 }

@@ -1,10 +1,10 @@
 // Fills the built server to each of its limits, over real sockets, and then kills and restarts it.
 import exec
 import net
-import settings
 import tasks
 import unix
 import server/listener
+import ./support/broker { Setup }
 
 pub const frame_count = 10_000
 const run_count = 1_000
@@ -144,30 +144,21 @@ fn check_limit_on_uses(port: net.Port) {
   check(port, "OPEN weld a", "OK 63")
 }
 
-pub fn start_server(program: Str, port: net.Port, data: Str = "data") -> exec.Child {
-  command = exec.any_program(program, ["--listen", "127.0.0.1:{port}", "--data", data])
-  :started(server) = exec.start(command, exec.Start { output: :pipe, error: :inherit })
-    else panic("the server didn't start")
-  if Exec.stream(server, :output)?.next() is none { panic("the server didn't start") }
-  server
-}
-
 fn main() {
-  program = Env.get("PROGRAM") else panic("PROGRAM isn't set")
-  port = settings.port("PORT") else panic("PORT isn't set")
+  port = broker.port()
 
-  opens_server = start_server(program, port, "largest-opens")
+  opens_server = broker.start(Setup { folder: "largest-opens" })
   check_limit_on_uses(port)
-  _ = exec.stop(opens_server, :kill, 10s)
+  broker.kill(opens_server)
 
-  first_server = start_server(program, port)
+  first_server = broker.start()
   fill(port)
   tie_frames(port)
   load(port, first_tied + 1, i => "DRAIN {frame(i)}")
   check_full_cell(port)
-  _ = exec.stop(first_server, :kill, 10s)
+  broker.kill(first_server)
 
-  server = start_server(program, port)
+  server = broker.start()
   check_full_cell(port)
   load(port, run_count, i => "CLOSE {i + 1}")
   check(port, "PENDING", "OK 0")

@@ -1,10 +1,9 @@
 // Runs the built server short of memory, and then short of room for connections.
-import exec
 import net
-import settings
 import tasks
 import unix
 import server/listener
+import ./support/broker { Setup }
 
 const still = "0 0 0 0 0 0 1"
 const moved = "1 0 0 0 0 0 1"
@@ -13,7 +12,7 @@ const moved = "1 0 0 0 0 0 1"
 const frame = "f".repeat(64)
 
 // About 60,000 recalibrations fill this much.
-const memory_limit = "32M"
+const small_megabytes = 32
 const max_recalibrations = 1_000_000
 const station_count = 50
 
@@ -37,14 +36,6 @@ pub fn check(port: net.Port, request: Str, expected: Str) {
   if reply != expected { panic("{request} got {reply}") }
 }
 
-pub fn start_server(program: Str, port: net.Port, data: Str, start: exec.Start) -> exec.Child {
-  command = exec.any_program(program, ["--listen", "127.0.0.1:{port}", "--data", data])
-  :started(server) =
-    exec.start(command, exec.Start { ..start, output: :pipe }) else panic("the server didn't start")
-  if Exec.stream(server, :output)?.next() is none { panic("the server didn't start") }
-  server
-}
-
 // ## Memory
 
 // Returns the number of recalibrations that were confirmed.
@@ -61,9 +52,8 @@ fn recalibrate_until_full(port: net.Port) -> Int {
 }
 
 // The run keeps its frame and can still close, and each confirmed recalibration takes effect.
-fn check_full_memory(program: Str, port: net.Port) {
-  limit = exec.EnvVar { name: "STET_MEMORY", value: memory_limit }
-  server = start_server(program, port, "full-memory", exec.Start { settings: [limit] })
+fn check_full_memory(port: net.Port) {
+  server = broker.start(Setup { folder: "full-memory", megabytes: small_megabytes })
   check(port, "DEFINE {frame} base {still}", "OK 1")
   check(port, "OPEN weld", "OK 1")
   check(port, "GET 1 {frame}", "OK {still} {frame}@1")
@@ -72,7 +62,7 @@ fn check_full_memory(program: Str, port: net.Port) {
   check(port, "GET 1 {frame}", "OK {still} {frame}@1")
   check(port, "CLOSE 1", "OK")
   check(port, "COMPOSE {frame}", "OK {moved} {frame}@{confirmed + 1}")
-  _ = exec.stop(server, :kill, 10s)
+  broker.kill(server)
 }
 
 // ## Large runs in a full memory
@@ -89,7 +79,7 @@ pub type Filler = past_versions | more_runs | opens_at_once
 pub data Cell {
   chains: Int,
   runs: Int,
-  memory: Literal,
+  megabytes: Int,
   filler: Filler,
   is_tied: Bool = false,
   is_drained: Bool = false,
@@ -97,14 +87,14 @@ pub data Cell {
 
 // slow/largest_cells.stet has those that reach the limit on uses.
 const cells: List<Cell> = [
-  Cell { chains: 20, runs: 1, memory: "32M", filler: :past_versions },
-  Cell { chains: 199, runs: 1, memory: "76M", filler: :past_versions },
-  Cell { chains: 199, runs: 1, memory: "96M", filler: :past_versions, is_tied: true },
-  Cell { chains: 200, runs: 1, memory: "76M", filler: :more_runs },
-  Cell { chains: 5, runs: 1, memory: "32M", filler: :more_runs },
-  Cell { chains: 20, runs: 1, memory: "32M", filler: :opens_at_once },
-  Cell { chains: 64, runs: 1, memory: "40M", filler: :opens_at_once, is_drained: true },
-  Cell { chains: 200, runs: 1, memory: "76M", filler: :more_runs, is_drained: true },
+  Cell { chains: 20, runs: 1, megabytes: 32, filler: :past_versions },
+  Cell { chains: 199, runs: 1, megabytes: 76, filler: :past_versions },
+  Cell { chains: 199, runs: 1, megabytes: 96, filler: :past_versions, is_tied: true },
+  Cell { chains: 200, runs: 1, megabytes: 76, filler: :more_runs },
+  Cell { chains: 5, runs: 1, megabytes: 32, filler: :more_runs },
+  Cell { chains: 20, runs: 1, megabytes: 32, filler: :opens_at_once },
+  Cell { chains: 64, runs: 1, megabytes: 40, filler: :opens_at_once, is_drained: true },
+  Cell { chains: 200, runs: 1, megabytes: 76, filler: :more_runs, is_drained: true },
 ]
 
 // Level 0 is mounted on the base.
@@ -218,21 +208,20 @@ fn check_drains(port: net.Port, cell: Cell) {
 
 // However large the runs are and whatever has filled the memory, drains and the requests that add
 // no data still work, so every run can close and every recalibration takes effect.
-pub fn check_full_cell(program: Str, port: net.Port, data: Str, cell: Cell) {
-  limit = exec.EnvVar { name: "STET_MEMORY", value: "{cell.memory}" }
-  start = exec.Start { settings: [limit] }
-  first_server = start_server(program, port, data, start)
+pub fn check_full_cell(port: net.Port, folder: Str, cell: Cell) {
+  setup = Setup { folder, megabytes: cell.megabytes }
+  first_server = broker.start(setup)
   runs = fill(port, cell)
   if cell.is_drained { check_drains(port, cell) }
   check_reads(port, cell)
   check(port, "CLOSE {runs}", "OK")
-  _ = exec.stop(first_server, :kill, 10s)
+  broker.kill(first_server)
 
-  server = start_server(program, port, data, start)
+  server = broker.start(setup)
   if runs > 1 { check_reads(port, cell) }
   for run in 1..runs { check(port, "CLOSE {run}", "OK") }
   check(port, "PENDING", "OK 0")
-  _ = exec.stop(server, :kill, 10s)
+  broker.kill(server)
 }
 
 // ## Connections
@@ -253,22 +242,20 @@ pub fn connect_until_busy(port: net.Port, at_most: Int) -> List<net.Conn> {
 }
 
 // Idle clients can't keep out the operator who has come to close a run.
-fn check_full_listener(program: Str, port: net.Port) {
-  limit = exec.ResourceLimit { resource: :files, soft: max_files, hard: max_files }
-  server = start_server(program, port, "full-listener", exec.Start { limits: [limit] })
+fn check_full_listener(port: net.Port) {
+  server = broker.start(Setup { folder: "full-listener", max_files })
   check(port, "OPEN weld", "OK 1")
   _idle_clients = connect_until_busy(port, at_most: max_files)
   _ = tasks.sleep(6s)  // A client counts as idle after five seconds.
   check(port, "CLOSE 1", "OK")
-  _ = exec.stop(server, :kill, 10s)
+  broker.kill(server)
 }
 
 fn main() {
-  program = Env.get("PROGRAM") else panic("PROGRAM isn't set")
-  port = settings.port("PORT") else panic("PORT isn't set")
-  check_full_memory(program, port)
-  for index, cell in cells { check_full_cell(program, port, "full-cell-{index}", cell) }
+  port = broker.port()
+  check_full_memory(port)
+  for index, cell in cells { check_full_cell(port, "full-cell-{index}", cell) }
 
   // Windows has no limit on a process's open files.
-  if Process.system() is not :windows { check_full_listener(program, port) }
+  if Process.system() is not :windows { check_full_listener(port) }
 }

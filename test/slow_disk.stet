@@ -1,12 +1,11 @@
 // Slows the built server's disk while stations recalibrate, and times the replies that need nothing
 // saved.
-import exec
 import net
-import settings
 import tasks
 import server/listener
 import ./scarce { ask, check }
 import ./small_cell { at, start_cell, whole_set, with_disk_fault }
+import ./support/broker { Setup }
 
 const max_wait = 500ms
 
@@ -74,8 +73,8 @@ fn run_robot(port: net.Port) {
   }
 }
 
-pub fn check_slow_disk(program: Str, port: net.Port, data: Str, load: Load) {
-  server = start_cell(program, port, data, exec.Start {})
+pub fn check_slow_disk(port: net.Port, folder: Str, load: Load) {
+  server = start_cell(port, Setup { folder })
   check(port, "DRAIN a", "OK queued 1")
   with_disk_fault(
     server,
@@ -87,11 +86,10 @@ pub fn check_slow_disk(program: Str, port: net.Port, data: Str, load: Load) {
     ),
   )
 
-  _ = exec.stop(server, :kill, 10s)
+  broker.kill(server)
 }
 
 fn main() {
-  program = Env.get("PROGRAM") else panic("PROGRAM isn't set")
-  port = settings.port("PORT") else panic("PORT isn't set")
-  for index, load in loads { check_slow_disk(program, port, "slow-disk-{index}", load) }
+  port = broker.port()
+  for index, load in loads { check_slow_disk(port, "slow-disk-{index}", load) }
 }

@@ -3,7 +3,8 @@ import exec
 import io
 import net
 import system
-import ./scarce { check, start_server }
+import ./scarce { check }
+import ./support/broker { Setup }
 
 // Returns a pose that's offset along x, and isn't rotated.
 pub fn at(x: Int) -> Text { "{x} 0 0 0 0 0 1" }
@@ -13,8 +14,8 @@ pub fn whole_set() -> Text {
 }
 
 // Run 1 uses a's version 1, and version 2 is queued. No run uses f0 to f63.
-pub fn start_cell(program: Str, port: net.Port, data: Str, start: exec.Start) -> exec.Child {
-  server = start_server(program, port, data, start)
+pub fn start_cell(port: net.Port, setup: Setup) -> exec.Child {
+  server = broker.start(setup)
   check(port, "DEFINE a base {at(1)}", "OK 1")
   for i in 0..64 { check(port, "DEFINE f{i} base {at(0)}", "OK 1") }
   check(port, "OPEN weld a", "OK 1")
@@ -31,7 +32,7 @@ pub fn with_disk_fault<E>(server: exec.Child, calls: Str, fault: Str, work: fn()
   if not (Exec.stream(tracer, :error)?.next()?.contains(" attached") else false) { return skip() }
 
   work()
-  _ = exec.stop(tracer, :kill, 10s)
+  broker.kill(tracer)
 }
 
 fn skip() {
