@@ -1,7 +1,6 @@
 // Fills the memory around the largest cells that the limits allow. The gate doesn't run this, so
 // run it from an empty folder, with the built server in PROGRAM and a free port in PORT.
 import ../test/scarce { Cell, check_full_cell }
-import ../test/support/broker
 
 const cells: List<Cell> = [
   Cell { chains: 199, runs: 25, megabytes: 172, filler: :past_versions },
@@ -13,6 +12,5 @@ const cells: List<Cell> = [
 ]
 
 fn main() {
-  port = broker.port()
-  for index, cell in cells { check_full_cell(port, "full-cell-{index}", cell) }
+  for index, cell in cells { check_full_cell("full-cell-{index}", cell) }
 }

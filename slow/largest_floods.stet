@@ -1,7 +1,6 @@
 // Has stations fill larger memories than test/room_for_runs.stet does. The gate doesn't run this,
 // so run it from an empty folder, with the built server in PROGRAM and a free port in PORT.
 import ../test/room_for_runs { check_room_for_runs, Flood }
-import ../test/support/broker
 
 const floods: List<Flood> = [
   Flood { megabytes: 128, filler: :recalibrations },
@@ -13,6 +12,5 @@ const floods: List<Flood> = [
 ]
 
 fn main() {
-  port = broker.port()
-  for index, flood in floods { check_room_for_runs(port, "flood-{index}", flood) }
+  for index, flood in floods { check_room_for_runs("flood-{index}", flood) }
 }

@@ -3,10 +3,8 @@
 // PORT.
 import ../test/slow_disk { check_slow_disk, Load, syncs }
 import ../test/small_cell { whole_set }
-import ../test/support/broker
 
 fn main() {
-  port = broker.port()
   load = Load {
     calls: syncs,
     fault: "delay_enter=1s",
@@ -15,5 +13,5 @@ fn main() {
     request: whole_set(),
   }
 
-  check_slow_disk(port, "slow-disk", load)
+  check_slow_disk("slow-disk", load)
 }

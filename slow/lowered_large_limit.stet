@@ -1,25 +1,22 @@
 // Fills a larger memory than test/lowered_limit.stet does. The gate doesn't run this, so run it
 // from an empty folder, with the built server in PROGRAM and a free port in PORT.
 import io
-import net
-import server/listener
 import ../test/lowered_limit { check_lowest_limit, serves_at, check_too_little, start_full }
 import ../test/refusal_log { check_log_of_full_memory }
-import ../test/scarce { ask, ask_for_every_frame, Cell, check, fill }
-import ../test/small_cell { at }
+import ../test/scarce { ask_for_every_frame, Cell, fill }
 import ../test/support/broker { Setup }
+import ../test/support/clients { at, check, connect }
 
-fn check_drain_among_connections(port: net.Port) {
+fn check_drain_among_connections() {
   _idle_clients = List.filled_by(2_800, _ => {
-    socket = net.connect("127.0.0.1", port)
-    var connection = listener.wrap_outgoing(socket.id(), 60s)
-    reply = ask(edit connection, "COMPOSE a")
+    var client = connect()
+    reply = client.ask("COMPOSE a")
     if reply != "OK {at(1)} a@1" { panic("COMPOSE got {reply}") }
-    socket
+    client
   })
 
-  check(port, "DRAIN a", "OK queued 1")
-  check(port, "UNDRAIN a", "OK")
+  check("DRAIN a", "OK queued 1")
+  check("UNDRAIN a", "OK")
 }
 
 const cells: List<Cell> = [
@@ -29,32 +26,29 @@ const cells: List<Cell> = [
   Cell { chains: 199, runs: 25, megabytes: 192, filler: :past_versions, is_tied: true },
 ]
 
-fn check_large_runs(port: net.Port, cell: Cell) {
+fn check_large_runs(cell: Cell) {
   io.remove_tree("full")
   server = broker.start(Setup { folder: "full", megabytes: cell.megabytes })
-  runs = fill(port, cell)
+  runs = fill(cell)
   broker.kill(server)
 
   closes = List.filled_by(runs, i => "CLOSE {i + 1}")
-  check_lowest_limit(port, 192, ask_for_every_frame(cell, 1) + closes)
+  check_lowest_limit(192, ask_for_every_frame(cell, 1) + closes)
 }
 
 fn main() {
-  port = broker.port()
-  check_log_of_full_memory(port, 128)
+  check_log_of_full_memory(128)
   io.remove_tree("full")
 
-  server = start_full(port, Setup { folder: "full", megabytes: 128 })
-  check_drain_among_connections(port)
+  server = start_full(Setup { folder: "full", megabytes: 128 })
+  check_drain_among_connections()
   broker.kill(server)
 
-  check_too_little(port, [64, 32], enough: 128)
+  check_too_little([64, 32], enough: 128)
   for megabytes in 64..=100 by 4 {
-    if not serves_at(port, megabytes) and megabytes >= 88 {
-      panic("it doesn't listen at {megabytes}M")
-    }
+    if not serves_at(megabytes) and megabytes >= 88 { panic("it doesn't listen at {megabytes}M") }
   }
 
-  check_lowest_limit(port, 88, ["GET 1 a", "DRAIN a", "CLOSE 1"])
-  for cell in cells { check_large_runs(port, cell) }
+  check_lowest_limit(88, ["GET 1 a", "DRAIN a", "CLOSE 1"])
+  for cell in cells { check_large_runs(cell) }
 }

@@ -1,19 +1,18 @@
 // Fills the built server's memory, and then starts copies of its data under lower limits.
 import exec
 import io
-import net
 import tasks
-import ./scarce { check, connect_until_busy, has_room_for }
-import ./small_cell { at, start_cell, whole_set }
+import ./small_cell { start_cell, whole_set }
 import ./support/broker { Setup }
+import ./support/clients { at, check, connect_until_busy, has_room_for }
 
 // Starts the cell, and returns once no set is accepted, even after a pause.
-pub fn start_full(port: net.Port, setup: Setup) -> exec.Child {
-  server = start_cell(port, setup)
+pub fn start_full(setup: Setup) -> exec.Child {
+  server = start_cell(setup)
   sets = List.filled(100, whole_set())
-  while has_room_for(port, sets[..1]) {
+  while has_room_for(sets[..1]) {
     tasks.each_index(8, _ => {
-      while has_room_for(port, sets) {}
+      while has_room_for(sets) {}
     })
 
     _ = tasks.sleep(1s)
@@ -29,7 +28,7 @@ fn copy_data() {
 }
 
 // Returns none if the server exits by itself, and says that it needs more memory.
-fn start_copy(port: net.Port, megabytes: Int) -> exec.Child? {
+fn start_copy(megabytes: Int) -> exec.Child? {
   match broker.launch(Setup { folder: "copy", megabytes, keeps_log: true }) {
     :listening(server) => server
     :exited(code) if code != 0 and broker.log().contains("STET_MEMORY has to be raised") => none
@@ -39,42 +38,42 @@ fn start_copy(port: net.Port, megabytes: Int) -> exec.Child? {
 }
 
 // A start that's refused loses nothing.
-pub fn check_too_little(port: net.Port, too_little: [Int], enough: Int) {
+pub fn check_too_little(too_little: [Int], enough: Int) {
   copy_data()
   for megabytes in too_little {
-    listening = start_copy(port, megabytes) else continue
+    listening = start_copy(megabytes) else continue
     broker.kill(listening)
     panic("it listens at {megabytes}M")
   }
 
   server = broker.start(Setup { folder: "copy", megabytes: enough })
-  check(port, "GET 1 a", "OK {at(1)} a@1")
-  check(port, "PENDING", "OK 1\na 1 2 1")
+  check("GET 1 a", "OK {at(1)} a@1")
+  check("PENDING", "OK 1\na 1 2 1")
   broker.kill(server)
 }
 
 // Returns false if the server doesn't listen. If it does, it has to serve and close its run.
-pub fn serves_at(port: net.Port, megabytes: Int) -> Bool {
+pub fn serves_at(megabytes: Int) -> Bool {
   copy_data()
-  server = start_copy(port, megabytes) else return false
-  check(port, "GET 1 a", "OK {at(1)} a@1")
-  check(port, "DRAIN a", "OK queued 1")
-  check(port, "DRAINS", "OK 1\na 1 2 1")
-  check(port, "OPEN glue a", "ERR draining a")
-  check(port, "CLOSE 1", "OK")
-  check(port, "COMPOSE a", "OK {at(10)} a@2")
+  server = start_copy(megabytes) else return false
+  check("GET 1 a", "OK {at(1)} a@1")
+  check("DRAIN a", "OK queued 1")
+  check("DRAINS", "OK 1\na 1 2 1")
+  check("OPEN glue a", "ERR draining a")
+  check("CLOSE 1", "OK")
+  check("COMPOSE a", "OK {at(10)} a@2")
   broker.kill(server)
   true
 }
 
 // At the lowest limit where it listens, however many clients are idle there, the server has to
 // answer all of these requests with OK.
-pub fn check_lowest_limit(port: net.Port, enough: Int, requests: [Text]) {
+pub fn check_lowest_limit(enough: Int, requests: [Text]) {
   copy_data()
   var too_little = 15, lowest = enough
   while lowest - too_little > 1 {
     middle = (too_little + lowest) / 2
-    if start_copy(port, middle) is some(server) {
+    if start_copy(middle) is some(server) {
       broker.kill(server)
       lowest = middle
     } else {
@@ -84,10 +83,10 @@ pub fn check_lowest_limit(port: net.Port, enough: Int, requests: [Text]) {
 
   // The same data doesn't always take quite the same memory.
   for megabytes in lowest..=enough {
-    server = start_copy(port, megabytes) else continue
-    _idle_clients = connect_until_busy(port, at_most: 4_000)
+    server = start_copy(megabytes) else continue
+    _idle_clients = connect_until_busy(at_most: 4_000)
     _ = tasks.sleep(6s)  // A client counts as idle after five seconds.
-    if not has_room_for(port, requests) { panic("a request got ERR full at {megabytes}M") }
+    if not has_room_for(requests) { panic("a request got ERR full at {megabytes}M") }
     broker.kill(server)
     return
   }
@@ -97,9 +96,8 @@ pub fn check_lowest_limit(port: net.Port, enough: Int, requests: [Text]) {
 
 // slow/lowered_large_limit.stet does the same with a larger memory.
 fn main() {
-  port = broker.port()
-  broker.kill(start_full(port, Setup { folder: "full", megabytes: 64 }))
-  check_too_little(port, [24, 16], enough: 64)
-  if not serves_at(port, 44) { panic("it doesn't listen at 44M") }
-  check_lowest_limit(port, 44, ["GET 1 a", "DRAIN a", "CLOSE 1"])
+  broker.kill(start_full(Setup { folder: "full", megabytes: 64 }))
+  check_too_little([24, 16], enough: 64)
+  if not serves_at(44) { panic("it doesn't listen at 44M") }
+  check_lowest_limit(44, ["GET 1 a", "DRAIN a", "CLOSE 1"])
 }

@@ -1,33 +1,32 @@
 // Removes frames from the built server, in a cell that has as many as it may.
-import net
-import ./run { check, depth, frame, frame_count, load, parent, step, still }
+import ./run { depth, frame, frame_count, load_by_chain, max_offset, parent }
 import ./support/broker
+import ./support/clients { at, check }
 
 // A removed frame doesn't count toward the limit, and the largest cell can be emptied.
-fn check_removals(port: net.Port) {
-  check(port, "DEFINE a base {still}", "OK 1")
-  load(port, frame_count - 1, i => "DEFINE {frame(i)} {parent(i)} {step}")
-  check(port, "DEFINE extra base {still}", "ERR full")
-  check(port, "REMOVE a", "OK")
-  check(port, "DEFINE extra base {still}", "OK 1")
-  check(port, "DEFINE another base {still}", "ERR full")
-  check(port, "DEFINE a base {still}", "ERR full")
+fn check_removals() {
+  check("DEFINE a base {at(0)}", "OK 1")
+  load_by_chain(frame_count - 1, i => "DEFINE {frame(i)} {parent(i)} {at(max_offset)}")
+  check("DEFINE extra base {at(0)}", "ERR full")
+  check("REMOVE a", "OK")
+  check("DEFINE extra base {at(0)}", "OK 1")
+  check("DEFINE another base {at(0)}", "ERR full")
+  check("DEFINE a base {at(0)}", "ERR full")
 
-  check(port, "REMOVE {frame(frame_count - 3)}", "ERR has_children")
-  check(port, "REMOVE extra", "OK")
-  load(port, frame_count - 1, i => {
+  check("REMOVE {frame(frame_count - 3)}", "ERR has_children")
+  check("REMOVE extra", "OK")
+  load_by_chain(frame_count - 1, i => {
     first = i - i % depth
     last = min(first + depth, frame_count - 1) - 1
     "REMOVE {frame(last - i % depth)}"  // Each chain goes from its tip.
   })
 
-  check(port, "FRAMES", "OK 0")
-  check(port, "DEFINE a base {still}", "OK 2")
+  check("FRAMES", "OK 0")
+  check("DEFINE a base {at(0)}", "OK 2")
 }
 
 fn main() {
-  port = broker.port()
   server = broker.start()
-  check_removals(port)
+  check_removals()
   broker.kill(server)
 }

@@ -1,11 +1,9 @@
 // Slows the built server's disk while stations recalibrate, and times the replies that need nothing
 // saved.
-import net
 import tasks
-import server/listener
-import ./scarce { ask, check }
-import ./small_cell { at, start_cell, whole_set, with_disk_fault }
+import ./small_cell { start_cell, whole_set, with_disk_fault }
 import ./support/broker { Setup }
+import ./support/clients { at, check, Client, connect }
 
 const max_wait = 500ms
 
@@ -39,50 +37,47 @@ const reads: List<(Text, Text)> = [
   ("PENDING", "OK 1\na 1 2 1"),
 ]
 
-fn run_station(port: net.Port, load: Load) {
-  socket = net.connect("127.0.0.1", port)
-  var connection = listener.wrap_outgoing(socket.id(), 60s)
+fn run_station(load: Load) {
+  var client = connect()
   for _ in 0..load.repeats {
     sent = Clock.monotonic()
-    reply = ask(edit connection, load.request)
+    reply = client.ask(load.request)
     if not load.replies.any(start => reply.starts_with(start)) { panic("a station got {reply}") }
     if Clock.monotonic() - sent < 1s { panic("a station got {reply} without waiting for the disk") }
   }
 }
 
-fn check_reads(edit connection: listener.Connection) {
+fn check_reads(edit client: Client) {
   for (request, expected) in reads {
     sent = Clock.monotonic()
-    reply = ask(edit connection, request, expected.lines().size)
+    reply = client.ask(request)
     waited = Clock.monotonic() - sent
     if reply != expected or waited > max_wait { panic("{request} got {reply} after {waited}") }
   }
 }
 
 // Keeps asking until it's canceled, both on one connection and on new ones.
-fn run_robot(port: net.Port) {
-  socket = net.connect("127.0.0.1", port)
-  var connection = listener.wrap_outgoing(socket.id(), 60s)
+fn run_robot() {
+  var client = connect()
   while tasks.sleep(50ms) is :woke {
     tasks.uncanceled(60s, () => {
-      check_reads(edit connection)
-      new_socket = net.connect("127.0.0.1", port)
-      var new_connection = listener.wrap_outgoing(new_socket.id(), 60s)
-      check_reads(edit new_connection)
+      check_reads(edit client)
+      var newcomer = connect()
+      check_reads(edit newcomer)
     })
   }
 }
 
-pub fn check_slow_disk(port: net.Port, folder: Str, load: Load) {
-  server = start_cell(port, Setup { folder })
-  check(port, "DRAIN a", "OK queued 1")
+pub fn check_slow_disk(folder: Str, load: Load) {
+  server = start_cell(Setup { folder })
+  check("DRAIN a", "OK queued 1")
   with_disk_fault(
     server,
     load.calls,
     load.fault,
     () => tasks.cancel_when(
-      () => tasks.each_index(load.stations, _ => run_station(port, load)),
-      () => run_robot(port) catch e { panic("the robot lost its connection: {e}") },
+      () => tasks.each_index(load.stations, _ => run_station(load)),
+      () => run_robot() catch e { panic("the robot lost its connection: {e}") },
     ),
   )
 
@@ -90,6 +85,5 @@ pub fn check_slow_disk(port: net.Port, folder: Str, load: Load) {
 }
 
 fn main() {
-  port = broker.port()
-  for index, load in loads { check_slow_disk(port, "slow-disk-{index}", load) }
+  for index, load in loads { check_slow_disk("slow-disk-{index}", load) }
 }

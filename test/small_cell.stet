@@ -1,25 +1,21 @@
 // Starts the built server on a small cell, and gives its disk faults.
 import exec
 import io
-import net
 import system
-import ./scarce { check }
 import ./support/broker { Setup }
-
-// Returns a pose that's offset along x, and isn't rotated.
-pub fn at(x: Int) -> Text { "{x} 0 0 0 0 0 1" }
+import ./support/clients { at, check }
 
 pub fn whole_set() -> Text {
   "RECALIBRATE_SET {List.filled_by(64, i => "f{i} {at(0)}").join(" ")}"
 }
 
 // Run 1 uses a's version 1, and version 2 is queued. No run uses f0 to f63.
-pub fn start_cell(port: net.Port, setup: Setup) -> exec.Child {
+pub fn start_cell(setup: Setup) -> exec.Child {
   server = broker.start(setup)
-  check(port, "DEFINE a base {at(1)}", "OK 1")
-  for i in 0..64 { check(port, "DEFINE f{i} base {at(0)}", "OK 1") }
-  check(port, "OPEN weld a", "OK 1")
-  check(port, "RECALIBRATE a {at(10)}", "OK 2 queued 1")
+  check("DEFINE a base {at(1)}", "OK 1")
+  for i in 0..64 { check("DEFINE f{i} base {at(0)}", "OK 1") }
+  check("OPEN weld a", "OK 1")
+  check("RECALIBRATE a {at(10)}", "OK 2 queued 1")
   server
 }
 
@@ -32,7 +28,7 @@ pub fn with_disk_fault<E>(server: exec.Child, calls: Str, fault: Str, work: fn()
   if not (Exec.stream(tracer, :error)?.next()?.contains(" attached") else false) { return skip() }
 
   work()
-  broker.kill(tracer)
+  _ = exec.stop(tracer, :kill, 10s)
 }
 
 fn skip() {
