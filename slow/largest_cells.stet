@@ -1,6 +1,7 @@
 // Fills the memory around the largest cells that the limits allow. The gate doesn't run this, so
 // run it from an empty folder, with the built server in PROGRAM and a free port in PORT.
-import ../test/scarce { Cell, check_full_cell }
+import ../test/scarce { check_full_cell }
+import ../test/support/busy_cell { Cell }
 
 const cells: List<Cell> = [
   Cell { chains: 199, runs: 25, megabytes: 172, filler: :past_versions },

@@ -1,8 +1,9 @@
 // Keeps the disk slow for two minutes, so that the store's upkeep meets it too. The gate doesn't
 // run this, so run it from an empty folder, with the built server in PROGRAM and a free port in
 // PORT.
-import ../test/slow_disk { check_slow_disk, Load, syncs }
-import ../test/small_cell { whole_set }
+import ../test/slow_disk { check_slow_disk, Load }
+import ../test/support/disk_faults { syncs }
+import ../test/support/small_cell { whole_set }
 
 fn main() {
   load = Load {

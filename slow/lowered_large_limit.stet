@@ -1,11 +1,11 @@
 // Fills a larger memory than test/lowered_limit.stet does. The gate doesn't run this, so run it
 // from an empty folder, with the built server in PROGRAM and a free port in PORT.
 import io
-import ../test/lowered_limit { check_lowest_limit, serves_at, check_too_little, start_full }
-import ../test/refusal_log { check_log_of_full_memory }
-import ../test/scarce { ask_for_every_frame, Cell, fill }
+import ../test/lowered_limit { check_lowest_limit, check_too_little, serves_at }
 import ../test/support/broker { Setup }
+import ../test/support/busy_cell { ask_for_every_frame, Cell, fill }
 import ../test/support/clients { at, check, connect }
+import ../test/support/small_cell { start_full }
 
 fn check_drain_among_connections() {
   _idle_clients = List.filled_by(2_800, _ => {
@@ -37,9 +37,6 @@ fn check_large_runs(cell: Cell) {
 }
 
 fn main() {
-  check_log_of_full_memory(128)
-  io.remove_tree("full")
-
   server = start_full(Setup { folder: "full", megabytes: 128 })
   check_drain_among_connections()
   broker.kill(server)

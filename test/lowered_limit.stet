@@ -2,24 +2,9 @@
 import exec
 import io
 import tasks
-import ./small_cell { start_cell, whole_set }
 import ./support/broker { Setup }
 import ./support/clients { at, check, connect_until_busy, has_room_for }
-
-// Starts the cell, and returns once no set is accepted, even after a pause.
-pub fn start_full(setup: Setup) -> exec.Child {
-  server = start_cell(setup)
-  sets = List.filled(100, whole_set())
-  while has_room_for(sets[..1]) {
-    tasks.each_index(8, _ => {
-      while has_room_for(sets) {}
-    })
-
-    _ = tasks.sleep(1s)
-  }
-
-  server
-}
+import ./support/small_cell { start_full }
 
 fn copy_data() {
   io.make_folders("copy")

@@ -1,8 +1,8 @@
 // Has a client keep being refused by the built server, and measures what that adds to the log.
-import ./lowered_limit { start_full }
-import ./small_cell { start_cell, whole_set, with_disk_fault }
 import ./support/broker { Setup }
 import ./support/clients { at, check_accepted, connect }
+import ./support/disk_faults { with_disk_fault }
+import ./support/small_cell { start_cell, start_full, whole_set }
 
 const max_log_bytes = 10_000
 
@@ -28,7 +28,7 @@ pub fn check_log_of_full_memory(megabytes: Int) {
 }
 
 fn main() {
-  check_log_of_full_memory(32)
+  check_log_of_full_memory(megabytes: 32)
 
   server = start_cell(Setup { keeps_log: true })
   check_accepted(List.filled_by(999, _ => "OPEN weld"))

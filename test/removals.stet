@@ -1,12 +1,12 @@
 // Removes frames from the built server, in a cell that has as many as it may.
-import ./run { depth, frame, frame_count, load_by_chain, max_offset, parent }
 import ./support/broker
 import ./support/clients { at, check }
+import ./support/deep_chains { define_frames, depth, frame, frame_count, load_by_chain }
 
 // A removed frame doesn't count toward the limit, and the largest cell can be emptied.
 fn check_removals() {
   check("DEFINE a base {at(0)}", "OK 1")
-  load_by_chain(frame_count - 1, i => "DEFINE {frame(i)} {parent(i)} {at(max_offset)}")
+  define_frames(frame_count - 1)
   check("DEFINE extra base {at(0)}", "ERR full")
   check("REMOVE a", "OK")
   check("DEFINE extra base {at(0)}", "OK 1")

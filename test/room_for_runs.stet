@@ -4,8 +4,6 @@ import tasks
 import ./support/broker { Setup }
 import ./support/clients { ask, at, check, check_accepted, has_room_for }
 
-const still = "0 0 0 0 0 0 1"
-
 // README.md promises room for this many more runs, which each use this many frames.
 const run_count = 50
 const frame_count = 100

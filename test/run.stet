@@ -1,35 +1,16 @@
 // Fills the built server to each of its limits, over real sockets, and then kills and restarts it.
 import exec
-import tasks
 import unix
 import ./support/broker { Setup }
-import ./support/clients { ask, at, check, load }
+import ./support/clients { ask, at, check }
+import ./support/deep_chains { define_frames, depth, frame, frame_count, load_by_chain }
 
-pub const frame_count = 10_000
 const run_count = 1_000
 const hold_count = 250_000
-pub const depth = 64
 const set_size = 64
-pub const max_offset = 1_000_000_000
-
-// Frames 0 to 63 are one chain, and so are the next 64, and so on. Names are as long as can be.
-pub fn frame(number: Int) -> Text { number.zero_pad(64) }
-
-pub fn parent(number: Int) -> Text {
-  if number % depth == 0 { "base" } else { frame(number - 1) }
-}
-
-// Loads requests 0 to `count` - 1. Each batch of `depth` requests goes in order, so that a parent
-// is defined before its child.
-pub fn load_by_chain(count: Int, request: concurrent fn(Int) -> Text) {
-  load(count.ceil_div(depth), batch => {
-    first = batch * depth
-    List.filled_by(min(depth, count - first), i => request(first + i))
-  })
-}
 
 fn fill() {
-  load_by_chain(frame_count, i => "DEFINE {frame(i)} {parent(i)} {at(max_offset)}")
+  define_frames(frame_count)
   check("DEFINE extra base {at(0)}", "ERR full")
   load_by_chain(run_count, _ => "OPEN {frame(0)}")
   check("OPEN extra", "ERR full")
@@ -96,7 +77,7 @@ fn check_full_cell() {
 
 // The largest OPENs leave room for just one more use.
 fn check_limit_on_uses() {
-  load_by_chain(64 * depth, i => "DEFINE {frame(i)} {parent(i)} {at(max_offset)}")
+  define_frames(64 * depth)
   for definition in ["pallet base", "nest pallet", "a base"] {
     check("DEFINE {definition} {at(0)}", "OK 1")
   }

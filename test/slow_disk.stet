@@ -1,13 +1,12 @@
 // Slows the built server's disk while stations recalibrate, and times the replies that need nothing
 // saved.
 import tasks
-import ./small_cell { start_cell, whole_set, with_disk_fault }
 import ./support/broker { Setup }
 import ./support/clients { at, check, Client, connect }
+import ./support/disk_faults { syncs, with_disk_fault }
+import ./support/small_cell { start_cell, whole_set }
 
 const max_wait = 500ms
-
-pub const syncs = "fsync,fdatasync"
 
 // Each station sends `request` that many times, and each reply starts with one of `replies`.
 pub data Load {
