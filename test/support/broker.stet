@@ -6,11 +6,14 @@ import settings
 
 const log_file = "log"
 
-// Returns the port that the server listens on.
+// Returns the port that the server listens on, unless its Setup has another.
 pub fn port() -> net.Port { settings.port("PORT") else panic("PORT isn't set") }
 
 pub data Setup {
   folder: Text = "data",
+  requires_data: Bool = false,
+  port: net.Port? = none,
+  more_options: List<Text> = [],
   megabytes: Int? = none,  // the memory limit
   max_files: Int? = none,
   keeps_log: Bool = false,  // for `log` to read
@@ -39,12 +42,17 @@ pub fn log() -> Text { io.read_text(log_file) }
 
 fn Setup.command(self) -> exec.Command {
   program = Env.get("PROGRAM") else panic("PROGRAM isn't set")
-  exec.any_program(program, ["--listen", "127.0.0.1:{port()}", "--data", @folder])
+  options: List<Text> = ["--listen", "127.0.0.1:{@port else port()}", "--data", @folder]
+  exec.any_program(program, options + @more_options)
 }
 
 fn Setup.process_options(self) -> exec.Start {
   var options = exec.Start { output: :pipe, error: :inherit }
   if @keeps_log { options.error = :file(log_file, :truncate) }
+  if @requires_data {
+    options.settings.push(exec.EnvVar { name: "DATA_THERE", value: "1" })
+  }
+
   if @megabytes is some(limit) {
     options.settings.push(exec.any_env("STET_MEMORY", "{limit}M"))
   }
