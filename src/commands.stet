@@ -1,14 +1,17 @@
-// The requests that change the state.
+// The requests that can change the state: which are valid, which have nothing to change, and what
+// the rest do.
 import ./names { base, Name, RunId }
 import ./protocol { Command }
 import ./queries
 import ./state {
   closed_runs_stay_closed, depth_is_length_of_lineage, drains_follow_queues, only_drains_differ,
-  set_widens_drains, frames_only_advance, has_newest_poses, is_in_lineage, is_in_set, lineage,
-  newest_stamps, only_frame_is_gone, poses_are_kept, queues_move_whole, runs_keep_their_frames,
-  State, ties_move_together, took_set,
+  set_widens_drains, frames_only_advance, Growth, has_newest_poses, is_in_lineage, is_in_set,
+  lineage, newest_stamps, only_frame_is_gone, poses_are_kept, queues_move_whole,
+  runs_keep_their_frames, State, ties_move_together, took_set,
 }
 import ./transforms
+
+// ## Refusals
 
 // The commands that README.md says are accepted, if there's room to save them.
 pub spec fn is_valid(state: State, command: Command) -> Bool {
@@ -32,6 +35,82 @@ pub spec fn is_valid(state: State, command: Command) -> Bool {
     :close(run) => state.runs.row(run) is not none
   }
 }
+
+// Fails as the command would, and otherwise returns what it would add.
+pub fn check(state: State, command: Command) -> Growth {
+  claim if state.is_sound() { succeeds == is_valid(state, command) }
+
+  match command {
+    :define(frame, parent, _) => {
+      proof if state.is_rooted() { depth_is_length_of_lineage(state, parent) }
+      _ = state.depth_of_new_frame(frame, parent)
+      return Growth { frames: 1 }
+    }
+    :open(_, frames) => {
+      run = RunId(state.runs_opened + 1)
+      return Growth { runs: 1, holds: state.count_new_holds(run, state.chains_for_new_run(frames)) }
+    }
+    :get(run, frame) => return Growth {
+      holds: state.count_new_holds(run, state.chain_for_run(run, frame)),
+    }
+    :remove(frame) => state.check_removable(frame)
+    :recalibrate(frame, _) | :drain(frame) | :undrain(frame) => _ = state.frame(frame)
+    :recalibrate_set(entries) => for entry in entries { _ = state.frame(entry.frame) }
+    :close(run) => state.check_open(run)
+  }
+
+  Growth {}
+}
+
+// ## Commands that change nothing
+
+// Returns the reply to a GET that has nothing to save, or none if it has to be run as a command.
+pub fn repeated_get(state: State, run: RunId, frame: Name) -> Text? {
+  claim if state.is_rooted() { (result is not none) == state.has_served(run, frame) }
+  claim if state.is_rooted() and result is some(reply) {
+    reply == transforms.current_answer(state, frame)
+  }
+
+  chain = try state.held_chain(run, frame)
+  "OK {transforms.format(transforms.along(state, chain))}"
+}
+
+pub spec fn is_already_so(state: State, command: Command) -> Bool {
+  match command {
+    :get(run, frame) => state.has_served(run, frame)
+    :drain(frame) => state.has_drain(frame) or not state.has_queue(frame)
+    :undrain(frame) => not state.has_drain(frame)
+    else => false
+  }
+}
+
+// Returns the reply to a command that asks for what's already so, or else none.
+pub fn reply_without_change(state: State, command: Command) -> Text? {
+  claim if state.is_sound() {
+    (result is not none) == (is_valid(state, command) and is_already_so(state, command))
+  }
+
+  claim if state.is_sound() and result is some(reply) {
+    match command {
+      :get(_, frame) => reply == transforms.current_answer(state, frame)
+      :drain(frame) if state.has_queue(frame) =>
+        reply == "OK queued {queries.awaited_runs(state, frame)}"
+      :drain(_) => reply == "OK current"
+      else => reply == "OK"
+    }
+  }
+
+  match command {
+    :get(run, frame) => repeated_get(state, run, frame)
+    :drain(frame) | :undrain(frame) if not state.frames.has(frame) => none
+    :drain(frame) if not state.is_queued(frame) => "OK current"
+    :drain(frame) if state.is_draining(frame) => "OK queued {queries.awaited_runs(state, frame)}"
+    :undrain(frame) if not state.is_draining(frame) => "OK"
+    else => none
+  }
+}
+
+// ## Changes
 
 // Returns the reply.
 pub fn apply(edit state: State, command: Command) -> Text {

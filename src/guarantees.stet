@@ -3,14 +3,13 @@
 import ./commands
 import ./names { base, Name, RunId }
 import ./protocol { Command }
-import ./queries
 import ./sets { Entries }
 import ./state { is_in_lineage, lineage, poses_are_kept, Stamp, State }
 import ./transforms { composed }
 
 // A frame never moves under a running program. Once a GET has been answered, it gets the same reply
 // again, whatever commands come in between, unless one of them is the run's own CLOSE. The server
-// answers a GET by `queries.repeated_get` if it can, and otherwise as a command. This holds
+// answers a GET by `commands.repeated_get` if it can, and otherwise as a command. This holds
 // whichever gave the first reply, and both give the later one.
 pub fn get_is_repeatable(edit state: State, run: RunId, frame: Name, between: [Command]) -> Bool {
   proved require state.is_sound()
@@ -18,7 +17,7 @@ pub fn get_is_repeatable(edit state: State, run: RunId, frame: Name, between: [C
   claim result
 
   answered =
-    queries.repeated_get(state, run, frame) else apply_or_discard(edit state, :get(run, frame))
+    commands.repeated_get(state, run, frame) else apply_or_discard(edit state, :get(run, frame))
   first = answered else return true
   spec start = state
   for command in between {
@@ -30,7 +29,7 @@ pub fn get_is_repeatable(edit state: State, run: RunId, frame: Name, between: [C
 
   proof lineage_is_kept(start, state, frame)
   proof product_is_kept(start, state, lineage(start.frames, frame))
-  queries.repeated_get(state, run, frame) == first
+  commands.repeated_get(state, run, frame) == first
     and apply_or_discard(edit state, :get(run, frame)) == first
 }
 

@@ -38,7 +38,7 @@ fn reply_or_error(answer: fn() -> Text fails Rejection | Draining) -> Text {
 fn expect_same_without_store(before: State, line: Str, reply: Str, after: State) {
   :command(command) = (protocol.parse(line) catch _ { return }) else return
   expect reply == reply_or_error(() => {
-    growth = queries.check_command(before, command)
+    growth = commands.check(before, command)
     expect growth == Growth {
       frames: max(after.frames.size() - before.frames.size(), 0),
       runs: max(after.runs.size() - before.runs.size(), 0),
@@ -49,7 +49,7 @@ fn expect_same_without_store(before: State, line: Str, reply: Str, after: State)
     reply
   })
 
-  if queries.reply_without_change(before, command) is some(early) { expect early == reply }
+  if commands.reply_without_change(before, command) is some(early) { expect early == reply }
 }
 
 fn respond(edit state: State, line: Str) -> Text {

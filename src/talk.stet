@@ -119,8 +119,8 @@ fn reply_without_disk(state: State, command: Command) -> Text? {
     if not DrainChanges.are_settled() { return none }
   }
 
-  if queries.reply_without_change(state, command) is some(reply) { return reply }
-  state.check_limits(queries.check_command(state, command))
+  if commands.reply_without_change(state, command) is some(reply) { return reply }
+  state.check_limits(commands.check(state, command))
   memory.check_room(state, command)
   none
 }
