@@ -1,5 +1,5 @@
 // The requests that can change the state: which are valid, which have nothing to change, and what
-// the rest do.
+// the rest do. src/dispatch.stet decides when each of those is asked.
 import ./names { base, Name, RunId }
 import ./protocol { Command }
 import ./queries

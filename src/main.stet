@@ -11,6 +11,7 @@ import server/config
 import server/listener
 import server/mailbox
 import server/saved_state
+import ./dispatch
 import ./memory
 import ./quiet_log
 import ./saver
@@ -44,8 +45,8 @@ fn run_server(address: net.Address, folder: Path) {
     connections_that_fit = memory.connections_that_fit(database.state())
     with saver.Changes = mailbox.new(),
         saver.Saved = saver.Snapshot { latest: database.state() },
-        talk.StationTurns = semaphore.Semaphore.new(memory.station_turns()),
-        talk.OpenTurns = semaphore.Semaphore.new(talk.max_large_opens) {
+        dispatch.StationTurns = semaphore.Semaphore.new(memory.station_turns()),
+        dispatch.OpenTurns = semaphore.Semaphore.new(dispatch.max_large_opens) {
       cores.each(2, _ => {
         config.run_core_role(
           dedicated: true,

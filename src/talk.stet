@@ -2,41 +2,16 @@
 // query sees only what's on disk.
 import error
 import net
-import semaphore
 import tasks
 import server/listener
-import ./commands
-import ./memory
-import ./protocol { Command }
+import ./dispatch
+import ./protocol
 import ./queries
 import ./quiet_log
 import ./rejection { Draining, Rejection }
 import ./saver { Saved }
-import ./state { State }
 
 const max_line_size = 16_384
-
-// A check of the memory misses the changes that are still being saved, so stations take turns.
-pub locked port StationTurns = semaphore.Semaphore
-
-// So do the OPENs that name several frames, since one can add as many holds as 64 GETs.
-pub const max_large_opens = 4
-pub locked port OpenTurns = semaphore.Semaphore
-
-// Numbers the DRAINs and UNDRAINs that go to the store, to tell whether the latest is confirmed.
-pub locked port DrainChanges = Progress { begin, confirm, are_settled }
-default DrainChanges = Progress {}
-
-type Progress { begun: Int = 0, confirmed: Int = 0 }
-
-fn Progress.begin(edit self) -> Int {
-  @begun += 1
-  @begun
-}
-
-fn Progress.confirm(edit self, number: Int) { @confirmed = max(@confirmed, number) }
-
-fn Progress.are_settled(self) -> Bool { @confirmed == @begun }
 
 // A controller may be silent for as long as its program runs. A run outlives its connection, so a
 // full server can safely drop an idle client to make room.
@@ -107,36 +82,8 @@ pub fn send_goodbye(socket: net.Conn, reason: listener.EndReason) {
 
 fn respond(line: [u8]) -> Text {
   match protocol.parse(line) {
-    :command(command) => reply_without_disk(Saved.state(), command) else apply_in_turn(command)
+    :command(command) => dispatch.run(command)
     :query(query) => queries.answer(Saved.state(), query)
-  }
-}
-
-// Answers or refuses the command, unless it has something to save.
-fn reply_without_disk(state: State, command: Command) -> Text? {
-  // This has to overrule any earlier one that's still being saved, or that may have been.
-  if command is :drain(frame) | :undrain(frame) and state.is_queued(frame) {
-    if not DrainChanges.are_settled() { return none }
-  }
-
-  if commands.reply_without_change(state, command) is some(reply) { return reply }
-  state.check_limits(commands.check(state, command))
-  memory.check_room(state, command)
-  none
-}
-
-fn apply_in_turn(command: Command) -> Text {
-  if command.is_from_station() {
-    semaphore.with_permit(StationTurns, () => saver.submit(command))
-  } else if command is :open(_, frames) and frames.size > 1 {
-    semaphore.with_permit(OpenTurns, () => saver.submit(command))
-  } else if command is :drain(_) | :undrain(_) {
-    number = DrainChanges.begin()
-    reply = saver.submit(command)
-    DrainChanges.confirm(number)
-    reply
-  } else {
-    saver.submit(command)
   }
 }
 
