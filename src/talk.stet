@@ -80,8 +80,10 @@ pub fn send_goodbye(socket: net.Conn, reason: listener.EndReason) {
   }
 }
 
-fn respond(line: [u8]) -> Text {
-  match protocol.parse(line) {
+fn respond(take line: List<u8>) -> Text {
+  request = protocol.parse(line)
+  _ = take line  // Hundreds of stations may be waiting for their turns, so free this first.
+  match request {
     :command(command) => dispatch.run(command)
     :query(query) => queries.answer(Saved.state(), query)
   }
