@@ -2,6 +2,7 @@
 //
 // 1. It's answered at once if it asks for what's already so.
 // 2. It's refused at once if it isn't valid, would go over a limit or finds the memory full.
+//    Stations find it full first, then OPEN and GET, and never CLOSE, DRAIN or UNDRAIN (`room.of`).
 // 3. Otherwise it waits for its turn, and src/saver.stet applies it and replies once it's on disk.
 //
 // The first two go by what has been saved, so they never wait for the disk. Other changes may be
@@ -11,6 +12,7 @@ import ./commands
 import ./memory
 import ./names { Name }
 import ./protocol { Command }
+import ./room
 import ./saver { Saved }
 import ./state { State }
 
@@ -38,7 +40,7 @@ pub const max_large_opens = 4
 pub locked port OpenTurns = semaphore.Semaphore
 
 fn save_in_turn(command: Command) -> Text {
-  if command.is_from_station() {
+  if room.of(command) is :for_stations {
     semaphore.with_permit(StationTurns, () => saver.submit(command))
   } else if command is :open(_, frames) and frames.size > 1 {
     semaphore.with_permit(OpenTurns, () => saver.submit(command))

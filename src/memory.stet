@@ -1,10 +1,10 @@
 // Decides what there's enough memory for.
-import error
 import runtime
 import serving { Split }
 import tasks
 import server/config
 import ./protocol { Command }
+import ./room
 import ./state { State }
 
 // A client that's waiting for the disk takes about 100 KB, so this is enough for 60 at once.
@@ -41,18 +41,15 @@ fn Admission.set_refused(edit self, is_refused: Bool) { @is_refused = is_refused
 // The store would let the tables grow until there was no memory left to start a run, or to close a
 // large one.
 pub fn check_room(state: State, command: Command) {
-  // These add no rows, so the store accepts them too, however full it is.
-  if command is :close(_) | :drain(_) | :undrain(_) { return }
-
   kept = state.bytes_to_close_a_run() + bytes_for_busy_clients
-  has_room = if command.is_from_station() {
-    admit_station(kept + bytes_for_new_runs)
-  } else {
-    config.has_memory_for_growth(kept)
+  has_room = match room.of(command) {
+    :for_stations => admit_station(kept + bytes_for_new_runs)
+    :for_runs => config.has_memory_for_growth(kept)
+    :in_place | :store_reserve => true
   }
 
   if not has_room {
-    fail error.new(507, "memory is full, apart from what's kept for runs")
+    fail room.full("memory is full, apart from what's kept for runs")
   }
 }
 

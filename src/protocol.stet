@@ -22,13 +22,6 @@ pub type Command =
   | drain(frame: Name)
   | undrain(frame: Name)
 
-pub fn Command.is_from_station(self) -> Bool {
-  match self {
-    :define(_, _, _) | :remove(_) | :recalibrate(_, _) | :recalibrate_set(_) => true
-    :open(_, _) | :get(_, _) | :close(_) | :drain(_) | :undrain(_) => false
-  }
-}
-
 // A listing starts after the item that `after` names, or else at the beginning.
 pub type Query =
   | compose(frame: Name, reference: Name)

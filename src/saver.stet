@@ -8,6 +8,7 @@ import ./commands
 import ./memory
 import ./protocol { Command }
 import ./rejection { Draining, Rejection }
+import ./room
 import ./state { database, Growth, State }
 
 pub type Outcome =
@@ -70,7 +71,7 @@ fn publish() { Saved.replace(database.state()) }
 fn apply_and_save(command: Command) -> Text {
   memory.check_room(database.state(), command)  // It may have filled while the command waited.
   database.change(rules.no_caller(), (state, tx) => {
-    if command is :close(_) | :undrain(_) { tx.allow_when_full() }
+    if room.of(command) is :store_reserve { tx.allow_when_full() }
     reply = commands.apply(edit state, command)
 
     // The store would too, but the log would take it for another cause.

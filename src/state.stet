@@ -1,12 +1,12 @@
 // The stored tables, and the only functions that change them.
 part drains, recalibrations
 
-import error
 import server/saved_state
 import server/store
 import ./names { base, Name, RunId, Version }
 import ./poses { Pose }
 import ./rejection { Draining, Rejection }
+import ./room
 import ./sets { Entries, Entry }
 
 const max_frames = 10_000
@@ -727,15 +727,11 @@ pub data Growth { frames: Int = 0, runs: Int = 0, holds: Int = 0 }
 
 // The store enforces the same limits, but only once the disk has given the change its turn.
 pub fn State.check_limits(self, growth: Growth) {
-  if @frames.size() + growth.frames > max_frames {
-    fail error.new(507, "the table of frames is full")
-  }
+  if @frames.size() + growth.frames > max_frames { fail room.full("the table of frames is full") }
 
-  if @runs.size() + growth.runs > max_open_runs {
-    fail error.new(507, "the table of open runs is full")
-  }
+  if @runs.size() + growth.runs > max_open_runs { fail room.full("the table of open runs is full") }
 
-  if @holds.size() + growth.holds > max_holds { fail error.new(507, "the table of uses is full") }
+  if @holds.size() + growth.holds > max_holds { fail room.full("the table of uses is full") }
 }
 
 // Returns how many different frames among these the run doesn't hold yet.

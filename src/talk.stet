@@ -9,6 +9,7 @@ import ./protocol
 import ./queries
 import ./quiet_log
 import ./rejection { Draining, Rejection }
+import ./room
 import ./saver { Saved }
 
 const max_line_size = 16_384
@@ -91,5 +92,5 @@ fn respond(take line: List<u8>) -> Text {
 
 fn store_failure_word(failure: error.Error) -> Str {
   if not failure.had_no_effect() { return "maybe_saved" }
-  if failure.status == 507 { "full" } else { "not_saved" }
+  if room.is_full(failure) { "full" } else { "not_saved" }
 }
