@@ -1,5 +1,5 @@
 // The stored tables, and the only functions that change them.
-part drains, recalibrations
+part backstop, drains, recalibrations
 
 import server/saved_state
 import server/store
@@ -74,112 +74,6 @@ pub State is store.Tables
 pub fn State.new() -> State { State {} }
 
 pub const database = saved_state.Database<State>.new()
-
-pub State is saved_state.Stored {
-  // This runs after every change, and nothing is saved if a rule is broken.
-  fn rules(before: State, after: State, edit tx: saved_state.Tx) {
-    parents_come_first = after.frames.all_changes(before.frames, (name, was, now) => {
-      match (was, now) {
-        (none, some(frame)) => name != base and before.depth_of(frame.parent) == frame.depth - 1
-        (some(earlier), some(frame)) =>
-          frame.parent == earlier.parent and frame.depth == earlier.depth
-        (_, none) => not after.has_children(name)
-      }
-    })
-
-    tx.guard_rule("a frame stays on one parent, which was there before it", parents_come_first)
-
-    only_unused_frames_move = after.frames.all_changes(before.frames, (name, was, now) => {
-      was?.current == now?.current or after.holds.count_under(name) == 0
-    })
-
-    tx.guard_rule("a frame doesn't move while a run uses it", only_unused_frames_move)
-
-    nothing_is_stalled = leaders_to_check(before, after).all(name => not after.is_stalled(name))
-    tx.guard_rule(
-      "a recalibration waits only while a run uses the frame or one that's tied to it",
-      nothing_is_stalled,
-    )
-
-    // A frame moves only as it leaves its group, and leaves only if it and its leader have no
-    // queue.
-    ties_hold = after.frames.all_changes(before.frames, (name, was, now) => {
-      was?.current == now?.current or not after.is_tied(name)
-    })
-      and after.ties.all_changes(before.ties, (name, was, _) => {
-        tie = was else return true
-        after.leader_of(name) == after.leader_of(tie.leader)
-          or not (after.is_queued(name) or after.is_queued(tie.leader))
-      })
-
-    tx.guard_rule("tied frames take effect together", ties_hold)
-
-    versions_count_up = after.frames.all_changes(before.frames, (name, was, now) => {
-      frame = now else return not before.is_queued(name)
-      latest_before = was?.latest else before.last_version(name)
-      frame.current >= (was?.current else (latest_before + 1))
-        and 0 <= frame.latest - latest_before <= 1
-        and (frame.latest == latest_before or after.calibrations.has((name, frame.latest)))
-    })
-
-    tx.guard_rule("each calibration gets the next version, and none goes back", versions_count_up)
-
-    versions_are_fixed = after.calibrations.all_old_rows(before.calibrations, _ => false)
-    tx.guard_rule("a version always means the same pose", versions_are_fixed)
-
-    runs_are_new = after.runs_opened >= before.runs_opened
-      and after.runs.all_changes(before.runs, (run, _, now) => {
-        now is none or before.runs_opened < Int(run) <= after.runs_opened
-      })
-
-    tx.guard_rule("a run's number is never used again", runs_are_new)
-
-    holds_follow_runs = after.holds.all_changes(before.holds, (key, _, now) => {
-      (now is not none) == after.runs.has(key.1)
-    })
-
-    tx.guard_rule("a run holds a frame until the run is closed", holds_follow_runs)
-
-    nothing_is_left = after.runs.all_changes(before.runs, (run, _, now) => {
-      now is not none or after.holds.count_by(it => it.run, run) == 0
-    })
-
-    tx.guard_rule("a closed run holds nothing", nothing_is_left)
-
-    // The commands' claims start from a sound state, so no change may leave any other kind.
-    if not tx.skips_proof {
-      proved require if before.is_sound() { after.is_sound() }
-
-      // The rules above are a backstop, and never refuse a command.
-      proved require if before.is_sound() { parents_come_first }
-      proved require if before.is_sound() { only_unused_frames_move }
-      proved require if before.is_sound() { nothing_is_stalled }
-      proved require if before.is_sound() { ties_hold }
-      proved require if before.is_sound() { versions_count_up }
-      proved require if before.is_sound() { versions_are_fixed }
-      proved require if before.is_sound() { runs_are_new }
-      proved require if before.is_sound() { holds_follow_runs }
-      proved require if before.is_sound() { nothing_is_left }
-    }
-  }
-}
-
-// Returns the leaders of the queued frames that a change has edited or released. A rule that went
-// through a large group once for each of its frames would take minutes.
-fn leaders_to_check(before: State, after: State) -> Set<Name> {
-  var leaders = Set<Name>()
-  _ = after.frames.all_changes(before.frames, (name, _, _) => {
-    if after.is_queued(name) { leaders.add(after.leader_of(name)) }
-    true
-  })
-
-  _ = after.holds.all_changes(before.holds, ((name, _), _, now) => {
-    if now is none and after.is_queued(name) { leaders.add(after.leader_of(name)) }
-    true
-  })
-
-  leaders
-}
 
 // ## What every command is proved to keep
 
@@ -372,14 +266,6 @@ pub spec fn closed_runs_stay_closed(before: State, after: State) -> Bool {
 
 pub fn State.is_queued(self, name: Name) -> Bool {
   @frames.get(name) is some(frame) and frame.current < frame.latest
-}
-
-// Returns whether the frame or one that's tied to it is queued, with no run to wait for.
-fn State.is_stalled(self, name: Name) -> Bool {
-  claim if @has_sound_ties() and @waits_only_for_runs() { not result }
-
-  tied = @tied_frames(name)
-  tied.any(each => @is_queued(each)) and tied.all(each => @holds.count_under(each) == 0)
 }
 
 // ## Frames
