@@ -1,5 +1,5 @@
 // The rules that the store checks after every change. They're a backstop for the commands, so keep
-// them apart from the code that makes the changes, and from the spec of a sound state.
+// them apart from the code that makes the changes, and from the spec in src/soundness.stet.
 part of state
 
 pub State is saved_state.Stored {
