@@ -3,6 +3,10 @@ part of state
 
 // ## Recalibrations
 
+pub fn State.is_queued(self, name: Name) -> Bool {
+  @frames.get(name) is some(frame) and frame.current < frame.latest
+}
+
 // Queues a new pose for a frame, and returns its version. If no run uses the frame or one that's
 // tied to it, that version is current at once.
 pub fn State.recalibrate(edit self, name: Name, pose: Pose) -> Version {
