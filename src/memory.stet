@@ -7,6 +7,28 @@ import ./protocol { Command }
 import ./room
 import ./state { State }
 
+// ## Closing a run
+
+// A close copies the parts of the tables that it changes, and logs each row. A run's holds lie
+// among the others', so it needs some memory for every hold in the cell, and not just for its own.
+type CloseCost { bytes_per_frame: Int, bytes_per_hold: Int }
+
+// There are two estimates, since they set different lines and have their margins in different
+// places.
+//
+// This one says when the tables stop growing. Runs may yet use any frame, so it's charged for every
+// frame in the cell, and allows for all of the holds being copied. It's kept free below 70% of the
+// limit, where a close that needs more still has room before it's stopped. The largest runs were
+// measured at about 1,500 bytes for each frame.
+const reserved_cost = CloseCost { bytes_per_frame: 2_048, bytes_per_hold: 128 }
+
+// This one says whether the server can start. It's charged for just the frames that the open runs
+// could change, and is counted up to where the runtime stops a task, so it has to cover the peak.
+// That was measured at 2,400 bytes for each frame, and 16 for each hold.
+const peak_cost = CloseCost { bytes_per_frame: 3_072, bytes_per_hold: 32 }
+
+// ## Serving
+
 // A client that's waiting for the disk takes about 100 KB, so this is enough for 60 at once.
 const bytes_for_busy_clients = 6 << 20
 
@@ -41,7 +63,7 @@ fn Admission.set_refused(edit self, is_refused: Bool) { @is_refused = is_refused
 // The store would let the tables grow until there was no memory left to start a run, or to close a
 // large one.
 pub fn check_room(state: State, command: Command) {
-  kept = state.bytes_to_close_a_run() + bytes_for_busy_clients
+  kept = bytes_for_a_close(state) + bytes_for_busy_clients
   has_room = match room.of(command) {
     :for_stations => admit_station(kept + bytes_for_new_runs)
     :for_runs => config.has_memory_for_growth(kept)
@@ -51,6 +73,11 @@ pub fn check_room(state: State, command: Command) {
   if not has_room {
     fail room.full("memory is full, apart from what's kept for runs")
   }
+}
+
+fn bytes_for_a_close(state: State) -> Int {
+  state.frames.size() * reserved_cost.bytes_per_frame
+    + state.count_holds() * reserved_cost.bytes_per_hold
 }
 
 fn admit_station(kept: Int) -> Bool {
@@ -68,11 +95,6 @@ const bytes_per_connection = 14 << 10
 // Serving loads more of the program's code, which counts against a small limit.
 const bytes_to_serve = 1 << 20
 
-// At their peak, the largest closes were measured at 2,400 bytes for each frame that they changed,
-// and 16 for each hold in the cell.
-const peak_bytes_per_frame = 3_072
-const peak_bytes_per_hold = 32
-
 // A close that needs no more than this stays within the 64 KB that any task may have.
 const max_small_close = 32 << 10
 
@@ -83,8 +105,9 @@ pub fn connections_that_fit(state: State) -> Int {
   _ = tasks.sleep(20ms)  // The memory in use is only sampled every 10 ms.
   used = runtime.read(:memory) else panic("a process that has a limit counts its memory")
 
-  closing = state.max_frames_in_a_close() * peak_bytes_per_frame
-  spare = usable_bytes(limit, closing) - used - closing - state.count_holds() * peak_bytes_per_hold
+  closing = state.max_frames_in_a_close() * peak_cost.bytes_per_frame
+  copied_holds = state.count_holds() * peak_cost.bytes_per_hold
+  spare = usable_bytes(limit, closing) - used - closing - copied_holds
   if spare < bytes_to_serve {
     fail config.exit_error(
       1,

@@ -139,6 +139,12 @@ pub fn State.close_run(edit self, run: RunId) {
   }
 }
 
+// Returns the most frames that closing one of the open runs could change.
+pub fn State.max_frames_in_a_close(self) -> Int {
+  most_held = @runs.all().map(row => @count_frames_held_by(row.key())).max() else 0
+  min(most_held + @ties.size(), @frames.size())
+}
+
 // ## Holds
 
 fn State.hold_each(edit self, run: RunId, stamps: [Stamp]) {
@@ -179,3 +185,10 @@ fn State.runs_holding(self, frame: Name) -> List<RunId> {
 }
 
 pub fn State.count_runs_holding(self, frame: Name) -> Int { @holds.count_under(frame) }
+
+// Returns how many different frames among these the run doesn't hold yet.
+pub fn State.count_new_holds(self, run: RunId, stamps: [Stamp]) -> Int {
+  Set.of(stamps.map(stamp => stamp.frame)).count(name => not @holds.has((name, run)))
+}
+
+pub fn State.count_holds(self) -> Int { @holds.size() }

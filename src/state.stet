@@ -88,29 +88,3 @@ pub fn State.check_limits(self, growth: Growth) {
 
   if @holds.size() + growth.holds > max_holds { fail room.full("the table of uses is full") }
 }
-
-// Returns how many different frames among these the run doesn't hold yet.
-pub fn State.count_new_holds(self, run: RunId, stamps: [Stamp]) -> Int {
-  Set.of(stamps.map(stamp => stamp.frame)).count(name => not @holds.has((name, run)))
-}
-
-// ## Memory
-
-// Closing a run copies the parts of the tables that it changes, and logs each row. The largest runs
-// were measured at about 1,500 bytes for each frame. A run's holds lie among the others', so those
-// may all be copied too.
-const closing_bytes_per_frame = 2_048
-const closing_bytes_per_hold = 128
-
-// Returns enough memory to close any one run.
-pub fn State.bytes_to_close_a_run(self) -> Int {
-  @frames.size() * closing_bytes_per_frame + @holds.size() * closing_bytes_per_hold
-}
-
-// Returns the most frames that closing one of the open runs could change.
-pub fn State.max_frames_in_a_close(self) -> Int {
-  most_held = @runs.all().map(row => @count_frames_held_by(row.key())).max() else 0
-  min(most_held + @ties.size(), @frames.size())
-}
-
-pub fn State.count_holds(self) -> Int { @holds.size() }
