@@ -3,10 +3,6 @@ part of state
 
 pub spec fn State.has_drain(self, name: Name) -> Bool { @has_drain_mark(@leader(name)) }
 
-spec fn State.has_drain_mark(self, name: Name) -> Bool {
-  (@frames.row(name) is some(frame) and frame.leads_drain) or @drains.row(name) is not none
-}
-
 // A drain is marked on a leader, and lasts only while that has a queue.
 pub spec fn State.has_sound_drains(self) -> Bool {
   every name: Name {
@@ -31,8 +27,7 @@ pub spec fn set_widens_drains(before: State, after: State, entries: [Entry]) -> 
 }
 
 pub spec fn only_drains_differ(before: State, after: State) -> Bool {
-  identical(after, State { ..before, frames: after.frames, drains: after.drains })
-    and only_marks_differ(before, after)
+  only_frames_differ(before, after) and only_marks_differ(before, after)
 }
 
 // Says that each frame is as it was, apart from whether it leads a drain.
@@ -46,17 +41,7 @@ spec fn only_marks_differ(before: State, after: State) -> Bool {
   }
 }
 
-pub fn State.is_draining(self, name: Name) -> Bool {
-  leader = @leader_of(name)
-  (@frames.get(leader) is some(frame) and frame.leads_drain) or @drains.has(leader)
-}
-
-fn State.mark_drain(edit self, leader: Name, leads_drain: Bool) {
-  @drains.remove(leader)
-  if @frames.get(leader) is some(frame) and frame.leads_drain != leads_drain {
-    @frames.put(leader, Frame { ..frame, leads_drain })
-  }
-}
+pub fn State.is_draining(self, name: Name) -> Bool { @leads_drain(@leader_of(name)) }
 
 // Drains the frame and all that are tied to it. Returns false if nothing is queued for it.
 pub fn State.drain(edit self, name: Name) -> Bool {
@@ -189,4 +174,31 @@ fn State.is_held_only_before(self, name: Name, run: RunId) -> Bool {
   later = @holds.all().under(name).from((name, run)).limit(1).keys()
   prove if later.first() is some(key) { @has_hold(key.1, name) and Int(key.1) >= Int(run) }
   later.is_empty()
+}
+
+// ## How a drain is stored
+
+// A drain's mark is `Frame.leads_drain`. Older builds added one of these rows under the leader's
+// name instead, and such a row counts as a mark until its drain ends. Nothing adds one now, and
+// only the functions below know of them.
+data LegacyDrain {}
+
+fn State.leads_drain(self, name: Name) -> Bool {
+  (@frames.get(name) is some(frame) and frame.leads_drain) or @legacy_drains.has(name)
+}
+
+fn State.mark_drain(edit self, name: Name, leads_drain: Bool) {
+  @legacy_drains.remove(name)
+  if @frames.get(name) is some(frame) and frame.leads_drain != leads_drain {
+    @frames.put(name, Frame { ..frame, leads_drain })
+  }
+}
+
+spec fn State.has_drain_mark(self, name: Name) -> Bool {
+  (@frames.row(name) is some(frame) and frame.leads_drain) or @legacy_drains.row(name) is not none
+}
+
+// Says that nothing has changed but the frames, including their marks.
+spec fn only_frames_differ(before: State, after: State) -> Bool {
+  identical(after, State { ..before, frames: after.frames, legacy_drains: after.legacy_drains })
 }

@@ -38,13 +38,7 @@ pub fn State.recalibrate_set(edit self, entries: Entries) -> List<Stamp> {
   claim succeeds
     == every entry in entries { entry.frame != base and (old self).is_known(entry.frame) }
   claim if fails { identical(self, old self) }
-  claim identical(self, State {
-    ..old self,
-    frames: @frames,
-    calibrations: @calibrations,
-    ties: @ties,
-    drains: @drains,
-  })
+  claim only_frames_differ(State { ..old self, calibrations: @calibrations, ties: @ties }, self)
 
   claim if succeeds { result == newest_stamps(self, entries) }
   claim if succeeds { has_added_versions(old self, self, entries) }
@@ -181,7 +175,7 @@ spec fn has_same_currents(before: State, after: State) -> Bool {
 }
 
 fn State.tie_each(edit self, entries: Entries) {
-  claim identical(self, State { ..old self, frames: @frames, ties: @ties, drains: @drains })
+  claim only_frames_differ(State { ..old self, ties: @ties }, self)
   claim only_marks_differ(old self, self)
   claim if (old self).has_sound_ties() and (every entry in entries { @has_queue(entry.frame) }) {
     @has_sound_ties() and has_tied(old self, self, entries)
@@ -235,7 +229,7 @@ fn State.queue(edit self, name: Name, pose: Pose) -> Version {
 // If no run uses the frame or one that's tied to it, all their queued versions take effect
 // together, since no run can start to use one in between. Their ties and any drain then end.
 fn State.apply_queues_if_unused(edit self, name: Name) {
-  claim identical(self, State { ..old self, frames: @frames, ties: @ties, drains: @drains })
+  claim only_frames_differ(State { ..old self, ties: @ties }, self)
   claim every each: Name {
     identical(@frames.row(each), old @frames.row(each))
       or (old @frames.row(each) is some(was)
@@ -262,7 +256,15 @@ fn State.apply_queues_if_unused(edit self, name: Name) {
   if tied.any(each => @is_in_use(each)) { return }
 
   leader = @leader_of(name)
-  for each in tied {
+  for done, each in tied {
+    invariant every other: Name {
+      if tied[..done].has(other) {
+        not @has_queue(other) and @ties.row(other) is none
+      } else {
+        @frames.row(other) == old @frames.row(other) and @ties.row(other) == old @ties.row(other)
+      }
+    }
+
     // So the lookup below can't panic.
     prove if (old self).has_sound_ties() and old @frames.row(name) is not none {
       @frames.row(each) is not none
@@ -270,13 +272,14 @@ fn State.apply_queues_if_unused(edit self, name: Name) {
 
     frame = @frames.get(each) else panic("a frame with a queue is never removed")
     if frame.current < frame.latest {
+      // Clearing the mark here saves `mark_drain` from writing the row a second time.
       @frames.put(each, Frame { ..frame, current: frame.latest, leads_drain: false })
     }
 
     @ties.remove(each)
   }
 
-  @drains.remove(leader)
+  @mark_drain(leader, false)
 }
 
 // ## Ties
@@ -295,6 +298,7 @@ fn State.is_tied(self, name: Name) -> Bool {
 
 // Returns the frame, and all that are tied to it.
 fn State.tied_frames(self, name: Name) -> List<Name> {
+  claim result.has(@leader(name))
   claim if @has_sound_ties() {
     every other: Name { result.has(other) == @are_tied(name, other) }
   }
@@ -305,7 +309,7 @@ fn State.tied_frames(self, name: Name) -> List<Name> {
 
 // Ties two frames, along with all that are tied to either. A drain of either then covers them all.
 fn State.tie(edit self, one: Name, other: Name) {
-  claim identical(self, State { ..old self, frames: @frames, ties: @ties, drains: @drains })
+  claim only_frames_differ(State { ..old self, ties: @ties }, self)
   claim only_marks_differ(old self, self)
   claim if (old self).has_sound_ties() and @has_queue(one) and @has_queue(other) {
     @has_sound_ties()

@@ -52,9 +52,6 @@ TieIndexes is store.Indexes<Name, Tie> {
   fn add_keys(edit self, _name: Name, tie: Tie) { @leader.add(tie.leader) }
 }
 
-// Earlier builds kept a drain as a row under its leader's name. Those count until they end.
-data Drain {}
-
 pub type State {
   pub readonly frames: store.Table<Name, Frame> = store.Table(max_rows: max_frames),
 
@@ -66,10 +63,12 @@ pub type State {
   pub readonly runs_opened: Int = 0,
   holds: store.Table<HoldKey, Hold, store.InMemory, HoldIndexes> = store.Table(max_rows: max_holds),
   ties: store.Table<Name, Tie, store.InMemory, TieIndexes> = store.Table(),
-  drains: store.Table<Name, Drain> = store.Table(),
+
+  // Only data folders from older builds have rows here. See "How a drain is stored" in drains.stet.
+  legacy_drains: store.Table<Name, LegacyDrain> = store.Table(),
 }
 
-pub State is store.Tables
+pub State is store.Tables { legacy_drains as "drains" }
 
 pub fn State.new() -> State { State {} }
 
@@ -83,8 +82,6 @@ pub data Growth { frames: Int = 0, runs: Int = 0, holds: Int = 0 }
 // The store enforces the same limits, but only once the disk has given the change its turn.
 pub fn State.check_limits(self, growth: Growth) {
   if @frames.size() + growth.frames > max_frames { fail room.full("the table of frames is full") }
-
   if @runs.size() + growth.runs > max_open_runs { fail room.full("the table of open runs is full") }
-
   if @holds.size() + growth.holds > max_holds { fail room.full("the table of uses is full") }
 }

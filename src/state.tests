@@ -127,7 +127,7 @@ test "a drain that an earlier build saved still turns runs away, widens and ends
   ending = each("UNDRAIN a", "CLOSE 1")
   var state = cell()
   for line in ["OPEN weld a", "RECALIBRATE a {at(10)}"] { _ = send(edit state, line) }
-  state.drains.put("a", Drain {})
+  state.legacy_drains.put("a", LegacyDrain {})
   if each(false, true) {
     _ = send(edit state, "RECALIBRATE_SET b {at(20)} a {at(11)}")
     expect send(edit state, "OPEN glue b") == "ERR draining b"
