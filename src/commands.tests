@@ -1,6 +1,7 @@
 import ./exact_poses { Placement }
+import ./generated { expect_agreement, mount_on, open_runs, parts }
 import ./helpers { at, send, state_after }
-import ./model { Model, Part, Step }
+import ./model { Part, Step }
 
 test "a new frame is at version 1" {
   var state = state_after(["DEFINE pallet base {at(500)}"])
@@ -173,31 +174,23 @@ test "a rejected request is told why" {
 
 // ## Against the plain model
 
-fn expect_agreement(steps: [Step]) {
-  var state = state_after([]), plain = Model.new()
+// Closes the runs one at a time, and sees what's left.
+const closing: List<Step> = [Step.frames(none), :runs(none)][..]
+  + [1, 2, 3, 4, 5].flat_map(run => [Step.uses(run, none), :close(run), :pending(none)])
+  + Part.all.flat_map(part => [Step.versions(part, none), :compose(part, none)])
 
-  // End by closing the runs one at a time, and see what's left.
-  closing: List<Step> = [:frames(none), :runs(none)]
-    + [1, 2, 3, 4, 5].flat_map(run => [Step.uses(run, none), :close(run), :pending(none)])
-    + Part.all.flat_map(part => [Step.versions(part, none), :compose(part, none)])
-  for step in steps + closing { expect send(edit state, step.line()) == plain.reply(step) }
+test "every reply agrees with a plain model" (steps: List<Step>) {
+  expect_agreement(steps + closing)
 }
-
-test "every reply agrees with a plain model" (steps: List<Step>) { expect_agreement(steps) }
 
 // Where a frame is mounted. `parent` picks the base or one of the frames before it.
 data Mounting { parent: u8, place: Placement }
 
 // Returns the steps that mount four of the five frames and open three runs.
 fn set_up_cell(mountings: [Mounting; 4]) -> List<Step> {
-  parts = [Part.base, :pallet, :nest, :pin, :pin2]
-  var steps: List<Step> = [:open, :open, :open]
-  for index, mounting in mountings {
-    parent = parts[index - Int(mounting.parent) % (index + 1)]
-    steps.push(:define(parts[index + 1], parent, mounting.place))
-  }
-
-  steps
+  choices = [Part.base] + parts[..]
+  parents = List.filled_by(mountings.size, i => choices[i - Int(mountings[i].parent) % (i + 1)])
+  open_runs(3) + mount_on(parents, mountings.map(mounting => mounting.place))
 }
 
 // In an empty cell, most steps are rejected.
@@ -205,7 +198,7 @@ test "every reply agrees with the model, in a cell of any shape" (
   mountings: [Mounting; 4],
   steps: List<Step>,
 ) {
-  expect_agreement(set_up_cell(mountings) + steps)
+  expect_agreement(set_up_cell(mountings) + steps + closing)
 }
 
 test "every reply agrees with the model, starting with recalibrations queued" (
@@ -216,5 +209,5 @@ test "every reply agrees with the model, starting with recalibrations queued" (
 ) {
   gets: List<Step> = [:get(1, asked_for[0]), :get(2, asked_for[1]), :get(3, asked_for[2])]
   queuing = recalibrations.map(((part, place)) => Step.recalibrate(part, place))
-  expect_agreement(set_up_cell(mountings) + gets + queuing + gets + steps + gets)
+  expect_agreement(set_up_cell(mountings) + gets + queuing + gets + steps + gets + closing)
 }

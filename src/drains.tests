@@ -1,7 +1,8 @@
 // Draining frames, and the runs that they turn away.
 import ./exact_poses { Placement }
+import ./generated { expect_agreement, mount_on, PartNumber, parts }
 import ./helpers { at, cell, send, state_after }
-import ./model { Model, Part, RunNumber, Step }
+import ./model { RunNumber, Step }
 import ./state { State }
 
 test "a drain lasts until its queue takes effect, and a later recalibration queues as before" {
@@ -162,10 +163,6 @@ test "DRAINS' pages pass over the queued frames that aren't draining" {
 
 // ## Generated drains
 
-const parts = [Part.pallet, :nest, :pin, :pin2, :tool]
-const parents = [Part.base, :pallet, :nest, :base, :base]
-type PartNumber = Int where 0 <= it <= 4
-
 // Unlike a step, a move is seldom rejected, and a drain usually has something queued.
 type Move =
   | open(PartNumber, PartNumber)
@@ -195,19 +192,15 @@ fn Move.steps(self) -> List<Step> {
 data Busy { used: [PartNumber?; 5], drained: [PartNumber; 2], moves: List<Move> }
 
 fn Busy.steps(self) -> List<Step> {
-  List.filled_by(parts.size, i => Step.define(parts[i], parents[i], Placement {}))
+  mount_on([:base, :pallet, :nest, :base, :base])
     + @used.map(used => if used is some(i) { Step.open_with(parts[i], none, none) } else { :open })
     + @drained.flat_map(number => Move.recalibrate_and_drain(number).steps())
     + @moves.flat_map(move => move.steps())
 }
 
 test "every reply agrees with the model, as drains start, widen and end" (busy: Busy) {
-  var state = state_after([]), plain = Model.new()
-  for next in busy.steps() {
-    for step in [next, :drains(none), :pending(none), :frames(none), :runs(none)] {
-      expect send(edit state, step.line()) == plain.reply(step)
-    }
-  }
+  listings = [Step.drains(none), :pending(none), :frames(none), :runs(none)]
+  expect_agreement(busy.steps(), listings)
 }
 
 // Returns the runs that each draining frame is waiting for, as an operator would see them.

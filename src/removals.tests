@@ -1,7 +1,8 @@
 // Removing frames, and defining their names again.
 import ./exact_poses { Placement }
+import ./generated { expect_agreement, mount_on, open_runs, parts }
 import ./helpers { at, cell, send, state_after }
-import ./model { Model, Part, RunNumber, Step }
+import ./model { Part, RunNumber, Step }
 import ./state { State }
 
 test "a removed frame is unknown to every request, but a listing can still start after it" {
@@ -125,8 +126,7 @@ test "a frame that was tied and drained comes back with neither" {
 
 // ## Generated removals
 
-const parts = [Part.pallet, :nest, :pin, :pin2]
-const parents = [Part.base, :pallet, :base, :base]
+// Only the first four of `parts` come and go.
 type PartNumber = Int where 0 <= it <= 3
 
 // Unlike a step, a move is seldom rejected, so a name comes and goes many times in one test.
@@ -157,21 +157,13 @@ fn Move.steps(self) -> List<Step> {
 
 // The frames are defined, and five runs open first.
 fn steps_for(moves: [Move]) -> List<Step> {
-  List.filled_by(parts.size, i => Step.define(parts[i], parents[i], Placement {}))
-    + List.filled(5, Step.open)
-    + moves.flat_map(move => move.steps())
+  mount_on([:base, :pallet, :base, :base]) + open_runs(5) + moves.flat_map(move => move.steps())
 }
 
 test "every reply agrees with the model, as frames come and go" (moves: List<Move>) {
-  var state = state_after([]), plain = Model.new()
   listings = [Step.frames(none), :pending(none), :drains(none), :runs(none)]
-  for next in steps_for(moves) {
-    for step in [next] + listings[..] { expect send(edit state, step.line()) == plain.reply(step) }
-  }
-
-  for step in parts.flat_map(part => [Step.versions(part, none), :compose(part, none)]) {
-    expect send(edit state, step.line()) == plain.reply(step)
-  }
+  histories = parts.flat_map(part => [Step.versions(part, none), :compose(part, none)])
+  expect_agreement(steps_for(moves) + histories, listings)
 }
 
 // The tests below go by the replies, and know nothing of the model.

@@ -1,7 +1,8 @@
 // Frames that are recalibrated as a set, and the ties that make them take effect together.
 import ./exact_poses { Placement }
+import ./generated { expect_agreement, mount_on, open_runs, PartNumber, parts }
 import ./helpers { at, cell, send, state_after }
-import ./model { Model, Part, RunNumber, Step }
+import ./model { Part, RunNumber, Step }
 import ./state { Stamp }
 
 test "a nest that's measured with its pallet waits for a run that uses only the pallet" {
@@ -65,8 +66,6 @@ test "a bad set is told why, and changes nothing" {
 
 // ## Generated sets
 
-const parts = [Part.pallet, :nest, :pin, :pin2, :tool]
-type PartNumber = Int where 0 <= it <= 4
 type Gap = Int where 1 <= it <= 2
 
 // Unlike a step, a move is seldom rejected, so ties form, join and end many times in one test. A
@@ -95,19 +94,14 @@ fn Move.step(self) -> Step {
 // The nest is on the pallet, and the rest are on the base. Five runs open first, and close last.
 fn steps_around(moves: [Move]) -> List<Step> {
   runs: List<RunNumber> = [1, 2, 3, 4, 5]
-  parts.map(part => Step.define(part, if part is :nest { :pallet } else { :base }, Placement {}))
-    + runs.map(_ => Step.open)
+  mount_on([:base, :pallet, :base, :base, :base])
+    + open_runs(runs.size)
     + moves.map(move => move.step())
     + runs.map(run => Step.close(run))
 }
 
 test "every reply agrees with the model, as ties form, join and end" (moves: List<Move>) {
-  var state = state_after([]), plain = Model.new()
-  for next in steps_around(moves) {
-    for step in [next, :pending(none), :frames(none)] {
-      expect send(edit state, step.line()) == plain.reply(step)
-    }
-  }
+  expect_agreement(steps_around(moves), listings: [:pending(none), :frames(none)])
 }
 
 fn stamps_in(reply: Str) -> List<Stamp> {
