@@ -146,7 +146,7 @@ test "queued recalibrations each get a version, and take effect in order" {
 test "a rejected request is told why" {
   var state = state_after(["OPEN weld"])
   for (line, rejection) in [
-    ("", "unknown_command"),
+    ("\u{c}", "unknown_command"),  // A form feed is no word, but its line isn't skipped.
     ("open weld", "unknown_command"),
     ("OPEN", "wrong_argument_count"),
     ("RUNS 1 2", "wrong_argument_count"),

@@ -77,5 +77,32 @@ pub const cell_definitions: List<Text> = [
 
 pub fn cell() -> State { state_after(cell_definitions) }
 
+// Asks a `cell` that has had b removed, and no runs, for b in every way. It leaves run 1 using a.
+pub fn expect_b_to_be_unknown(ask: fn(Str) -> Text) {
+  rest = "c base 1 1 0\nnest pallet 1 1 0\npallet base 1 1 0"
+  expect ask("FRAMES") == "OK 4\na base 1 1 0\n{rest}"
+  expect ask("FRAMES b") == "OK 3\n{rest}"
+
+  expect ask("OPEN weld a b") == "ERR no_such_frame"
+  expect ask("OPEN weld a") == "OK 1"
+  for request in [
+    "COMPOSE b",
+    "COMPOSE a b",
+    "VERSIONS b",
+    "RECALIBRATE b {at(21)}",
+    "RECALIBRATE_SET a {at(10)} b {at(21)}",
+    "DRAIN b",
+    "UNDRAIN b",
+    "DEFINE tip b {at(5)}",
+    "GET 1 b",
+    "REMOVE b",
+  ] {
+    expect ask(request) == "ERR no_such_frame"
+  }
+
+  expect ask("GET 1 a") == "OK {at(1)} a@1"
+  for listing in ["PENDING b", "DRAINS b", "USES 1 b"] { expect ask(listing) == "OK 0" }
+}
+
 // Returns a pose that's offset along x, and isn't rotated.
 pub fn at(x: Int) -> Text { "{x} 0 0 0 0 0 1" }

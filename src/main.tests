@@ -6,7 +6,7 @@ import server/scenarios {
   checkpoint, close, kill, power_loss, send_sigterm, set_disk_fault, start, wait, write_bytes,
 }
 import ./exact_poses { Placement }
-import ./helpers { at, cell_definitions }
+import ./helpers { at, cell_definitions, expect_b_to_be_unknown }
 import ./model { Model, Part, RunNumber, Step }
 
 with scenarios
@@ -196,10 +196,7 @@ test "a power failure doesn't bring back a closed run, its number or a past vers
 
 test "ties chain, survive a restart, and end" {
   with_server(() => {
-    for (name, x) in [("a", 1), ("b", 2), ("c", 3)] {
-      expect send("station", "DEFINE {name} base {at(x)}") == "OK 1"
-    }
-
+    define_cell()
     expect send("robot", "OPEN weld") == "OK 1"
     expect send("robot", "GET 1 a") == "OK {at(1)} a@1"
     expect send("station", "RECALIBRATE_SET a {at(10)} b {at(20)}") == "OK a@2 b@2 queued 1"
@@ -223,9 +220,7 @@ test "ties chain, survive a restart, and end" {
 
 test "a drain lets the recalibration through, survives a restart, and ends" {
   with_server(() => {
-    expect send("station", "DEFINE pallet base {at(500)}") == "OK 1"
-    expect send("station", "DEFINE nest pallet {at(20)}") == "OK 1"
-    expect send("station", "DEFINE a base {at(1)}") == "OK 1"
+    define_cell()
     expect send("robot", "OPEN weld") == "OK 1"
     expect send("robot", "GET 1 pallet") == "OK {at(500)} pallet@1"
     expect send("station", "RECALIBRATE pallet {at(505)}") == "OK 2 queued 1"
@@ -277,37 +272,13 @@ test "a drain that a set has widened survives a crash, and so does its end" {
 test "a removed frame stays unknown after a crash, and its versions aren't given out again" {
   is_power_lost = each(false, true)
   with_server(() => {
-    expect send("station", "DEFINE pallet base {at(500)}") == "OK 1"
-    expect send("station", "DEFINE nest pallet {at(20)}") == "OK 1"
-    for (name, x) in [("a", 1), ("b", 2), ("c", 3)] {
-      expect send("station", "DEFINE {name} base {at(x)}") == "OK 1"
-    }
-
+    define_cell()
     expect send("station", "RECALIBRATE b {at(20)}") == "OK 2 current"
     expect send("operator", "REMOVE b") == "OK"
 
     if is_power_lost { power_loss() } else { kill() }
     start([])
-    rest = "c base 1 1 0\nnest pallet 1 1 0\npallet base 1 1 0"
-    expect send("again", "FRAMES") == "OK 4\na base 1 1 0\n{rest}"
-    expect send("again", "FRAMES b") == "OK 3\n{rest}"
-    for request in [
-      "COMPOSE b",
-      "COMPOSE a b",
-      "VERSIONS b",
-      "RECALIBRATE b {at(21)}",
-      "RECALIBRATE_SET a {at(10)} b {at(21)}",
-      "DRAIN b",
-      "DEFINE tip b {at(5)}",
-      "OPEN weld a b",
-    ] {
-      expect send("again", request) == "ERR no_such_frame"
-    }
-
-    expect send("again", "OPEN weld a") == "OK 1"
-    expect send("again", "GET 1 b") == "ERR no_such_frame"
-    expect send("again", "GET 1 a") == "OK {at(1)} a@1"
-    expect send("again", "REMOVE b") == "ERR no_such_frame"
+    expect_b_to_be_unknown(request => send("again", request))
     expect send("again", "DEFINE b a {at(7)}") == "OK 3"
     expect send("again", "GET 1 b") == "OK {at(8)} b@3 a@1"
   })

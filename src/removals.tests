@@ -1,7 +1,7 @@
 // Removing frames, and defining their names again.
 import ./exact_poses { Placement }
 import ./generated { expect_agreement, mount_on, open_runs, parts }
-import ./helpers { at, cell, send, state_after }
+import ./helpers { at, cell, expect_b_to_be_unknown, send, state_after }
 import ./model { Part, RunNumber, Step }
 import ./state { State }
 
@@ -9,31 +9,7 @@ test "a removed frame is unknown to every request, but a listing can still start
   var state = cell()
   expect send(edit state, "RECALIBRATE b {at(20)}") == "OK 2 current"
   expect send(edit state, "REMOVE b") == "OK"
-  rest = "c base 1 1 0\nnest pallet 1 1 0\npallet base 1 1 0"
-  expect send(edit state, "FRAMES") == "OK 4\na base 1 1 0\n{rest}"
-  expect send(edit state, "FRAMES b") == "OK 3\n{rest}"
-
-  expect send(edit state, "OPEN weld a b") == "ERR no_such_frame"
-  expect send(edit state, "OPEN weld a") == "OK 1"
-  for request in [
-    "COMPOSE b",
-    "COMPOSE a b",
-    "VERSIONS b",
-    "RECALIBRATE b {at(21)}",
-    "RECALIBRATE_SET a {at(10)} b {at(21)}",
-    "DRAIN b",
-    "UNDRAIN b",
-    "DEFINE tip b {at(5)}",
-    "GET 1 b",
-    "REMOVE b",
-  ] {
-    expect send(edit state, request) == "ERR no_such_frame"
-  }
-
-  expect send(edit state, "GET 1 a") == "OK {at(1)} a@1"
-  for listing in ["PENDING b", "DRAINS b", "USES 1 b"] {
-    expect send(edit state, listing) == "OK 0"
-  }
+  expect_b_to_be_unknown(request => send(edit state, request))
 }
 
 test "mounted frames go first" {
