@@ -11,13 +11,13 @@ import ./model { Model, Part, RunNumber, Step }
 
 with scenarios
 
-fn with_server(scenario: fn()) {
+pub fn with_server(scenario: fn()) {
   scenarios.run(main, settings: ["--listen", "127.0.0.1:8090"], scenario)
 }
 
 // Sends a request on the named connection, which stays open. Returns the reply, which is empty if
 // there wasn't one.
-fn send(connection: Str, request: Str) -> Text {
+pub fn send(connection: Str, request: Str) -> Text {
   write_bytes(connection, "{request}\n", 10s).bytes().utf8_lossy().trim_end()
 }
 
@@ -25,124 +25,19 @@ fn define_cell() {
   for line in cell_definitions { expect send("station", line) == "OK 1" }
 }
 
-test "runs that open at once each get their own number, which a restart doesn't give out again" {
-  with_server(() => {
-    replies = simulate(only: [], () => tasks.map_index(3, i => send("robot-{i}", "OPEN weld")))
-    expect replies.sorted() == ["OK 1", "OK 2", "OK 3"]
-
-    power_loss()
-    start([])
-    expect send("robot", "OPEN weld") == "OK 4"
-  })
+// Leaves run 1 using a pallet's version 1, with version 2 queued.
+pub fn queue_a_recalibration() {
+  expect send("station", "DEFINE pallet base {at(500)}") == "OK 1"
+  expect send("robot", "OPEN weld") == "OK 1"
+  expect send("robot", "GET 1 pallet") == "OK {at(500)} pallet@1"
+  expect send("station", "RECALIBRATE pallet {at(501)}") == "OK 2 queued 1"
 }
 
-test "a bad argument leaves the connection open" {
-  with_server(() => {
-    expect send("robot", "OPEN\nOPEN a/b\r\nOPEN  weld\r")
-      == "ERR wrong_argument_count\nERR bad_name\nOK 1"
-  })
+pub fn open_every_run() {
+  expect send("robot", List.filled(1_000, "OPEN weld").join("\n")).ends_with("\nOK 1000")
 }
 
-test "a line that isn't a command closes the connection, and the lines after it aren't run" {
-  with_server(() => {
-    for (line, word) in [("HELLO", "unknown_command"), ("x".repeat(16_385), "line_too_long")] {
-      reply = write_bytes(word, "{line}\nOPEN weld\n", 1s)
-      expect reply.bytes() == "ERR {word}\n"
-      expect reply.is_closed()
-    }
-
-    expect send("robot", "OPEN weld") == "OK 1"
-  })
-}
-
-test "an empty line gets no reply, and leaves the connection open" {
-  with_server(() => {
-    expect send("station", "DEFINE a base {at(1)}") == "OK 1"
-    expect send("operator", "\n   \n\t\n\r\nCOMPOSE a") == "OK {at(1)} a@1"
-
-    reply = write_bytes("operator", "HELLO\n", 1s)
-    expect reply.bytes() == "ERR unknown_command\n"
-    expect reply.is_closed()
-  })
-}
-
-table Filling     | byte: u8 {
-  space           | ' '
-  tab             | '\t'
-  carriage_return | '\r'
-  form_feed       | 12
-  letter          | 'x'
-}
-
-test "a line is skipped just if it has only spaces, tabs and carriage returns" (
-  line: List<Filling>,
-) {
-  is_skipped = line.all(filling => filling is :space | :tab | :carriage_return)
-  with_server(() => {
-    reply = write_bytes("operator", concat([line.map(filling => filling.byte), "\nRUNS\n"]), 1s)
-    expect reply.bytes() == if is_skipped { "OK 0\n" } else { "ERR unknown_command\n" }
-    expect reply.is_closed() != is_skipped
-  })
-}
-
-test "a request may have 16,384 bytes, and no more" {
-  with_server(() => {
-    expect send("station", "DEFINE a base {at(1)}") == "OK 1"
-    expect send("station", "COMPOSE a".pad_end(16_384)) == "OK {at(1)} a@1"
-    expect send("station", "COMPOSE a".pad_end(16_385)) == "ERR line_too_long"
-  })
-}
-
-test "a request that has begun has 30 seconds to arrive, however it trickles in" {
-  with_server(() => {
-    _ = write_bytes("slow", "OPEN ", 29s)
-    expect send("slow", "weld") == "OK 1"
-
-    expect not write_bytes("slower", "OPEN ", 20s).is_closed()
-    expect write_bytes("slower", "we", 11s).is_closed()
-    expect send("operator", "RUNS") == "OK 1\n1 weld 0"
-  })
-}
-
-test "a reply isn't held back while the requests behind it wait for the disk" {
-  with_server(() => {
-    queue_a_recalibration()
-    set_disk_fault(:slow(2s))
-    later = "RECALIBRATE pallet {at(502)}\n".repeat(3)
-    expect write_bytes("robot", "GET 1 pallet\n{later}", 1s).bytes() == "OK {at(500)} pallet@1\n"
-    expect write_bytes("robot", "", 2s).bytes() == "OK 3 queued 1\n"
-    set_disk_fault(:ok)
-  })
-}
-
-test "the requests that have arrived are run, even if their client doesn't stay for the replies" {
-  // None of these is run, just as if the client had stayed.
-  ending = each("", "OPEN weld", "HELLO\nOPEN weld\n", "OPEN{" ".repeat(16_377)}weld\nOPEN weld\n")
-  with_server(() => {
-    set_disk_fault(:slow(1s))
-    _ = write_bytes("script", "OPEN weld\r\n".repeat(5) + ending, 100ms)
-    close("script")
-    wait(10s)
-    set_disk_fault(:ok)
-    expect send("operator", "OPEN glue") == "OK 6"
-  })
-}
-
-// If it got later replies, it would take them for the ones that it missed.
-test "a client that stops reading is dropped, and gets no replies after a gap" {
-  with_server(() => {
-    _ = send(
-      "station",
-      "DEFINE pallet base {at(500)}\n" + "RECALIBRATE pallet {at(501)}\n".repeat(99),
-    )
-    page = send("station", "VERSIONS pallet")
-    _ = write_bytes("stuck", "VERSIONS pallet\n".repeat(100), 0s)
-    wait(2m)
-    reply = write_bytes("stuck", "", 1s)
-    expect reply.is_closed()
-    expect "{page}\n".repeat(99).bytes.starts_with(reply.bytes())
-  })
-}
+// ## Stops and restarts
 
 test "a shutdown doesn't wait for an idle client" {
   with_server(() => {
@@ -155,12 +50,15 @@ test "a shutdown doesn't wait for an idle client" {
   })
 }
 
-// Leaves run 1 using a pallet's version 1, with version 2 queued.
-fn queue_a_recalibration() {
-  expect send("station", "DEFINE pallet base {at(500)}") == "OK 1"
-  expect send("robot", "OPEN weld") == "OK 1"
-  expect send("robot", "GET 1 pallet") == "OK {at(500)} pallet@1"
-  expect send("station", "RECALIBRATE pallet {at(501)}") == "OK 2 queued 1"
+test "runs that open at once each get their own number, which a restart doesn't give out again" {
+  with_server(() => {
+    replies = simulate(only: [], () => tasks.map_index(3, i => send("robot-{i}", "OPEN weld")))
+    expect replies.sorted() == ["OK 1", "OK 2", "OK 3"]
+
+    power_loss()
+    start([])
+    expect send("robot", "OPEN weld") == "OK 4"
+  })
 }
 
 test "a run keeps its frames through silence, a dropped connection and a power failure" {
@@ -293,31 +191,6 @@ test "a REMOVE that can't be saved is refused, and the frame stays" {
 
     set_disk_fault(:ok)
     expect send("operator", "REMOVE a") == "OK"
-  })
-}
-
-test "a set may have 64 frames with the longest names, and no more" {
-  with_server(() => {
-    names = List.filled_by(65, i => i.zero_pad(64))
-    for name in names {
-      expect send("station", "DEFINE {name} base {at(1)}") == "OK 1"
-    }
-
-    entries = names.map(name => "{name} {at(2)}")
-    stamps = names[..64].map(name => "{name}@2").join(" ")
-    expect send("station", "RECALIBRATE_SET {entries[..64].join(" ")}") == "OK {stamps} current"
-    expect send("station", "RECALIBRATE_SET {entries.join(" ")}") == "ERR wrong_argument_count"
-  })
-}
-
-// It could be the start of "CLOSE 12".
-test "a line that's cut off by a dropped connection isn't run" {
-  with_server(() => {
-    queue_a_recalibration()
-    _ = write_bytes("other-robot", "CLOSE 1", 1s)
-    close("other-robot")
-    wait(1s)
-    expect send("operator", "RUNS") == "OK 1\n1 weld 1"
   })
 }
 
@@ -667,10 +540,6 @@ test "a request that's over a limit is refused at once, however slow the disk is
   })
 }
 
-fn open_every_run() {
-  expect send("robot", List.filled(1_000, "OPEN weld").join("\n")).ends_with("\nOK 1000")
-}
-
 // ## Full memory
 
 test "a full memory only refuses a station's change, a new run or a new use of a frame" (
@@ -686,66 +555,5 @@ test "a full memory only refuses a station's change, a new run or a new use of a
     }
 
     runtime.simulate_memory_shortage(false)
-  })
-}
-
-// ## The log
-
-type Trouble = full_memory | full_disk | failing_disk
-
-fn set_trouble(trouble: Trouble?) {
-  runtime.simulate_memory_shortage(trouble is some(:full_memory))
-  set_disk_fault(match trouble {
-    some(:full_disk) => :full
-    some(:failing_disk) => :error
-    else => :ok
-  })
-}
-
-// Returns each line's message, and how many times it stands for.
-fn logged_since(since: scenarios.Checkpoint) -> List<(Text, Int)> {
-  since.log_lines().map(line => {
-    (message, note) = line.cut_text(" (refusals since last logged: ")
-    ("{message}", note?.cut(')').0.to_int() else 1)
-  })
-}
-
-test "whatever is refused and however often, the log counts it in a line every 10 s at most" {
-  trouble = each(Trouble.all)
-  pause = each(0s, 3s, 11s)
-  with_server(() => {
-    queue_a_recalibration()
-    wait(1m)
-    since = checkpoint()
-    set_trouble(trouble)
-    for _ in 0..8 {
-      replies = tasks.map_index(3, i => send("station-{i}", "RECALIBRATE pallet {at(i)}"))
-      expect replies.all(reply => reply.starts_with("ERR"))
-      expect since.was_logged("can't save a change")
-
-      lines = logged_since(since)
-      most = 1 + (checkpoint().at - since.at) / 10_000
-      expect lines.all(line => lines.count(other => other.0 == line.0) <= most)
-      wait(pause)
-    }
-
-    set_trouble(none)
-    wait(12s)
-    refusals = logged_since(since).filter(line => line.0.contains("can't save a change"))
-    expect refusals.sum(line => line.1) == 8 * 3
-  })
-}
-
-test "a new cause of refusals is logged at once, even just after another" {
-  with_server(() => {
-    open_every_run()
-    since = checkpoint()
-    expect send("robot", "OPEN glue") == "ERR full"
-    expect since.was_logged("the table of open runs is full")
-
-    set_trouble(:full_memory)
-    expect send("station", "DEFINE a base {at(1)}") == "ERR full"
-    expect since.was_logged("memory is full")
-    set_trouble(none)
   })
 }
