@@ -1,6 +1,5 @@
 // These tests run the real main on a simulated network, disk and clock.
 import concurrency_check
-import runtime
 import tasks
 import server/scenarios {
   checkpoint, close, kill, power_loss, send_sigterm, set_disk_fault, start, wait, write_bytes,
@@ -35,6 +34,39 @@ pub fn queue_a_recalibration() {
 
 pub fn open_every_run() {
   expect send("robot", List.filled(1_000, "OPEN weld").join("\n")).ends_with("\nOK 1000")
+}
+
+// ## Helpers for the model's steps
+
+pub const turned = Placement { offset: [1, 0, 0], turn: :third }
+const shifted = Placement { offset: [10, 0, 0] }
+const flipped = Placement { offset: [2, 0, 0], turn: :half_z }
+
+pub const pallet_and_nest: List<Step> = [
+  :define(:pallet, :base, Placement {}),
+  :define(:nest, :pallet, shifted),
+]
+
+// Only run 1 uses the pallet.
+pub const two_runs_and_a_queue: List<Step> = [
+  :open_with(:pallet, none, none),
+  :open,
+  :recalibrate(:pallet, turned),
+]
+
+pub fn send_steps(connection: Str, steps: [Step]) -> Text {
+  send(connection, steps.map(step => step.line()).join("\n"))
+}
+
+pub fn model_replies(edit plain: Model, steps: [Step]) -> Text {
+  steps.map(step => plain.reply(step)).join("\n")
+}
+
+// Takes these steps on a new server, and returns a model in the same state.
+pub fn set_up(steps: [Step]) -> Model {
+  var plain = Model.new()
+  expect send_steps("setup", steps) == model_replies(edit plain, steps)
+  plain
 }
 
 // ## Stops and restarts
@@ -182,115 +214,10 @@ test "a removed frame stays unknown after a crash, and its versions aren't given
   })
 }
 
-test "a REMOVE that can't be saved is refused, and the frame stays" {
-  with_server(() => {
-    expect send("station", "DEFINE a base {at(1)}") == "OK 1"
-    set_disk_fault(:full)
-    expect send("operator", "REMOVE a") == "ERR full"
-    expect send("operator", "COMPOSE a") == "OK {at(1)} a@1"
-
-    set_disk_fault(:ok)
-    expect send("operator", "REMOVE a") == "OK"
-  })
-}
-
-test "with a full disk, a run gets the frames that it holds, and none that it can't hold" {
-  with_server(() => {
-    queue_a_recalibration()
-    expect send("station", "DEFINE tool base {at(90)}") == "OK 1"
-    set_disk_fault(:full)
-    expect send("robot", "GET 1 tool") == "ERR full"
-    expect send("robot", "GET 1 pallet") == "OK {at(500)} pallet@1"
-    expect send("operator", "USES 1") == "OK 1\npallet 1"
-
-    set_disk_fault(:ok)
-    expect send("robot", "GET 1 tool") == "OK {at(90)} tool@1"
-  })
-}
-
-test "a run gets the frames that it holds after another client's change has failed to sync" {
-  with_server(() => {
-    queue_a_recalibration()
-    set_disk_fault(:error)
-    expect send("station", "RECALIBRATE pallet {at(502)}") == "ERR maybe_saved"
-    expect send("robot", "GET 1 pallet") == "OK {at(500)} pallet@1"
-  })
-}
-
-// A station that was told "not_saved" would submit it again, and might make two versions.
-test "a change whose sync fails is reported as one that may have been saved" {
-  with_server(() => {
-    queue_a_recalibration()
-    set_disk_fault(:error)
-    expect send("station", "RECALIBRATE pallet {at(502)}") == "ERR maybe_saved"
-
-    // The store doesn't try this one, since it's still in doubt about the last.
-    expect send("robot", "CLOSE 1") == "ERR not_saved"
-
-    set_disk_fault(:ok)
-    power_loss()
-    start([])
-    expect send("robot-again", "GET 1 pallet") == "OK {at(500)} pallet@1"
-  })
-}
-
-test "a DRAIN or UNDRAIN that's confirmed overrules an earlier one that wasn't" {
-  (earlier, later) = each(("DRAIN", "UNDRAIN"), ("UNDRAIN", "DRAIN"))
-  fault = each(scenarios.DiskFault.error, :slow(3s))
-  with_server(() => {
-    queue_a_recalibration()
-    confirmation = send("operator", "{later} pallet")
-    drains = send("operator", "DRAINS")
-
-    set_disk_fault(fault)
-    _ = write_bytes("operator", "{earlier} pallet\n", 1s)
-    if fault is :error { expect send("again", "{later} pallet") == "ERR not_saved" }
-    set_disk_fault(:ok)
-    if fault is :error { wait(10s) }
-    expect send("again", "{later} pallet") == confirmation
-
-    wait(10s)
-    kill()
-    start([])
-    expect send("auditor", "DRAINS") == drains
-  })
-}
-
 // ## Callers at the same time
 
 // A call is one step, apart from the audit, which sends several at once.
 type Call = concurrency_check.Call<List<Step>, Text>
-
-const turned = Placement { offset: [1, 0, 0], turn: :third }
-const shifted = Placement { offset: [10, 0, 0] }
-const flipped = Placement { offset: [2, 0, 0], turn: :half_z }
-
-const pallet_and_nest: List<Step> = [
-  :define(:pallet, :base, Placement {}),
-  :define(:nest, :pallet, shifted),
-]
-
-// Only run 1 uses the pallet.
-const two_runs_and_a_queue: List<Step> = [
-  :open_with(:pallet, none, none),
-  :open,
-  :recalibrate(:pallet, turned),
-]
-
-fn send_steps(connection: Str, steps: [Step]) -> Text {
-  send(connection, steps.map(step => step.line()).join("\n"))
-}
-
-fn model_replies(edit plain: Model, steps: [Step]) -> Text {
-  steps.map(step => plain.reply(step)).join("\n")
-}
-
-// Takes these steps on a new server, and returns a model in the same state.
-fn set_up(steps: [Step]) -> Model {
-  var plain = Model.new()
-  expect send_steps("setup", steps) == model_replies(edit plain, steps)
-  plain
-}
 
 // The reply is none if the server didn't say whether the steps happened.
 fn call(connection: Str, steps: List<Step>) -> Call {
@@ -482,78 +409,4 @@ test "whatever fails as frames are removed and defined again, a confirmed reques
     [:remove(:nest), :compose(:nest, none), :remove(:pallet), :define(:nest, :base, turned)],
     [:recalibrate(:nest, flipped), :get(1, :pallet), :close(1)],
   ])
-}
-
-test "whatever has gone wrong with the disk, a drain turns a run away at once" {
-  fault = each(scenarios.DiskFault.full, :error, :slow(1m))
-  with_server(() => {
-    _ = set_up(pallet_and_nest + two_runs_and_a_queue + [:drain(:pallet)])
-    set_disk_fault(fault)
-    _ = write_bytes("station", "RECALIBRATE nest {at(1)}\n", 1s)
-    for robot in 0..10 {
-      _ = write_bytes("robot-{robot}", "OPEN weld base base\n", 10ms)
-    }
-
-    for request in ["GET 2 nest", "OPEN glue nest", "OPEN glue base nest"] {
-      expect send("newcomer", request) == "ERR draining pallet"
-    }
-
-    set_disk_fault(:ok)
-  })
-}
-
-test "whatever has gone wrong with the disk, a request with nothing to save is answered at once" (
-  asked_for: [Part; 2],
-  drained: Part,
-  steps: [Step; 6],
-) {
-  fault = each(scenarios.DiskFault.full, :error, :slow(1m))
-  with_server(() => {
-    var plain = set_up(
-      pallet_and_nest + [
-        :open,
-        :open,
-        :get(1, asked_for[0]),
-        :get(2, asked_for[1]),
-        :recalibrate(:pallet, turned),
-        :drain(drained),
-      ]
-    )
-    set_disk_fault(fault)
-    _ = write_bytes("station", "RECALIBRATE nest {at(1)}\n", 1s)
-
-    repeats =
-      Part.all.flat_map(part => [Step.get(1, part), :get(2, part), :drain(part), :undrain(part)])
-    reads = (repeats + steps[..]).filter(step => plain.only_reads(step))
-    expect send_steps("robot", reads) == model_replies(edit plain, reads)
-    set_disk_fault(:ok)
-  })
-}
-
-test "a request that's over a limit is refused at once, however slow the disk is" {
-  with_server(() => {
-    open_every_run()
-    set_disk_fault(:slow(1m))
-    _ = write_bytes("station", "DEFINE a base {at(1)}\n", 1s)
-    expect send("robot", "OPEN glue") == "ERR full"
-    set_disk_fault(:ok)
-  })
-}
-
-// ## Full memory
-
-test "a full memory only refuses a station's change, a new run or a new use of a frame" (
-  steps: [Step; 8],
-) {
-  with_server(() => {
-    var plain = set_up(pallet_and_nest + two_runs_and_a_queue)
-    runtime.simulate_memory_shortage(true)
-    for step in steps[..] + [Step.undrain(:pallet), :drain(:pallet), :close(1)] {
-      needs_room = not plain.only_reads(step) and step is not :drain(_) | :undrain(_) | :close(_)
-      expected: Text = if needs_room { "ERR full" } else { plain.reply(step) }
-      expect send("client", step.line()) == expected
-    }
-
-    runtime.simulate_memory_shortage(false)
-  })
 }
