@@ -1,23 +1,15 @@
 # Active Frame Broker
-A TCP server that owns a robot cell's frame table. It serves version-stamped frames to robots, and holds a recalibration back while any open program run still uses the old frame.
+In a robot cell, every motion program is written against coordinate frames, such as a fixture, a tool tip or a pallet. If one of those were recalibrated halfway through a program, the robot's targets would move under it. The broker is a TCP server that owns the cell's table of frames, and prevents that.
+
+A robot's controller opens a *run* for each program, asks for frames by name, and closes the run when the program ends. A metrology station may submit a recalibration at any time, and the broker holds it back until no open run uses the old version. An operator can list the frames and runs, and see which runs a recalibration is waiting for.
+
+## A first run
+Build the server and start it. It creates the folder `data`, and saves every change there before it replies.
 
     stet build
     tmp/main --listen 127.0.0.1:7400 --data data
 
-Frames, open runs and drains are saved in the `--data` folder before each reply. There's no sign-in, so listen only on the cell's own network.
-
-If the folder is missing or empty, the server starts with no frames, and gives out run numbers from 1 again. So after the first start, set `DATA_THERE=1`, and it will refuse to start without its data.
-
-`STET_MEMORY=1G` sets its memory limit. **8 MB of that is kept for new runs,** which is about twice what 50 more open runs take if they use 100 frames each. Once only that much room is left, `DEFINE`, `REMOVE` and recalibrations get `ERR full` until the limit is raised, while `OPEN` and `GET` carry on. A folder that was filled by a build without this rule, or under a higher limit, may need 12 MB more to have that room.
-
-If the limit leaves too little beside the data to serve and close the open runs, the server doesn't listen. It says that `STET_MEMORY` has to be raised, and exits with code 1, and no data is lost. With only a little to spare, it starts, and takes only as many connections as fit.
-
-**A slow disk only holds up the requests that have something to save.** The store has a thread of its own, and every other reply comes from what has already been saved. There's one exception: while the latest `DRAIN` or `UNDRAIN` is unconfirmed, another for any frame with a queue waits for the disk even if it seems to change nothing, since it may have to overrule the first.
-
-The log has the first refusal for each cause at once, such as a full memory, table or disk. After that it has a line every 10 s at most for that cause, which counts the refusals since the last one.
-
-## An example
-Connect with any line-based client, such as `nc 127.0.0.1 7400`. The lines marked `>` are the ones to send.
+Once it says that it's listening, connect from another terminal with any line-based client, such as `nc 127.0.0.1 7400`. Type the lines that are marked `>`, without the mark. The other lines are the replies.
 
     > DEFINE pallet base 500 0 0 0 0 0.7071 0.7071
     OK 1
@@ -38,6 +30,8 @@ Connect with any line-based client, such as `nc 127.0.0.1 7400`. The lines marke
     OK
     > COMPOSE nest
     OK 500.25 20 0 0 0 0.707106781 0.707106781 nest@1 pallet@2
+
+The seven numbers of a pose are an offset and a quaternion. So the pallet is 500 along x from the robot's base and has a quarter turn, and the nest is mounted 20 along the pallet's own x. Run 1 gets the nest's pose relative to the base, stamped with the versions that went into it. The pallet's version 2 is then queued behind run 1, which goes on getting the same answer. It takes effect when that run closes.
 
 ## Draining a frame
 In a busy cell, a new run may always take a frame before the last one closes, so that its recalibration never takes effect. Drain the frame, and the runs that use it finish while newcomers wait for the new version. This goes on from the example above.
@@ -128,10 +122,47 @@ A listing is `OK n` followed by n lines, 100 at most. If it's `OK 100 more`, ask
 | `too_deep` | A parent chain has 64 frames at most. |
 | `full` | The disk or memory is full, the room that's left is kept for runs, or there would be over 10,000 frames, 1,000 open runs or 250,000 uses of a frame by a run. |
 | `not_saved` | The change couldn't be saved. Try again. |
-| `maybe_saved` | The change may have been saved, as when there's no reply. `GET`, `CLOSE`, `DRAIN` and `UNDRAIN` are safe to repeat, and so are `DEFINE` and `REMOVE` unless someone has removed or defined that frame since. Check a listing before you repeat `RECALIBRATE`, `RECALIBRATE_SET` or `OPEN`, but a change that's still being saved won't show there yet. |
+| `maybe_saved` | The change may have been saved, as when there's no reply. `GET`, `CLOSE`, `DRAIN` and `UNDRAIN` are safe to repeat, and so are `DEFINE` and `REMOVE` unless someone has removed or defined that frame since. Check a listing before you repeat `RECALIBRATE`, `RECALIBRATE_SET` or `OPEN`, or it may be done twice. A change that's still being saved won't show there yet. |
 | `unknown_command`, `line_too_long`, `busy` | It isn't a command, it's over 16,384 bytes, or there are too many connections. The server then closes the connection. |
 
-## What's proved
+## Operating the server
+There's no sign-in. Anyone who can reach the port may recalibrate any frame and close any run, so listen only on the cell's own network.
+
+### Data
+Frames, open runs and drains are kept in the `--data` folder. If that's missing or empty, the server starts with no frames, and gives out run numbers from 1 again. So after the first start, set `DATA_THERE=1`, and it will refuse to start without its data.
+
+### Memory
+`STET_MEMORY=1G` sets the memory limit. **8 MB of that is kept for new runs,** which is about twice what 50 more open runs take if they use 100 frames each. Once only that much room is left, `DEFINE`, `REMOVE` and recalibrations get `ERR full` until the limit is raised, while `OPEN` and `GET` carry on. A folder that was filled by a build without this rule, or under a higher limit, may need 12 MB more to have that room.
+
+If the limit leaves too little beside the data to serve and close the open runs, the server doesn't listen. It says that `STET_MEMORY` has to be raised, and exits with no data lost. With only a little to spare, it starts, and takes only as many connections as fit.
+
+### A slow disk
+A slow disk only holds up the requests that have something to save. That leaves out `COMPOSE`, the listings, a `GET` of frames that the run holds, a `DRAIN` or `UNDRAIN` that changes nothing, and a request that's refused as it arrives. Their replies go by what has been saved, and not by a change that's still on its way to the disk.
+
+There's one exception. While the latest `DRAIN` or `UNDRAIN` is unconfirmed, another for any frame with a queue waits for the disk even if it seems to change nothing, since it may have to overrule the first.
+
+### The log
+The log goes to standard error. It has the first refusal for each cause at once, such as a full memory, table or disk. After that it has a line every 10 s at most for that cause, which counts the refusals since the last one.
+
+### Exit codes
+| Code | Meaning |
+|-|-|
+| 0 | It was told to stop, and did so cleanly. |
+| 1 | It failed for a reason that has no code of its own, such as a port that's taken or too little memory. |
+| 2 | An option is wrong, or `DATA_THERE=1` is set and the data is missing. |
+| 3 | Another server is using the data folder. |
+| 4 | The data is damaged. |
+| 143 | It was told to stop, and a change still hadn't been saved after about 3 s. That change got `ERR maybe_saved` or no reply. |
+
+### Known limits
+- After a crash, a data file that's been cut short is read as far as it goes, which can undo confirmed changes. Replacing the folder under a running server can lose some too.
+- The server won't start while the disk's syncs fail.
+- `VERSIONS` doesn't show which parent a past version had.
+- `RUNS` can't tell a crashed controller's run from a live one. A run outlives its connection and a restart, because the robot may still be moving, so it holds its frames until someone closes it. A drain that waits for it has no time limit.
+- After a restart on a full memory of 2G, `OPEN` was twice seen to get `ERR full`. The cause isn't known.
+- The limit on connections is fitted to the data at the start, and doesn't fall as memory fills. On a server that has filled since, thousands of connections can take the memory that's kept for opening and closing runs, until they close.
+
+## What's proved, and what's only tested
 A *command* is a request that can change something, so any but `COMPOSE` and the listings. These rules are proved for commands that run one after another. That they also hold across a crash, and for callers at the same time, is only tested. The claims are mostly in src/commands.stet and src/guarantees.stet.
 
 **Runs**
@@ -176,7 +207,7 @@ A *command* is a request that can change something, so any but `COMPOSE` and the
 - The code that serves connections never calls the store or uses a file. That it has its own thread, and sees every confirmed change, is only tested.
 
 **Where the proofs stop.**
-- They start from a parsed request and end at the text of its reply. They don't cover the code that passes those between the connection and the store (src/talk.stet and src/saver.stet).
+- They start from a parsed request and end at the text of its reply. They don't cover the code that passes those between the connection and the store (src/talk.stet, src/dispatch.stet and src/saver.stet).
 - They say which poses are multiplied, but not that the multiplication is right, or how a pose, a stamp or a list of runs is written as text.
 - They take the storage library's word for how a table behaves, and that a refused command changes nothing.
 - Most assume that the tables are consistent to begin with (`State.is_sound`). It's proved that empty tables are, and that every change which the server saves keeps them so. Tables that are read back from the disk aren't checked for that.
@@ -184,14 +215,17 @@ A *command* is a request that can change something, so any but `COMPOSE` and the
 
 **Checked at run time.** As a backstop, `State.rules` checks the main rules on parents, versions, ties and runs after every change, and nothing is saved if one is broken. It doesn't check drains or replies. It's proved that it never refuses a command on consistent tables. The store checks the limits on frames, runs and uses.
 
-**Only tested.**
-- Reading a request, including the size of a set or an `OPEN`, and a set's repeats.
-- Which error a refused request gets, the arithmetic and text of the replies, and all of the listings. Every kind of request is compared with a plain model, on generated trees with rotations, queued recalibrations, ties and drains.
-- That callers at the same time get the replies of some sequential order.
-- That confirmed changes survive crashes, power failures and disk faults, and that a request which meets one happens whole or not at all.
-- That replies which need nothing saved don't wait for the disk. Every kind is tried on a simulated disk, and test/slow_disk.stet expects the main ones within half a second from the built server. It slows the disk with `strace`, and is skipped where that can't attach.
-- That a server which listens can serve and close its runs, at the lowest memory limit that it accepts and with every connection taken by an idle client (test/lowered_limit.stet). The memory that this needs is estimated from measurements, and is overestimated for runs that use thousands of frames.
-- That refusals don't flood the log (test/refusal_log.stet).
-- That `CLOSE`, `DRAIN` and `UNDRAIN` work when memory is full.
-- That stations leave room for 50 more runs (test/room_for_runs.stet), even by defining and removing frames (slow/largest_floods.stet).
-- Timeouts and limits. test/run.stet fills the built server to its limits on frames, runs and uses, test/removals.stet removes frames from a full cell, and test/scarce.stet runs it short of memory and of room for connections. The scripts in slow/ fill larger memories, around the largest cells, or keep the disk slow for longer, and have to be run by hand.
+**The rest is only tested.**
+- Tests check how a request is read, including the size of a set or an `OPEN`, and a set's repeats.
+- They check which error a refused request gets, the arithmetic and text of the replies, and all of the listings. Every kind of request is compared with a plain model, on generated trees with rotations, queued recalibrations, ties and drains.
+- Callers at the same time get the replies of some sequential order.
+- Confirmed changes survive crashes, power failures and disk faults, and a request that meets one happens whole or not at all.
+- Replies that need nothing saved don't wait for the disk. Every kind is tried on a simulated disk, and test/slow_disk.stet expects the main ones within half a second from the built server. It slows the disk with `strace`, and is skipped where that can't attach.
+- A server that listens can serve and close its runs, at the lowest memory limit that it accepts and with every connection taken by an idle client (test/lowered_limit.stet). The memory that this needs is estimated from measurements, and is overestimated for runs that use thousands of frames.
+- Refusals don't flood the log (test/refusal_log.stet).
+- `CLOSE`, `DRAIN` and `UNDRAIN` work when memory is full.
+- Stations leave room for 50 more runs (test/room_for_runs.stet), even by defining and removing frames (slow/largest_floods.stet).
+- A start exits with its code if the port or the folder is taken, an option is unknown or the data is missing (test/failed_starts.stet).
+- Timeouts and limits are kept. test/run.stet fills the built server to its limits on frames, runs and uses, test/removals.stet removes frames from a full cell, and test/scarce.stet runs it short of memory and of room for connections.
+
+`stet prove` checks the proofs, and `stet test --scripts` runs the tests. The scripts in slow/ fill larger memories, around the largest cells, or keep the disk slow for longer, and have to be run by hand.
