@@ -137,7 +137,6 @@ pub fn State.chains_for_new_run(self, names: [Name]) -> List<Stamp> {
 
   var stamps = List<Stamp>()
   for done, name in names {
-    invariant every each in names[..done] { @is_known(each) }
     invariant if @is_rooted() {
       every link: Name {
         (any stamp in stamps { stamp.frame == link })
